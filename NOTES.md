@@ -1,0 +1,17 @@
+# Notes
+
+## Open questions
+- **What does a wide link look like in the file?** SPEC.md doesn't say. Here the 16-bit field stays,
+  and points to a stub: a tag that the input chooses, and then a 32-bit offset. A reader knows a stub
+  by its tag, so each link is widened by itself. OpenType's extension lookups differ: they change a
+  type in the parent, and widen all of its links together. That isn't supported.
+- **Where is an offset measured from?** Here, always from the start of the table that holds it. It's
+  unsigned and big-endian, and tables aren't aligned or padded.
+
+## Rules that must always hold
+1. Every offset in the file points forward and fits its field.
+2. A reader who starts at the root and follows any offsets finds exactly the tables that I described.
+3. If the first order fits, that's the file I get: nothing is copied or widened.
+4. A link is only widened where I permitted it.
+5. If the search gives up, it names the links that overflow, and writes no file.
+6. Every copy and every wide link in the file is explained.

@@ -1,0 +1,86 @@
+import ./font { Link, Run }
+
+const every_field = """
+  table head  # the root
+    bytes 00 01aB
+    fill 2 07
+    offset16 leaf
+    offset16 leaf wide ff00
+    offset32 empty
+    bytes 09
+
+  table leaf
+    bytes ff01
+  table empty
+    fill 0 00
+  """
+
+test "each kind of field" {
+  head = Table {
+    name: "head",
+    size: 14,
+    runs: [Run { at: 0, bytes: [0, 1, 0xab, 7, 7] }, Run { at: 13, bytes: [9] }],
+    links: [
+      Link { at: 5, width: :short, target: 1 },
+      Link { at: 7, width: :short, target: 1, tag: [0xff, 0] },
+      Link { at: 9, width: :long, target: 2 },
+    ],
+  }
+
+  leaf = Table { name: "leaf", size: 2, runs: [Run { at: 0, bytes: [0xff, 1] }] }
+  expect parse(every_field).tables == [head, leaf, Table { name: "empty" }]
+}
+
+test "a byte-order mark and Windows line endings make no difference" {
+  expect parse("\u{feff}" + every_field.replace("\n", "\r\n")) == parse(every_field)
+}
+
+fn refusal(input: [u8]) -> Text {
+  _ = parse(input) catch e { return "{e.line_number}: {e.message}" }
+  "accepted"
+}
+
+test "a mistake in a line is reported with its number" {
+  expect refusal("# nothing") == "1: there are no tables"
+  expect refusal("\nbytes 00") == "2: expected `table NAME`"
+  expect refusal("table a b") == "1: expected `table NAME`"
+  expect refusal("table a\ntable a") == "2: table a is already on line 1"
+  expect refusal("table a\nbyte 00") == "2: expected table, bytes, fill, offset16 or offset32"
+  expect refusal("table a\nbytes") == "2: expected `bytes HEX...`"
+  expect refusal("table a\nbytes 00 123") == "2: 123 isn't pairs of hex digits"
+  expect refusal("table a\nfill 1") == "2: expected `fill COUNT BYTE`"
+  expect refusal("table a\nfill -1 00") == "2: -1 isn't a valid count"
+  expect refusal("table a\nfill 1 0000") == "2: 0000 isn't a single byte"
+  expect refusal("table a\noffset16 b") == "2: there's no table b"
+  expect refusal("table a\noffset16 a wide")
+    == "2: expected `offset16 NAME` or `offset16 NAME wide TAG`"
+  expect refusal("table a\noffset32 a wide ff") == "2: expected `offset32 NAME`"
+  expect refusal(concat(["table a\n", [0xff]])) == "2: the line isn't UTF-8"
+}
+
+test "the tables before a fill count toward the limit" {
+  expect refusal("table a\nbytes 00\ntable b\nfill 4294967296 00")
+    == "4: the tables add up to more than 4 GiB"
+}
+
+test "cycles and stray tables are refused" {
+  expect refusal("table a\noffset16 a") == "1: offsets can't all point forward in the cycle a -> a"
+  expect refusal("table a\noffset16 b\ntable b\noffset16 c\ntable c\noffset32 b")
+    == "3: offsets can't all point forward in the cycle b -> c -> b"
+  expect refusal("table a\ntable b\noffset16 a") == "2: the root, a, doesn't lead to b"
+}
+
+test "a table that could be taken for a stub is refused" {
+  start = "table a\noffset16 b wide ff00\ntable c\ntable b\n"
+  body = each("bytes ff00", "bytes ff 00 01", "bytes ff", "", "offset16 c\nbytes 01")
+  expect refusal("{start}{body}\noffset16 c")
+    == "1: b must begin with bytes that differ from the tag ff00 of a+0, "
+      + "or a reader could take it for a stub"
+}
+
+test "damaged input is read or refused, and never causes a panic" (position: u16, new_byte: u8?) {
+  var input = copy every_field.bytes
+  index = Int(position) % input.size
+  if new_byte is some(byte) { input[index] = byte } else { input.truncate(index) }
+  _ = refusal(input)
+}

@@ -3,7 +3,10 @@ import cli
 import io
 import system
 import ./font
+import ./layout { Layout }
+import ./order
 import ./parse
+import ./shape { Shape }
 
 // Reads a description of binary tables and the offsets between them.
 data Options {
@@ -21,7 +24,11 @@ fn read_font(input: cli.FileOrDash) -> font.Font {
 }
 
 fn run(options: Options) {
-  Console.print(read_font(options.input).tables.size.with_noun("table", "tables"))
+  source = read_font(options.input)
+  shape = Shape.of(source)
+  first = Layout.of(shape, order.by_distance(shape))
+  Console.print(source.tables.size.with_noun("table", "tables"))
+  Console.print(first.overflows(shape).size.with_noun("link overflows", "links overflow"))
 }
 
 fn report_error(exit_code: u8, message: Str) -> u8 {

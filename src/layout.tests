@@ -1,0 +1,19 @@
+import ./samples { sample }
+
+fn overflowing_offsets(short_form: Str, order: [NodeId]) -> List<Int> {
+  shape = Shape.of(sample(short_form))
+  Layout.of(shape, order).overflows(shape).map(route => route.offset())
+}
+
+test "a short offset reaches 65,535 bytes from the start of its table" {
+  expect overflowing_offsets("r 4 a b; a 65531; b 1", [0, 1, 2]) == []
+  expect overflowing_offsets("r 4 a b; a 65532; b 1", [0, 1, 2]) == [65536]
+  expect overflowing_offsets("r 6 a b=; a 65532; b 1", [0, 1, 2]) == []
+}
+
+test "a link leads to the next piece of its target" {
+  shared = "r 4 a b; a 10 s; b 65000 s; s 600"
+  expect overflowing_offsets(shared, [0, 1, 3, 2, 3]) == []
+  expect overflowing_offsets(shared, [0, 2, 1, 3]) == []
+  expect overflowing_offsets("r 4 a b; a 1000 s; b 65000 s; s 600", [0, 1, 2, 3]) == [66000]
+}

@@ -1,0 +1,96 @@
+// Reads a packed file back, and says whether it's the font that was described. This shares nothing
+// with the search or the writer, so they can change freely.
+import ./font { Font, Link, Table, TableId }
+
+// Whether a reader who looks for this table at `start` finds it there, and by following its offsets
+// forward finds each table that it links to, all the way down.
+pub spec fn holds(source: Font, file: [u8], id: Int, start: Int) -> Bool {
+  decreases max(file.size - start, 0)
+
+  if not 0 <= id < source.tables.size { return false }
+  wanted = source.tables[id]
+  0 <= start
+    and start + wanted.size <= file.size
+    and every run in wanted.runs { has_bytes(file, start + run.at, run.bytes) }
+    and every link in wanted.links {
+      destination(file, start, link) is some(next)
+        and start < next <= file.size
+        and start + wanted.size <= next
+        and holds(source, file, link.target, next)
+    }
+}
+
+spec fn has_bytes(file: [u8], at: Int, bytes: [u8]) -> Bool {
+  0 <= at and at + bytes.size <= file.size and file[at..at + bytes.size] == bytes
+}
+
+// The big-endian number in a field of two or four bytes.
+spec fn number_at(file: [u8], at: Int, size: Int) -> Int? {
+  if at < 0 or at + size > file.size { return none }
+  if size == 2 { return file[at] * 0x100 + file[at + 1] }
+  if size != 4 { return none }
+  file[at] * 0x100_0000 + file[at + 1] * 0x1_0000 + file[at + 2] * 0x100 + file[at + 3]
+}
+
+// Where a link of the table at `start` takes a reader. Only a link with a tag can go through a
+// stub.
+spec fn destination(file: [u8], start: Int, link: Link) -> Int? {
+  near = start + try number_at(file, start + link.at, if link.width is :short { 2 } else { 4 })
+  if link.tag is some(tag) and has_bytes(file, near, tag) {
+    near + try number_at(file, near + tag.size, 4)
+  } else {
+    near
+  }
+}
+
+// Where the writer says that it put a table.
+pub data Placement { id: TableId, start: Size }
+
+// The placements are only a hint, which saves reading a shared table once for each path to it.
+pub fn is_faithful(source: Font, file: [u8], placements: [Placement]) -> Bool {
+  claim if result { holds(source, file, font.root, 0) }
+
+  // Offsets point forward, so going backward checks each table's children before it.
+  var checked = Set<Placement>()
+  for placement in reverse placements {
+    invariant every each in checked { holds(source, file, each.id, each.start) }
+
+    if not is_in_place(source, file, placement, checked) { return false }
+    checked.add(placement)
+  }
+
+  checked.has(Placement { id: font.root, start: 0 })
+}
+
+fn is_in_place(source: Font, file: [u8], placement: Placement, checked: Set<Placement>) -> Bool {
+  proved require every each in checked { holds(source, file, each.id, each.start) }
+  claim if result { holds(source, file, placement.id, placement.start) }
+
+  start = placement.start
+  wanted = source.tables.get(placement.id) else return false
+  end = start + wanted.size
+  end <= file.size
+    and wanted.runs.all(run => matches(file, start + run.at, run.bytes))
+    and wanted.links.all(link => {
+      next = follow(file, start, link) else return false
+      start < next and end <= next and checked.has(Placement { id: link.target, start: next })
+    })
+}
+
+fn matches(file: [u8], at: Int, bytes: [u8]) -> Bool {
+  claim result == has_bytes(file, at, bytes)
+
+  file.slice(at, at + bytes.size) is some(found) and found == bytes
+}
+
+fn follow(file: [u8], start: Size, link: Link) -> Size? {
+  claim if result is some(next) { destination(file, start, link) == next and next <= file.size }
+
+  var next: Int = start + match link.width {
+    :short => Int(try file.be16(start + link.at))
+    :long => Int(try file.be32(start + link.at))
+  }
+
+  if link.tag is some(tag) and matches(file, next, tag) { next += try file.be32(next + tag.size) }
+  if next <= file.size { next } else { none }
+}

@@ -1,0 +1,56 @@
+import ./parse
+
+const description = """
+  table top
+    bytes aa
+    offset16 near
+    offset16 far wide ee
+    offset32 near
+  table near
+    bytes 01 02
+  table far
+    bytes 03
+  """
+
+// The link to `far` goes through the stub at 11.
+const packed: List<u8> = [0xaa, 0, 9, 0, 11, 0, 0, 0, 9, 1, 2, 0xee, 0, 0, 0, 5, 3]
+
+fn at(id: TableId, start: Size) -> Placement { Placement { id, start } }
+
+fn accepts(file: [u8], text: Str = description) -> Bool {
+  is_faithful(parse.parse(text) catch _ { panic("the test's input is valid") }, file, [
+    at(0, 0),
+    at(1, 9),
+    at(2, 16),
+  ])
+}
+
+test "a file that was packed by hand is accepted, with its stub or without" {
+  expect accepts(packed)
+  var direct = copy packed
+  direct[4] = 16
+  expect accepts(direct)
+}
+
+test "a change to any byte is caught, and so is a file that's cut short" {
+  index = each(0..packed.size)
+  var damaged = copy packed
+  damaged[index] ^= each(1, 0x80)
+  expect not accepts(damaged) and not accepts(packed[..index])
+}
+
+test "a stub is refused where it wasn't permitted" {
+  expect not accepts(packed, description.replace(" wide ee", ""))
+}
+
+test "an offset into its own table is refused, even if the bytes there match" {
+  source = parse.parse("table a\noffset16 b\nbytes 07\ntable b\nbytes 07")
+  expect is_faithful(source, [0, 3, 7, 7], [at(0, 0), at(1, 3)])
+  expect not is_faithful(source, [0, 2, 7, 7], [at(0, 0), at(1, 2)])
+}
+
+test "leaving out a placement hides nothing" {
+  source = parse.parse(description)
+  expect not is_faithful(source, packed, [at(0, 0), at(1, 9)])
+  expect not is_faithful(source, packed, [at(1, 9), at(2, 16)])
+}

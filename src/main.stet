@@ -1,34 +1,66 @@
-// fit-offsets INPUT
+// fit-offsets INPUT OUTPUT [--map]
 import cli
 import io
 import system
-import ./font
-import ./layout { Layout }
-import ./order
+import ./font { Font }
 import ./parse
+import ./report
+import ./search
 import ./shape { Shape }
+import ./verify
+import ./write
 
-// Reads a description of binary tables and the offsets between them.
-data Options {
-  input: cli.FileOrDash,  // the description of the tables, or - for standard input
+// The only file that's ever written is one in which a reader finds the font that the input
+// described.
+claim before io.save(_, bytes, _) {
+  any read_font(_) returned source { verify.holds(source, bytes, font.root, 0) }
 }
 
-Options is cli.Cli { input as "INPUT" }
+claim before io.save(_, _, _) { search.fit never failed }
+claim never uses files except [files.read, io.save]
+
+// Packs binary tables into one file, so that all the offsets between them reach.
+data Options {
+  input: cli.FileOrDash,  // the description of the tables, or - for standard input
+  output: cli.File,       // where to write the packed bytes
+  map: Bool,              // also print where each table was put
+}
+
+Options is cli.Cli { input as "INPUT", output as "OUTPUT" }
 
 // The ways that a run can fail. Each one holds the message for the user.
-type Failure = bad_input(Text)
+type Failure = gave_up(Text) | bad_input(Text) | write_failed(Text)
 
-fn read_font(input: cli.FileOrDash) -> font.Font {
+fn read_font(input: cli.FileOrDash) -> Font {
   text = io.reader_or_stdin(input.path()).read_all() catch e { fail Failure.bad_input("{e}") }
   parse.parse(text) catch e { fail Failure.bad_input("line {e.line_number}: {e.message}") }
 }
 
+fn refuse_to_overwrite_input(options: Options) {
+  input = options.input.path() else return
+  is_input = io.is_same_file(input, options.output.path()) catch e {
+    fail Failure.write_failed("{e}")
+  }
+
+  if is_input {
+    fail Failure.bad_input("the output would overwrite the input")
+  }
+}
+
 fn run(options: Options) {
   source = read_font(options.input)
+  refuse_to_overwrite_input(options)
   shape = Shape.of(source)
-  first = Layout.of(shape, order.by_distance(shape))
-  Console.print(source.tables.size.with_noun("table", "tables"))
-  Console.print(first.overflows(shape).size.with_noun("link overflows", "links overflow"))
+  layout = search.fit(shape) catch e { fail Failure.gave_up(report.giving_up(source, e.overflows)) }
+  bytes = write.packed_bytes(source, shape, layout)
+  io.save(options.output.path(), bytes) catch e { fail Failure.write_failed("{e}") }
+
+  io.with_stdout(add => {
+    if options.map { add(report.map(source, layout)) }
+    add(report.summary(source, layout))
+  }) catch e {
+    fail Failure.write_failed("the file was written, but not the whole report: {e}")
+  }
 }
 
 fn report_error(exit_code: u8, message: Str) -> u8 {
@@ -39,7 +71,12 @@ fn main() -> u8 {
   options = cli.read<Options>("fit-offsets") catch e { return cli.report(e) }
   run(options) catch failure {
     return match failure {
+      :gave_up(lines) => {
+        io.print_error("fit-offsets: {lines}")
+        1
+      }
       :bad_input(message) => report_error(2, message)
+      :write_failed(message) => report_error(3, message)
     }
   }
 

@@ -1,15 +1,89 @@
 // These tests run the real main on a simulated machine.
-import server/scenarios { CommandResult, run_command }
+import server/scenarios { CommandResult, check_all_or_nothing, check_concurrent, read_file }
+import server/scenarios { read_file_bytes, run_command, write_file }
+import ./samples { describe }
 
 fn with_input(input: Str, scene: fn()) {
   scenarios.run(main, autostart: false, files: [("in", input)], scene)
 }
 
+const small = """
+  table top
+    bytes aa
+    offset32 far
+    offset16 shared
+    offset16 near wide ee
+  table near
+    bytes 01
+    offset16 shared
+  table far
+    fill 3 0f
+  table shared
+    bytes 5a
+  """
+
+test "a font that fits is written in the first order" with scenarios {
+  with_input(small, () => {
+    expect run_command("in out") == CommandResult { stdout: "packed 4 tables into 16 bytes\n" }
+    expect read_file_bytes("out") == [0xaa, 0, 0, 0, 13, 0, 12, 0, 9, 1, 0, 3, 0x5a, 15, 15, 15]
+    expect run_command("- again --map", input: small).stdout
+      == "         0          9  top\n"
+        + "         9          3  near\n"
+        + "        12          1  shared\n"
+        + "        13          3  far\n"
+        + "packed 4 tables into 16 bytes\n"
+    expect read_file_bytes("again") == read_file_bytes("out")
+  })
+}
+
+test "giving up names the links, writes no file and leaves an old one alone" with scenarios {
+  with_input(describe("top 8 a b c d; a 70000; b 70001; c 70002; d 1"), () => {
+    gave_up = CommandResult {
+      exit_code: 1,
+      stderr: "fit-offsets: gave up, and wrote no file. In the best layout found, 2 links overflow:\n"
+        + "  top+2 -> b needs offset 70009, which is 4474 too far\n"
+        + "  top+4 -> c needs offset 140010, which is 74475 too far\n",
+    }
+
+    expect run_command("in out") == gave_up
+    expect read_file("out") is none
+    write_file("out", "old")
+    expect run_command("in out") == gave_up
+    expect read_file("out") == "old"
+  })
+}
+
 test "input that's missing or invalid exits with 2" with scenarios {
   with_input("table a\noffset16 b", () => {
-    expect run_command("in")
+    expect run_command("in out")
       == CommandResult { exit_code: 2, stderr: "fit-offsets: line 2: there's no table b\n" }
-    expect run_command("x")
+    expect run_command("x out")
       == CommandResult { exit_code: 2, stderr: "fit-offsets: \"x\": no such file or folder\n" }
+    expect read_file("out") is none
+  })
+}
+
+test "the input isn't overwritten, and an output that can't be written exits with 3"
+    with scenarios {
+  with_input(small, () => {
+    expect run_command("in ./in") == CommandResult {
+      exit_code: 2,
+      stderr: "fit-offsets: the output would overwrite the input\n",
+    }
+
+    expect read_file("in") == small
+    expect run_command("in no/out")
+      == CommandResult { exit_code: 3, stderr: "fit-offsets: \"no/out\": no such file or folder\n" }
+  })
+}
+
+test "whatever fails, the output is whole or isn't there" with scenarios {
+  with_input(small, () => check_all_or_nothing("in out"))
+}
+
+test "two runs that write one file act as if one ran after the other" with scenarios {
+  with_input(small, () => {
+    write_file("other", "table a\nbytes 01")
+    check_concurrent("in out", "other out")
   })
 }

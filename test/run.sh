@@ -18,11 +18,18 @@ expect_text() {
   grep -qF -- "$2" "$1" || { echo "expected '$2' in $1, but got: $(cat "$1")"; exit 1; }
 }
 
-printf 'table a\n' > in
-expect_exit 0 "$PROGRAM" in
-expect_text out '1 table'
+printf 'table a\noffset16 b\ntable b\nbytes ff\n' > in
+printf '\000\002\377' > expected
+expect_exit 0 "$PROGRAM" in packed
+expect_text out 'packed 2 tables into 3 bytes'
+cmp expected packed
 
-expect_exit 2 "$PROGRAM" missing
+printf 'table a\noffset16 b\nfill 65534 00\ntable b\n' > in
+expect_exit 1 "$PROGRAM" in hopeless
+expect_text err 'a+0 -> b needs offset 65536, which is 1 too far'
+test ! -e hopeless
+
+expect_exit 2 "$PROGRAM" missing packed
 expect_text err 'no such file or folder'
 
 expect_exit 0 "$PROGRAM" --help

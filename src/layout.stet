@@ -36,6 +36,14 @@ pub fn Layout.for_each_route(self, shape: Shape, visit: fn(Route)) {
   }
 }
 
+// Returns every link of every piece, in the order of the file.
+pub fn Layout.routes(self, shape: Shape) -> List<Route> {
+  var found = List<Route>()
+  @for_each_route(shape, route => found.push(route))
+  found.reverse()
+  found
+}
+
 // Returns the links that don't fit their fields, in the order of the file.
 pub fn Layout.overflows(self, shape: Shape) -> List<Route> {
   var found = List<Route>()

@@ -51,13 +51,14 @@ fn run(options: Options) {
   source = read_font(options.input)
   refuse_to_overwrite_input(options)
   shape = Shape.of(source)
-  layout = search.fit(shape) catch e { fail Failure.gave_up(report.giving_up(source, e.overflows)) }
-  bytes = write.packed_bytes(source, shape, layout)
+  fit = search.fit(shape) catch e { fail Failure.gave_up(report.giving_up(source, e.overflows)) }
+  bytes = write.packed_bytes(source, shape, fit.layout)
   io.save(options.output.path(), bytes) catch e { fail Failure.write_failed("{e}") }
 
   io.with_stdout(add => {
-    if options.map { add(report.map(source, layout)) }
-    add(report.summary(source, layout))
+    add(report.repairs(source, shape, fit))
+    if options.map { add(report.map(source, fit.layout)) }
+    add(report.summary(source, fit.layout))
   }) catch e {
     fail Failure.write_failed("the file was written, but not the whole report: {e}")
   }

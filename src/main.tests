@@ -24,15 +24,26 @@ const small = """
 
 test "a font that fits is written in the first order" with scenarios {
   with_input(small, () => {
-    expect run_command("in out") == CommandResult { stdout: "packed 4 tables into 16 bytes\n" }
+    expect run_command("in out")
+      == CommandResult { stdout: "the first order fits\npacked 4 tables into 16 bytes\n" }
     expect read_file_bytes("out") == [0xaa, 0, 0, 0, 13, 0, 12, 0, 9, 1, 0, 3, 0x5a, 15, 15, 15]
     expect run_command("- again --map", input: small).stdout
-      == "         0          9  top\n"
+      == "the first order fits\n"
+        + "         0          9  top\n"
         + "         9          3  near\n"
         + "        12          1  shared\n"
         + "        13          3  far\n"
         + "packed 4 tables into 16 bytes\n"
     expect read_file_bytes("again") == read_file_bytes("out")
+  })
+}
+
+test "a new order is explained" with scenarios {
+  with_input(describe("top 4 a b; a 10 x; b 40000 y; x 40000; y 30000"), () => {
+    expect run_command("in out").stdout
+      == "in the first order, 1 link overflows\n"
+        + "reordered: b+39998 -> y needed offset 80000, and now has 40000\n"
+        + "packed 5 tables into 110014 bytes\n"
   })
 }
 

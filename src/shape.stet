@@ -42,3 +42,19 @@ pub fn Shape.parent_counts(self) -> List<u32> {
   for edge in @edges { counts[edge.target] += 1 }
   counts
 }
+
+// Returns roughly how many bytes have to stay close behind each node: its own, and all that its
+// short offsets lead to. `order` has parents before children. A shared table counts once for each
+// path to it, which can double at every level, so a weight stops growing at a long offset's reach.
+pub fn Shape.weights(self, order: [NodeId]) -> List<Size> {
+  var weights = copy @sizes
+  for node in reverse order {
+    for edge in @edges_of(node) {
+      if edge.width is :short {
+        weights[node] = min(weights[node] + weights[edge.target], Width.long.reach)
+      }
+    }
+  }
+
+  weights
+}

@@ -1,0 +1,35 @@
+import ./samples { names, sample }
+import ./write
+
+// Returns the names of the pieces in the layout that's found. Writing it checks that it reads back.
+fn packed_order(short_form: Str) -> Text {
+  source = sample(short_form)
+  shape = Shape.of(source)
+  found = fit(shape) catch _ { return "gave up" }
+  _ = write.packed_bytes(source, shape, found.layout)
+  names(source, found.layout.pieces.map(piece => piece.node))
+}
+
+test "a child goes straight after its parent, ahead of a large sibling of the parent" {
+  expect packed_order("r 4 a b; a 10 x; b 40000 y; x 40000; y 30000") == "r a x b y"
+}
+
+test "a large table waits behind the small ones that are deeper" {
+  expect packed_order("r 4 big a; big 70000; a 10 b; b 10 c; c 10") == "r a b c big"
+}
+
+test "going depth first stops in time for the siblings" {
+  expect packed_order(
+    "r 6 a b c; a 4 a1 a2; b 4 b1 b2; c 4 c1 c2; "
+      + "a1 20000; a2 20000; b1 20000; b2 20000; c1 20000; c2 20000"
+  ) == "r a a1 a2 b b1 c c1 c2 b2"
+}
+
+test "what's behind each long offset stays together" {
+  expect packed_order("r 12 a= b= c=; a 2 x; b 2 y; c 2 z; x 40000; y 40000; z 40000")
+    == "r a x b y c z"
+}
+
+test "it gives up when no order can fit" {
+  expect packed_order("r 4 a b; a 65532; b 65532") == "gave up"
+}

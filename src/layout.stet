@@ -1,4 +1,5 @@
 // Where each node goes in the file, and so where each link leads.
+import ./font
 import ./shape { NodeId, Shape }
 
 pub data Piece { node: NodeId, start: Size }
@@ -22,6 +23,11 @@ pub fn Layout.of(shape: Shape, order: [NodeId]) -> Layout {
 pub data Route { from: Piece, link: Size, to: Piece }
 
 pub fn Route.offset(self) -> Int { @to.start - @from.start }
+
+// The last position that the link's field can reach.
+pub fn Route.deadline(self, shape: Shape) -> Size {
+  @from.start + shape.edges_of(@from.node)[@link].width.reach
+}
 
 // Visits every link of every piece, from the end of the file to its start.
 pub fn Layout.for_each_route(self, shape: Shape, visit: fn(Route)) {
@@ -48,11 +54,51 @@ pub fn Layout.routes(self, shape: Shape) -> List<Route> {
 pub fn Layout.overflows(self, shape: Shape) -> List<Route> {
   var found = List<Route>()
   @for_each_route(shape, route => {
-    if route.offset() > shape.edges_of(route.from.node)[route.link].width.reach {
-      found.push(route)
-    }
+    if route.to.start > route.deadline(shape) { found.push(route) }
   })
 
   found.reverse()
   found
+}
+
+// Returns, for each piece, where the next piece of the same node starts. That's none for the last
+// one, which counts as the original.
+pub fn Layout.next_twins(self, shape: Shape) -> List<Size?> {
+  var next_starts = List<Size?>.filled(shape.node_count(), none)
+  var twins = List<Size?>.filled(@pieces.size, none)
+  for index, piece in reverse @pieces {
+    twins[index] = replace(edit next_starts[piece.node], piece.start)
+  }
+
+  twins
+}
+
+// Removes each piece that no link needs. That only brings the others closer together, so what fit
+// still fits, and more pieces may turn out to be spare.
+pub fn Layout.pruned(take self, shape: Shape) -> Layout {
+  var layout = self
+  loop {
+    needed = layout.needed_nodes(shape)
+    if needed.size == layout.pieces.size { return layout }
+    layout = Layout.of(shape, needed)
+  }
+}
+
+// A piece is needed if a link is waiting for its node, and can't wait for the next piece of it.
+fn Layout.needed_nodes(self, shape: Shape) -> List<NodeId> {
+  twins = @next_twins(shape)
+  var deadlines = List<Size?>.filled(shape.node_count(), none), needed = List<NodeId>()
+  deadlines[font.root] = 0
+  for index, piece in @pieces {
+    deadline = deadlines[piece.node] else continue
+    if twins[index] is some(twin) and twin <= deadline { continue }
+    needed.push(piece.node)
+    deadlines[piece.node] = none
+    for edge in shape.edges_of(piece.node) {
+      limit = piece.start + edge.width.reach
+      deadlines[edge.target] = min(deadlines[edge.target] else limit, limit)
+    }
+  }
+
+  needed
 }

@@ -17,3 +17,11 @@ test "a link leads to the next piece of its target" {
   expect overflowing_offsets(shared, [0, 2, 1, 3]) == []
   expect overflowing_offsets("r 4 a b; a 1000 s; b 65000 s; s 600", [0, 1, 2, 3]) == [66000]
 }
+
+test "pruning removes a spare copy, and then what only that copy needed" {
+  shape = Shape.of(sample("r 4 s a; a 40000 s; s 30000 t; t 1"))
+  expect Layout.of(shape, [0, 2, 3, 1, 2, 3]).pruned(shape).pieces.size == 6
+
+  smaller = Shape.of(sample("r 4 s a; a 30000 s; s 30000 t; t 1"))
+  expect Layout.of(smaller, [0, 2, 3, 1, 2, 3]).pruned(smaller) == Layout.of(smaller, [0, 1, 2, 3])
+}

@@ -51,13 +51,16 @@ fn run(options: Options) {
   source = read_font(options.input)
   refuse_to_overwrite_input(options)
   shape = Shape.of(source)
-  fit = search.fit(shape) catch e { fail Failure.gave_up(report.giving_up(source, e.overflows)) }
+  fit = search.fit(shape) catch e {
+    fail Failure.gave_up(report.giving_up(source, shape, e.overflows))
+  }
+
   bytes = write.packed_bytes(source, shape, fit.layout)
   io.save(options.output.path(), bytes) catch e { fail Failure.write_failed("{e}") }
 
   io.with_stdout(add => {
-    add(report.repairs(source, shape, fit))
-    if options.map { add(report.map(source, fit.layout)) }
+    add(report.explanation(source, shape, fit))
+    if options.map { add(report.map(source, shape, fit.layout)) }
     add(report.summary(source, fit.layout))
   }) catch e {
     fail Failure.write_failed("the file was written, but not the whole report: {e}")

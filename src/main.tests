@@ -47,6 +47,24 @@ test "a new order is explained" with scenarios {
   })
 }
 
+test "a copy is explained, and shown in the map" with scenarios {
+  with_input(describe("top 4 a s; a 4 s b; b 40000 c; c 40000 d; d 2 s; s 6"), () => {
+    expect run_command("in out --map").stdout == """
+      in the first order, 2 links overflow
+      copied: top+2 -> s would need offset 80016, so a copy at 40008 serves 2 links
+               0          4  top
+               4          4  a
+               8      40000  b
+           40008          6  s (copy)
+           40014      40000  c
+           80014          2  d
+           80016          6  s
+      packed 6 tables into 80022 bytes
+
+      """
+  })
+}
+
 test "giving up names the links, writes no file and leaves an old one alone" with scenarios {
   with_input(describe("top 8 a b c d; a 70000; b 70001; c 70002; d 1"), () => {
     gave_up = CommandResult {

@@ -2,6 +2,7 @@
 // there, as in `lookup+6 -> coverage`.
 import ./font { Font }
 import ./layout { Layout, Route }
+import ./repairs { Copied, Reordered, Repair }
 import ./search { Fit }
 import ./shape { NodeId, Shape }
 
@@ -12,24 +13,24 @@ fn link_name(source: Font, route: Route) -> Text {
 }
 
 // A line for each repair, in the order of the file.
-pub fn repairs(source: Font, shape: Shape, fit: Fit) -> Text {
+pub fn explanation(source: Font, shape: Shape, fit: Fit) -> Text {
   if fit.repaired.is_empty() { return "the first order fits\n" }
-  var text = "in the first order, {count_overflows(fit.repaired)}\n"
+  var text = "in the first order, {count_overflows(fit.repaired.size)}\n"
 
-  var first_offsets = Map.of(fit.repaired, route => ((route.from.node, route.link), route.offset()))
-  for route in fit.layout.routes(shape) {
-    if first_offsets.swap_remove((route.from.node, route.link)) is some(before) {
-      text.add("reordered: {link_name(source, route)} needed offset {before}, ")
-      text.add("and now has {route.offset()}\n")
-    }
-  }
-
+  for repair in repairs.list(shape, fit) { text.add("{explain(source, repair)}\n") }
   text
 }
 
-fn count_overflows(overflows: [Route]) -> Text {
-  counted(overflows.size, "link overflows", "links overflow")
+fn explain(source: Font, repair: Repair) -> Text {
+  match repair {
+    :reordered(Reordered { route, offset_before }) => "reordered: {link_name(source, route)} needed offset {offset_before}, and now has {route.offset()}"
+    :copied(Copied { route, link_count, offset_without }) =>
+      "copied: {link_name(source, route)} would need offset {offset_without}, "
+        + "so a copy at {route.to.start} serves {counted(link_count, "link", "links")}"
+  }
 }
+
+fn count_overflows(count: Int) -> Text { counted(count, "link overflows", "links overflow") }
 
 pub fn summary(source: Font, layout: Layout) -> Text {
   tables = counted(source.tables.size, "table", "tables")
@@ -37,27 +38,32 @@ pub fn summary(source: Font, layout: Layout) -> Text {
 }
 
 // A line for each piece of the file, with its start, its size and its name.
-pub fn map(source: Font, layout: Layout) -> Text {
+pub fn map(source: Font, shape: Shape, layout: Layout) -> Text {
+  twins = layout.next_twins(shape)
   var text = ""
-  for piece in layout.pieces {
-    placed = source.tables[piece.node]
-    text.add("{"{piece.start}".pad_start(10)} {"{placed.size}".pad_start(10)}  {placed.name}\n")
+  for index, piece in layout.pieces {
+    note = if twins[index] is none { "" } else { " (copy)" }
+    text.add("{column(piece.start)} {column(shape.sizes[piece.node])}  ")
+    text.add("{source.tables[piece.node].name}{note}\n")
   }
 
   text
 }
 
-pub fn giving_up(source: Font, overflows: [Route]) -> Text {
-  var text = "gave up, and wrote no file. In the best layout found, {count_overflows(overflows)}:"
+fn column(number: Int) -> Text { "{number}".pad_start(10) }
+
+// A link that overflows in several copies of its table is named once.
+pub fn giving_up(source: Font, shape: Shape, overflows: [Route]) -> Text {
+  var named = Set<(NodeId, Size)>(), lines = ""
   for route in overflows {
-    reach = source.tables[route.from.node].links[route.link].width.reach
-    offset = route.offset()
-    text.add(
-      "\n  {link_name(source, route)} needs offset {offset}, which is {offset - reach} too far"
+    if not named.add((route.from.node, route.link)) { continue }
+    excess = route.to.start - route.deadline(shape)
+    lines.add(
+      "\n  {link_name(source, route)} needs offset {route.offset()}, which is {excess} too far"
     )
   }
 
-  text
+  "gave up, and wrote no file. In the best layout found, {count_overflows(named.size)}:{lines}"
 }
 
 // Unlike `with_noun`, this puts no commas in the number, so that scripts can read it.

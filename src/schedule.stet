@@ -4,15 +4,24 @@
 // each step the scheduler asks whether every waiting link could still be met afterward, and if not,
 // it places the most urgent table instead. A table that only long offsets lead to has no deadline,
 // so it waits until the tables that have one are done.
+//
+// If the most urgent table still has parents to come, a copy of it is placed for those that have
+// been placed so far, as an assembler writes out a pool of constants before they go out of reach.
 import ./deadlines { Deadlines }
 import ./font { Width }
 import ./shape { NodeId, Shape }
 
+// How much may be copied. Copies can multiply a font many times over, so there has to be an end.
+pub data Allowance { bytes: Int, tables_and_links: Int }
+
+pub const no_copies = Allowance { bytes: 0, tables_and_links: 0 }
+
 // `weights` come from `Shape.weights`.
-pub fn depth_first(shape: Shape, weights: [Size]) -> List<NodeId> {
+pub fn depth_first(shape: Shape, weights: [Size], allowance: Allowance) -> List<NodeId> {
   var scheduler = Scheduler {
     shape,
     weights,
+    allowance,
     parents_left: shape.parent_counts(),
     is_done: List.filled(shape.node_count(), false),
     waiting: Deadlines(shape.sizes),
@@ -26,7 +35,8 @@ pub fn depth_first(shape: Shape, weights: [Size]) -> List<NodeId> {
 type Scheduler {
   shape: read Shape,
   weights: [Size],
-  parents_left: List<u32>,  // A node is ready when this is 0.
+  allowance: Allowance,     // What's left of it.
+  parents_left: List<u32>,  // Edges from nodes that aren't done. A copy doesn't make a node done.
   is_done: List<Bool>,
   waiting: Deadlines,
   near: List<NodeId> = [],          // A stack of the ready nodes that have a deadline.
@@ -46,9 +56,17 @@ fn Scheduler.preferred(edit self) -> NodeId? {
 
 fn Scheduler.choose(edit self, preferred: NodeId) -> NodeId {
   urgent = @waiting.most_urgent() else return preferred
-  if urgent == preferred or @parents_left[urgent] > 0 { return preferred }
+  if urgent == preferred or not @can_place(urgent) { return preferred }
   is_safe = @waiting.can_go_first(preferred, @position) and @has_room_for_children(preferred)
   if is_safe { preferred } else { urgent }
+}
+
+fn Scheduler.is_ready(self, node: NodeId) -> Bool { @parents_left[node] == 0 }
+
+fn Scheduler.can_place(self, node: NodeId) -> Bool {
+  @is_ready(node)
+    or (@shape.sizes[node] <= @allowance.bytes
+      and 1 + @shape.edges_of(node).size <= @allowance.tables_and_links)
 }
 
 // Whether the node's children would be in reach, even behind everything that's waiting already.
@@ -71,7 +89,6 @@ fn Scheduler.has_room_for_children(edit self, node: NodeId) -> Bool {
 
 fn Scheduler.place(edit self, node: NodeId) {
   @order.push(node)
-  @is_done[node] = true
   @waiting.remove(node)
   edges = @shape.edges_of(node)
   for edge in edges {
@@ -79,12 +96,18 @@ fn Scheduler.place(edit self, node: NodeId) {
   }
 
   @position += @shape.sizes[node]
+  if @is_ready(node) { return @finish(node) }
+  @allowance.bytes -= @shape.sizes[node]
+  @allowance.tables_and_links -= 1 + edges.size
+}
 
+fn Scheduler.finish(edit self, node: NodeId) {
+  @is_done[node] = true
   near_before = @near.size
-  for edge in reverse edges {
+  for edge in reverse @shape.edges_of(node) {
     child = edge.target
     @parents_left[child] -= 1
-    if @parents_left[child] > 0 { continue }
+    if not @is_ready(child) { continue }
     if @waiting.has(child) { @near.push(child) } else { @far.push(child) }
   }
 

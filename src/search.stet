@@ -1,8 +1,11 @@
 // Looks for a layout in which every link reaches.
 import ./layout { Layout, Route }
 import ./order
-import ./schedule
+import ./schedule { Allowance }
 import ./shape { NodeId, Shape }
+
+// An attempt stops copying here, long before it would fill a machine's memory.
+const max_copies = Allowance { bytes: 1 << 32, tables_and_links: 10_000_000 }
 
 // `overflows` are those of the best layout that was found.
 pub data GaveUp { overflows: List<Route> }
@@ -30,8 +33,8 @@ fn Attempt.new(shape: Shape, take layout: Layout) -> Attempt {
 fn Attempt.fits(self) -> Bool { @overflows.is_empty() }
 
 fn Attempt.keep_better(edit self, shape: Shape, order: [NodeId]) {
-  other = Attempt(shape, Layout.of(shape, order))
-  if other.overflows.size < @overflows.size { self = other }
+  other = Attempt(shape, Layout.of(shape, order).pruned(shape))
+  if (other.overflows.size, other.layout.size) < (@overflows.size, @layout.size) { self = other }
 }
 
 fn repair(shape: Shape, first: Attempt) -> Attempt {
@@ -40,6 +43,9 @@ fn repair(shape: Shape, first: Attempt) -> Attempt {
   if best.fits() { return best }
 
   weights = shape.weights(first.layout.pieces.map(piece => piece.node))
-  best.keep_better(shape, schedule.depth_first(shape, weights))
+  best.keep_better(shape, schedule.depth_first(shape, weights, schedule.no_copies))
+  if best.fits() { return best }
+
+  best.keep_better(shape, schedule.depth_first(shape, weights, max_copies))
   best
 }

@@ -30,6 +30,24 @@ test "what's behind each long offset stays together" {
     == "r a x b y c z"
 }
 
+test "a copy serves all the parents that are in reach of it" {
+  expect packed_order("r 16 a= b= c= d=; a 30000 s; b 30000 s; c 30000 s; d 30000 s; s 9")
+    == "r a b s c d s"
+}
+
+test "what a copy links to is copied too, but only if it's out of reach" {
+  chain = "r 4 a s; a 40000 b; b 40000 s; s 2 t; t 9"
+  expect packed_order(chain) == "r a s b s t"
+  expect packed_order("r 4 a s; a 40000 b; b 40000 c; c 40000 s; s 2 t; t 9") == "r a s b t c s t"
+}
+
+test "copying stops at the allowance" {
+  shape = Shape.of(sample("r 12 a= b= c=; a 60000 s; b 60000 s; c 60000 s; s 9"))
+  (bytes, tables_and_links, copies) = each((18, 2, 2), (17, 2, 1), (18, 1, 1), (8, 2, 0))
+  placed = schedule.depth_first(shape, shape.sizes, Allowance { bytes, tables_and_links })
+  expect placed.size == 5 + copies
+}
+
 test "it gives up when no order can fit" {
   expect packed_order("r 4 a b; a 65532; b 65532") == "gave up"
 }

@@ -1,0 +1,52 @@
+// Works out how a layout differs from the first order, and why it has to. The reasons come from the
+// finished layout and not from the search's history, so they can be checked against the file.
+import ./layout { Piece, Route }
+import ./search { Fit }
+import ./shape { Shape }
+
+pub type Repair = reordered(Reordered) | copied(Copied)
+
+// A link that overflowed in the first order, and now reaches with no other help.
+pub data Reordered { route: Route, offset_before: Int }
+
+// The copy is `route.to`. Of the links that use it, `route` is the one that can wait least, and it
+// would need `offset_without` to reach the next piece of the same table.
+pub data Copied { route: Route, link_count: Int, offset_without: Int }
+
+// Returns the repairs in the order of the file, by the links that they're for.
+pub fn list(shape: Shape, fit: Fit) -> List<Repair> {
+  routes = fit.layout.routes(shape)
+  copies = find_copies(shape, fit, routes)
+  offsets_before = Map.of(fit.repaired, route => ((route.from.node, route.link), route.offset()))
+
+  var repairs = List<Repair>()
+  for route in routes {
+    if copies.get(route.to) is some(copied) {
+      if copied.route == route { repairs.push(:copied(copied)) }
+    } else if offsets_before.get((route.from.node, route.link)) is some(offset_before) {
+      if not copies.has(route.from) { repairs.push(:reordered(Reordered { route, offset_before })) }
+    }
+  }
+
+  repairs
+}
+
+fn find_copies(shape: Shape, fit: Fit, routes: [Route]) -> Map<Piece, Copied> {
+  var twins = Map<Piece, Size>()
+  for index, twin in fit.layout.next_twins(shape) {
+    if twin is some(start) { twins[fit.layout.pieces[index]] = start }
+  }
+
+  var copies = Map<Piece, Copied>()
+  for route in routes {
+    twin = twins.get(route.to) else continue
+    offset_without = twin - route.from.start
+    edit copied = copies.get_or_insert(route.to, Copied { route, link_count: 0, offset_without })
+    copied.link_count += 1
+    if route.deadline(shape) < copied.route.deadline(shape) {
+      copied = Copied { ..copied, route, offset_without }
+    }
+  }
+
+  copies
+}

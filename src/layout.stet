@@ -1,11 +1,12 @@
 // Where each node goes in the file, and so where each link leads.
 import ./font
-import ./shape { NodeId, Shape }
+import ./shape { Edge, NodeId, Shape }
 
 pub data Piece { node: NodeId, start: Size }
 
 // The pieces lie end to end. A node may have several, and a link leads to the first piece of its
-// target that comes after it. There has to be one.
+// target that comes after it. There has to be one. If that's out of reach, and the next piece of
+// the link's stub isn't, the link leads there.
 pub type Layout { pub readonly pieces: List<Piece>, pub readonly size: Size }
 
 pub fn Layout.of(shape: Shape, order: [NodeId]) -> Layout {
@@ -29,13 +30,23 @@ pub fn Route.deadline(self, shape: Shape) -> Size {
   @from.start + shape.edges_of(@from.node)[@link].width.reach
 }
 
+// `next_starts` has the start of each node's first piece after `from`.
+fn destination(from: Piece, edge: Edge, next_starts: [Size?]) -> Piece {
+  direct = next_starts[edge.target] else panic("a link's target is placed after it")
+  deadline = from.start + edge.width.reach
+  if direct > deadline and edge.stub is some(node) and next_starts[node] is some(start) {
+    if start <= deadline { return Piece { node, start } }
+  }
+
+  Piece { node: edge.target, start: direct }
+}
+
 // Visits every link of every piece, from the end of the file to its start.
 pub fn Layout.for_each_route(self, shape: Shape, visit: fn(Route)) {
   var next_starts = List<Size?>.filled(shape.node_count(), none)
   for from in reverse @pieces {
     for link, edge in reverse shape.edges_of(from.node) {
-      start = next_starts[edge.target] else panic("a link's target is placed after it")
-      visit(Route { from, link, to: Piece { node: edge.target, start } })
+      visit(Route { from, link, to: destination(from, edge, next_starts) })
     }
 
     next_starts[from.node] = from.start
@@ -89,14 +100,19 @@ fn Layout.needed_nodes(self, shape: Shape) -> List<NodeId> {
   twins = @next_twins(shape)
   var deadlines = List<Size?>.filled(shape.node_count(), none), needed = List<NodeId>()
   deadlines[font.root] = 0
+  var next_starts = List<Size?>.filled(shape.node_count(), none)
+  for piece in reverse @pieces { next_starts[piece.node] = piece.start }
+
   for index, piece in @pieces {
+    next_starts[piece.node] = twins[index]
     deadline = deadlines[piece.node] else continue
     if twins[index] is some(twin) and twin <= deadline { continue }
     needed.push(piece.node)
     deadlines[piece.node] = none
     for edge in shape.edges_of(piece.node) {
       limit = piece.start + edge.width.reach
-      deadlines[edge.target] = min(deadlines[edge.target] else limit, limit)
+      node = destination(piece, edge, next_starts).node
+      deadlines[node] = min(deadlines[node] else limit, limit)
     }
   }
 

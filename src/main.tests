@@ -65,6 +65,23 @@ test "a copy is explained, and shown in the map" with scenarios {
   })
 }
 
+test "a wide link is explained, and its stub is a tag and a long offset" with scenarios {
+  with_input(describe("top 4 a b?; a 70000; b 70000"), () => {
+    expect run_command("in out --map").stdout == """
+      in the first order, 1 link overflows
+      widened: top+2 -> b would need offset 70010, so it goes through a stub at 4
+               0          4  top
+               4          6  stub(b)
+              10      70000  a
+           70010      70000  b
+      packed 3 tables into 140010 bytes
+
+      """
+    bytes = read_file_bytes("out") else panic("the file was written")
+    expect bytes[..11] == [0, 10, 0, 4, 0xff, 0xff, 0, 0x01, 0x11, 0x76, 1]
+  })
+}
+
 test "giving up names the links, writes no file and leaves an old one alone" with scenarios {
   with_input(describe("top 8 a b c d; a 70000; b 70001; c 70002; d 1"), () => {
     gave_up = CommandResult {

@@ -4,7 +4,7 @@ import ./layout { Piece, Route }
 import ./search { Fit }
 import ./shape { Shape }
 
-pub type Repair = reordered(Reordered) | copied(Copied)
+pub type Repair = reordered(Reordered) | copied(Copied) | widened(Widened)
 
 // A link that overflowed in the first order, and now reaches with no other help.
 pub data Reordered { route: Route, offset_before: Int }
@@ -13,15 +13,25 @@ pub data Reordered { route: Route, offset_before: Int }
 // would need `offset_without` to reach the next piece of the same table.
 pub data Copied { route: Route, link_count: Int, offset_without: Int }
 
+// The stub is `route.to`, and `offset_without` is how far it is to the table itself.
+pub data Widened { route: Route, offset_without: Int }
+
 // Returns the repairs in the order of the file, by the links that they're for.
 pub fn list(shape: Shape, fit: Fit) -> List<Repair> {
   routes = fit.layout.routes(shape)
   copies = find_copies(shape, fit, routes)
   offsets_before = Map.of(fit.repaired, route => ((route.from.node, route.link), route.offset()))
 
+  var stub_targets = Map<Piece, Size>()
+  for route in routes {
+    if shape.is_stub(route.from.node) { stub_targets[route.from] = route.to.start }
+  }
+
   var repairs = List<Repair>()
   for route in routes {
-    if copies.get(route.to) is some(copied) {
+    if stub_targets.get(route.to) is some(start) {
+      repairs.push(:widened(Widened { route, offset_without: start - route.from.start }))
+    } else if copies.get(route.to) is some(copied) {
       if copied.route == route { repairs.push(:copied(copied)) }
     } else if offsets_before.get((route.from.node, route.link)) is some(offset_before) {
       if not copies.has(route.from) { repairs.push(:reordered(Reordered { route, offset_before })) }
@@ -34,7 +44,8 @@ pub fn list(shape: Shape, fit: Fit) -> List<Repair> {
 fn find_copies(shape: Shape, fit: Fit, routes: [Route]) -> Map<Piece, Copied> {
   var twins = Map<Piece, Size>()
   for index, twin in fit.layout.next_twins(shape) {
-    if twin is some(start) { twins[fit.layout.pieces[index]] = start }
+    piece = fit.layout.pieces[index]
+    if twin is some(start) and not shape.is_stub(piece.node) { twins[piece] = start }
   }
 
   var copies = Map<Piece, Copied>()

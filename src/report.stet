@@ -2,12 +2,12 @@
 // there, as in `lookup+6 -> coverage`.
 import ./font { Font }
 import ./layout { Layout, Route }
-import ./repairs { Copied, Reordered, Repair }
+import ./repairs { Copied, Reordered, Repair, Widened }
 import ./search { Fit }
 import ./shape { NodeId, Shape }
 
-fn link_name(source: Font, route: Route) -> Text {
-  parent = source.tables[route.from.node]
+fn link_name(source: Font, shape: Shape, route: Route) -> Text {
+  parent = shape.contents(source, route.from.node)
   link = parent.links[route.link]
   "{parent.name}+{link.at} -> {source.tables[link.target].name}"
 }
@@ -17,16 +17,21 @@ pub fn explanation(source: Font, shape: Shape, fit: Fit) -> Text {
   if fit.repaired.is_empty() { return "the first order fits\n" }
   var text = "in the first order, {count_overflows(fit.repaired.size)}\n"
 
-  for repair in repairs.list(shape, fit) { text.add("{explain(source, repair)}\n") }
+  for repair in repairs.list(shape, fit) { text.add("{explain(source, shape, repair)}\n") }
   text
 }
 
-fn explain(source: Font, repair: Repair) -> Text {
+fn explain(source: Font, shape: Shape, repair: Repair) -> Text {
   match repair {
-    :reordered(Reordered { route, offset_before }) => "reordered: {link_name(source, route)} needed offset {offset_before}, and now has {route.offset()}"
+    :reordered(Reordered { route, offset_before }) =>
+      "reordered: {link_name(source, shape, route)} needed offset {offset_before}, "
+        + "and now has {route.offset()}"
     :copied(Copied { route, link_count, offset_without }) =>
-      "copied: {link_name(source, route)} would need offset {offset_without}, "
+      "copied: {link_name(source, shape, route)} would need offset {offset_without}, "
         + "so a copy at {route.to.start} serves {counted(link_count, "link", "links")}"
+    :widened(Widened { route, offset_without }) =>
+      "widened: {link_name(source, shape, route)} would need offset {offset_without}, "
+        + "so it goes through a stub at {route.to.start}"
   }
 }
 
@@ -42,9 +47,9 @@ pub fn map(source: Font, shape: Shape, layout: Layout) -> Text {
   twins = layout.next_twins(shape)
   var text = ""
   for index, piece in layout.pieces {
-    note = if twins[index] is none { "" } else { " (copy)" }
+    note = if twins[index] is none or shape.is_stub(piece.node) { "" } else { " (copy)" }
     text.add("{column(piece.start)} {column(shape.sizes[piece.node])}  ")
-    text.add("{source.tables[piece.node].name}{note}\n")
+    text.add("{shape.contents(source, piece.node).name}{note}\n")
   }
 
   text
@@ -59,7 +64,7 @@ pub fn giving_up(source: Font, shape: Shape, overflows: [Route]) -> Text {
     if not named.add((route.from.node, route.link)) { continue }
     excess = route.to.start - route.deadline(shape)
     lines.add(
-      "\n  {link_name(source, route)} needs offset {route.offset()}, which is {excess} too far"
+      "\n  {link_name(source, shape, route)} needs offset {route.offset()}, which is {excess} too far"
     )
   }
 

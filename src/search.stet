@@ -32,6 +32,11 @@ fn Attempt.new(shape: Shape, take layout: Layout) -> Attempt {
 
 fn Attempt.fits(self) -> Bool { @overflows.is_empty() }
 
+// How many pieces are copies of tables.
+fn Attempt.copy_count(self, shape: Shape) -> Int {
+  @layout.pieces.count(piece => not shape.is_stub(piece.node)) - shape.table_count
+}
+
 fn Attempt.keep_better(edit self, shape: Shape, order: [NodeId]) {
   other = Attempt(shape, Layout.of(shape, order).pruned(shape))
   if (other.overflows.size, other.layout.size) < (@overflows.size, @layout.size) { self = other }
@@ -42,10 +47,34 @@ fn repair(shape: Shape, first: Attempt) -> Attempt {
   best.keep_better(shape, order.by_deadline(shape))
   if best.fits() { return best }
 
-  weights = shape.weights(first.layout.pieces.map(piece => piece.node))
+  parents_first = first.layout.pieces.map(piece => piece.node)
+  weights = shape.weights(parents_first)
   best.keep_better(shape, schedule.depth_first(shape, weights, schedule.no_copies))
   if best.fits() { return best }
 
-  best.keep_better(shape, schedule.depth_first(shape, weights, max_copies))
-  best
+  // Widening too little leaves overflows or costs copies, and widening too much crowds the tables
+  // with stubs. So this tries the heaviest 0, 1, 2, 4... links, and keeps the smallest file.
+  candidates = worth_widening(shape, weights)
+  var count = 0
+  loop {
+    widened = shape.widened(candidates[..count])
+    placed = schedule.depth_first(widened, widened.weights(parents_first), max_copies)
+    best.keep_better(shape, placed)
+    if count == candidates.size or (best.fits() and best.copy_count(shape) == 0) { return best }
+    count = min(max(2 * count, 1), candidates.size)
+  }
+}
+
+// Returns the positions of the edges that may be widened, with the most behind them first. Where
+// there's no more behind a link than its stub would take, a copy does as well.
+fn worth_widening(shape: Shape, weights: [Size]) -> List<Int> {
+  var positions = List<Int>()
+  for position, edge in shape.edges {
+    if edge.stub is some(stub) and shape.sizes[stub] < weights[edge.target] {
+      positions.push(position)
+    }
+  }
+
+  positions.sort_by_int(position => -weights[shape.edges[position].target])
+  positions
 }

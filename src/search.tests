@@ -1,4 +1,4 @@
-import ./samples { names, sample }
+import ./samples { sample }
 import ./write
 
 // Returns the names of the pieces in the layout that's found. Writing it checks that it reads back.
@@ -7,7 +7,7 @@ fn packed_order(short_form: Str) -> Text {
   shape = Shape.of(source)
   found = fit(shape) catch _ { return "gave up" }
   _ = write.packed_bytes(source, shape, found.layout)
-  names(source, found.layout.pieces.map(piece => piece.node))
+  found.layout.pieces.map(piece => shape.contents(source, piece.node).name).join(" ")
 }
 
 test "a child goes straight after its parent, ahead of a large sibling of the parent" {
@@ -46,6 +46,29 @@ test "copying stops at the allowance" {
   (bytes, tables_and_links, copies) = each((18, 2, 2), (17, 2, 1), (18, 1, 1), (8, 2, 0))
   placed = schedule.depth_first(shape, shape.sizes, Allowance { bytes, tables_and_links })
   expect placed.size == 5 + copies
+}
+
+test "a link that may be widened isn't, if a new order is enough" {
+  expect packed_order("r 4 big? a?; big 70000; a 10 b?; b 10") == "r a b big"
+}
+
+test "only the links that are out of reach keep their stubs" {
+  expect packed_order("r 8 a? b? c? d?; a 40000; b 40000; c 40000; d 40000")
+    == "r stub(a) stub(b) c d b a"
+}
+
+test "a link is widened to make room for one that can't be" {
+  expect packed_order("r 6 a? b c; a 40000; b 50000; c 50000") == "r stub(a) b c a"
+}
+
+test "it takes the smaller of a stub and a copy" {
+  expect packed_order("r 4 a s?; a 40000 b; b 40000 s; s 100") == "r stub(s) a b s"
+  expect packed_order("r 4 a s?; a 40000 b; b 40000 s; s 5") == "r a s b s"
+}
+
+test "parents that are close together share a stub" {
+  expect packed_order("r 2 a; a 4 b s?; b 4 c s?; c 40000 d; d 40000 s; s 100")
+    == "r a b stub(s) c d s"
 }
 
 test "it gives up when no order can fit" {

@@ -1,27 +1,48 @@
-// A font as the search sees it: only sizes and links, in flat lists.
-import ./font { Font, Width }
+// A font as the search sees it: sizes and links, in flat lists.
+import ./font { Font, Table, TableId, Width }
 
-// A node is a table, and has the same number as in the font.
+// The first nodes are the font's tables, under the same numbers. The rest are the stubs that a
+// layout may use, one for each target and tag.
 pub type NodeId = u32
 
-pub data Edge { target: NodeId, width: Width }
+pub data Edge { target: NodeId, width: Width, stub: NodeId? = none }
 
 pub type Shape {
   pub readonly sizes: List<Size> = [],
   pub readonly edges: List<Edge> = [],  // Each node's are together, in the order of its links.
   edge_starts: List<u32> = [0],
+  pub readonly table_count: Size,
+  stubs: Frozen<List<Table>> = Frozen.of([]),
 }
 
 pub fn Shape.of(source: Font) -> Shape {
-  var shape = Shape {}
+  var shape = Shape { table_count: source.tables.size }
+  var stub_ids = Map<(TableId, List<u8>), NodeId>()
   for parent in source.tables {
     for link in parent.links {
-      shape.edges.push(Edge { target: link.target, width: link.width })
+      var edge = Edge { target: link.target, width: link.width }
+      if link.tag is some(tag) {
+        unused_id = NodeId(shape.table_count + stub_ids.size)
+        edge.stub = stub_ids.get_or_insert((link.target, tag), unused_id)
+      }
+
+      shape.edges.push(edge)
     }
 
     shape.end_node(parent.size)
   }
 
+  var stubs = List<Table>()
+  for (target, tag), _ in stub_ids {
+    var stub = Table { name: "stub({source.tables[target].name})" }
+    stub.add_bytes(tag)
+    stub.add_link(:long, target)
+    shape.edges.push(Edge { target, width: :long })
+    shape.end_node(stub.size)
+    stubs.push(stub)
+  }
+
+  shape.stubs = Frozen.of(stubs)
   shape
 }
 
@@ -36,10 +57,32 @@ pub fn Shape.edges_of(self, node: NodeId) -> [Edge] {
   @edges[@edge_starts[node]..@edge_starts[node + 1]]
 }
 
-// Returns how many edges lead to each node.
+pub fn Shape.is_stub(self, node: NodeId) -> Bool { node >= @table_count }
+
+pub fn Shape.contents(self, source: Font, node: NodeId) -> read Table {
+  if @is_stub(node) { @stubs[node - @table_count] } else { source.tables[node] }
+}
+
+// Returns the shape in which the edges at these positions lead to their stubs.
+pub fn Shape.widened(self, positions: [Int]) -> Shape {
+  var shape = copy self
+  for position in positions {
+    edit edge = shape.edges[position]
+    edge.target = edge.stub else panic("only a link that has a tag is widened")
+  }
+
+  shape
+}
+
+// Returns how many edges lead to each node, leaving out those of stubs that aren't in use.
 pub fn Shape.parent_counts(self) -> List<u32> {
   var counts = List.filled(@node_count(), u32(0))
-  for edge in @edges { counts[edge.target] += 1 }
+  for index in 0..@node_count() {
+    node = NodeId(index)
+    if @is_stub(node) and counts[node] == 0 { continue }
+    for edge in @edges_of(node) { counts[edge.target] += 1 }
+  }
+
   counts
 }
 

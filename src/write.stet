@@ -9,7 +9,9 @@ pub fn packed_bytes(source: Font, shape: Shape, layout: Layout) -> List<u8> {
   claim verify.holds(source, result, font.root, 0)
 
   file = assemble(source, shape, layout)
-  placements = layout.pieces.map(piece => Placement { id: piece.node, start: piece.start })
+  placements = layout.pieces
+    .filter(piece => not shape.is_stub(piece.node))
+    .map(piece => Placement { id: piece.node, start: piece.start })
   if not verify.is_faithful(source, file, placements) { panic("the packed bytes don't read back") }
   file
 }
@@ -17,13 +19,13 @@ pub fn packed_bytes(source: Font, shape: Shape, layout: Layout) -> List<u8> {
 fn assemble(source: Font, shape: Shape, layout: Layout) -> List<u8> {
   var file = List.filled(layout.size, u8(0))
   for piece in layout.pieces {
-    for run in source.tables[piece.node].runs {
+    for run in shape.contents(source, piece.node).runs {
       file[piece.start + run.at..][..run.bytes.size].copy_from(run.bytes)
     }
   }
 
   layout.for_each_route(shape, route => {
-    link = source.tables[route.from.node].links[route.link]
+    link = shape.contents(source, route.from.node).links[route.link]
     match link.width {
       :short => file.store_be16(route.from.start + link.at, u16(route.offset()))
       :long => file.store_be32(route.from.start + link.at, u32(route.offset()))

@@ -10,8 +10,11 @@ pub fn by_distance(shape: Shape) -> List<NodeId> {
 }
 
 // Takes next whichever table has to end soonest, if it's to start within reach of its first parent.
-pub fn by_deadline(shape: Shape) -> List<NodeId> {
-  by_rank(shape, (_, start, edge) => start + edge.width.reach + shape.sizes[edge.target])
+// Each table is treated as if that were later by its delay, which may be negative.
+pub fn by_deadline(shape: Shape, delays: [Int]) -> List<NodeId> {
+  by_rank(shape, (_, start, edge) => {
+    start + edge.width.reach + shape.sizes[edge.target] + delays[edge.target]
+  })
 }
 
 data Ranked { rank: Int, node: NodeId }

@@ -119,6 +119,7 @@ fn first_flaw(tables: [Table]) -> (Int, Text)? {
     return (first, "offsets can't all point forward in the cycle {path}")
   }
 
+  // allow(slow-guard): the list that's checked has one item.
   if links.reached([font.root]).find(false) is some(id) {
     return (id, "the root, {tables[font.root].name}, doesn't lead to {tables[id].name}")
   }

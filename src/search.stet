@@ -7,6 +7,11 @@ import ./shape { NodeId, Shape }
 // An attempt stops copying here, long before it would fill a machine's memory.
 const max_copies = Allowance { bytes: 1 << 32, tables_and_links: 10_000_000 }
 
+// Reordering takes up to this many rounds, and fewer if they'd visit more tables and links than
+// this.
+const max_rounds = 200
+const max_visits = 4_000_000
+
 // `overflows` are those of the best layout that was found.
 pub data GaveUp { overflows: List<Route> }
 
@@ -44,7 +49,7 @@ fn Attempt.keep_better(edit self, shape: Shape, order: [NodeId]) {
 
 fn repair(shape: Shape, first: Attempt) -> Attempt {
   var best = first
-  best.keep_better(shape, order.by_deadline(shape))
+  best.keep_better(shape, nudged_order(shape))
   if best.fits() { return best }
 
   parents_first = first.layout.pieces.map(piece => piece.node)
@@ -63,6 +68,27 @@ fn repair(shape: Shape, first: Attempt) -> Attempt {
     if count == candidates.size or (best.fits() and best.copy_count(shape) == 0) { return best }
     count = min(max(2 * count, 1), candidates.size)
   }
+}
+
+// Orders the tables by deadline, over and over. After each round, the two ends of every link that
+// overflowed are nudged toward each other. Returns the order that had the fewest overflows.
+fn nudged_order(shape: Shape) -> List<NodeId> {
+  var delays = List.filled(shape.node_count(), 0)
+  var best = List<NodeId>(), fewest = Int.max_value()
+  for _ in 0..min(max_rounds, max_visits.ceil_div(shape.node_count() + shape.edges.size)) {
+    placed = order.by_deadline(shape, delays)
+    overflows = Layout.of(shape, placed).overflows(shape)
+    if overflows.is_empty() { return placed }
+    if overflows.size < fewest { (best, fewest) = (placed, overflows.size) }
+    for route in overflows {
+      // Larger steps overshoot, and without the constant a near miss would hardly move.
+      step = (route.to.start - route.deadline(shape)) / 4 + 1500
+      delays[route.from.node] += step
+      delays[route.to.node] -= step
+    }
+  }
+
+  best
 }
 
 // Returns the positions of the edges that may be widened, with the most behind them first. Where

@@ -1,5 +1,7 @@
-import ./samples { sample }
+import random
+import ./samples { names, sample }
 import ./write
+import ./font
 
 // Returns the names of the pieces in the layout that's found. Writing it checks that it reads back.
 fn packed_order(short_form: Str) -> Text {
@@ -19,10 +21,14 @@ test "a large table waits behind the small ones that are deeper" {
 }
 
 test "going depth first stops in time for the siblings" {
-  expect packed_order(
+  source = sample(
     "r 6 a b c; a 4 a1 a2; b 4 b1 b2; c 4 c1 c2; "
       + "a1 20000; a2 20000; b1 20000; b2 20000; c1 20000; c2 20000"
-  ) == "r a a1 a2 b b1 c c1 c2 b2"
+  )
+
+  shape = Shape.of(source)
+  placed = schedule.depth_first(shape, shape.weights(order.by_distance(shape)), schedule.no_copies)
+  expect names(source, placed) == "r a a1 a2 b b1 c c1 c2 b2"
 }
 
 test "what's behind each long offset stays together" {
@@ -73,4 +79,35 @@ test "parents that are close together share a stub" {
 
 test "it gives up when no order can fit" {
   expect packed_order("r 4 a b; a 65532; b 65532") == "gave up"
+}
+
+// Makes a font that's known to fit in some order, though only just: each table gets its parents
+// from anywhere in the 64 KB before it. The tables are then listed in another order.
+fn tight_font(seed: Int, table_count: Size) -> font.Font {
+  var rng = random.new(seed), starts: List<Int> = [0]
+  for i in 0..table_count {
+    starts.push(starts[i] + 200 + rng.below(rng.between(1, 12_000)))
+  }
+
+  var links = List<Text>.filled(table_count, "")
+  for child in 1..table_count {
+    first_in_reach = starts.partition_point(start => starts[child] - start > 65535)
+    for _ in 0..(if rng.chance(0.2) { 2 } else { 1 }) {
+      links[first_in_reach + rng.below(child - first_in_reach)].add(" t{child}")
+    }
+  }
+
+  var entries = List.filled_by(table_count, i => "t{i} {starts[i + 1] - starts[i]}{links[i]}")
+  rng.shuffle(edit entries[1..])
+  sample(entries.join(";"))
+}
+
+// This is a floor on the heuristic's quality. Without nudging, it fits none of them.
+test "most tight fonts of a hundred tables are fitted by reordering alone" {
+  fitted = List.filled_by(20, i => i).count(seed => {
+    found = fit(Shape.of(tight_font(seed, 100))) catch _ { return false }
+    found.layout.pieces.size == 100
+  })
+
+  expect fitted >= 17
 }

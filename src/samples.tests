@@ -1,4 +1,5 @@
 // Fonts for the tests of other modules.
+import random
 import ./font { Font }
 import ./parse
 import ./shape { NodeId }
@@ -28,4 +29,25 @@ pub fn sample(short_form: Str) -> Font { parse.parse(describe(short_form)) }
 
 pub fn names(source: Font, order: [NodeId]) -> Text {
   order.map(node => source.tables[node].name).join(" ")
+}
+
+// Returns the short form of a font with shared tables and all kinds of link. Its tables are large
+// enough that it may fit at once, need any of the repairs, or be hopeless.
+pub fn random_font(seed: Int, max_tables: Int) -> Text {
+  var rng = random.new(seed)
+  count = 3 + rng.below(max_tables - 2)
+  var links = List.filled_by(count, _ => List<Text>())
+  for child in 1..count {
+    for _ in 0..1 + rng.below(3) {
+      kind = ["", "", "", "", "?", "?", "="][rng.below(7)]
+      links[rng.below(child)].push("t{child}{kind}")
+    }
+  }
+
+  List
+    .filled_by(count, i => {
+      limit = [8, 20_000, 40_000, 66_000][rng.below(4)]
+      "t{i} {4 * links[i].size + 1 + rng.below(limit)} {links[i].join(" ")}"
+    })
+    .join(";")
 }

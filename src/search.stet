@@ -1,4 +1,5 @@
 // Looks for a layout in which every link reaches.
+import ./exhaustive
 import ./layout { Layout, Route }
 import ./order
 import ./schedule { Allowance }
@@ -47,25 +48,44 @@ fn Attempt.keep_better(edit self, shape: Shape, order: [NodeId]) {
   if (other.overflows.size, other.layout.size) < (@overflows.size, @layout.size) { self = other }
 }
 
+// Tries new orders first, and only copies or widens if none of those fits.
 fn repair(shape: Shape, first: Attempt) -> Attempt {
   var best = first
   best.keep_better(shape, nudged_order(shape))
   if best.fits() { return best }
 
   parents_first = first.layout.pieces.map(piece => piece.node)
-  weights = shape.weights(parents_first)
-  best.keep_better(shape, schedule.depth_first(shape, weights, schedule.no_copies))
+  best.keep_better(
+    shape,
+    schedule.depth_first(shape, shape.weights(parents_first), schedule.no_copies),
+  )
   if best.fits() { return best }
 
-  // Widening too little leaves overflows or costs copies, and widening too much crowds the tables
-  // with stubs. So this tries the heaviest 0, 1, 2, 4... links, and keeps the smallest file.
-  candidates = worth_widening(shape, weights)
+  best.try_exhaustively(shape, parents_first, max_extras: 0)
+  if best.fits() { return best }
+
+  best.try_copying_and_widening(shape, parents_first)
+  if best.fits() { return best }
+
+  best.try_exhaustively(shape, parents_first, max_extras: shape.edges.size)
+  best
+}
+
+fn Attempt.try_exhaustively(edit self, shape: Shape, parents_first: [NodeId], max_extras: Size) {
+  if exhaustive.find_order(shape, parents_first, max_extras) is some(placed) {
+    @keep_better(shape, placed)
+  }
+}
+
+// Widening too little leaves overflows or costs copies, and widening too much crowds the tables
+// with stubs. So this tries the heaviest 0, 1, 2, 4... links, and keeps the smallest file.
+fn Attempt.try_copying_and_widening(edit self, shape: Shape, parents_first: [NodeId]) {
+  candidates = worth_widening(shape, shape.weights(parents_first))
   var count = 0
   loop {
     widened = shape.widened(candidates[..count])
-    placed = schedule.depth_first(widened, widened.weights(parents_first), max_copies)
-    best.keep_better(shape, placed)
-    if count == candidates.size or (best.fits() and best.copy_count(shape) == 0) { return best }
+    @keep_better(shape, schedule.depth_first(widened, widened.weights(parents_first), max_copies))
+    if count == candidates.size or (@fits() and @copy_count(shape) == 0) { return }
     count = min(max(2 * count, 1), candidates.size)
   }
 }

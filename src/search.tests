@@ -1,5 +1,5 @@
 import random
-import ./samples { names, sample }
+import ./samples { names, random_font, sample }
 import ./write
 import ./font
 
@@ -110,4 +110,34 @@ test "most tight fonts of a hundred tables are fitted by reordering alone" {
   })
 
   expect fitted >= 17
+}
+
+// Whether some order of the tables, each placed once, has every link point forward and reach.
+fn has_fitting_order(tables: [font.Table], starts: [Int?], position: Int) -> Bool {
+  if starts.all(start => start is not none) { return true }
+  for id, next in tables {
+    if starts[id] is not none { continue }
+    can_go_here = List.filled_by(tables.size, i => i).all(parent => {
+      tables[parent].links.all(link => {
+        link.target != id
+          or (starts[parent] is some(from) and (link.width is :long or position - from <= 65535))
+      })
+    })
+
+    var with_next = copy starts
+    with_next[id] = position
+    if can_go_here and has_fitting_order(tables, with_next, position + next.size) { return true }
+  }
+
+  false
+}
+
+test "a small font gets no copy or stub exactly when some order fits" (seed: u32) {
+  source = sample(random_font(seed, max_tables: 9))
+  is_only_reordered = (fit(Shape.of(source)).layout.pieces.size == source.tables.size) catch _ {
+    false
+  }
+
+  expect is_only_reordered
+    == has_fitting_order(source.tables, List.filled(source.tables.size, none), 0)
 }

@@ -1,0 +1,75 @@
+// Tries every layout of a small font, so that an example that's made by hand doesn't get a repair
+// that it didn't need just because a heuristic missed something.
+import ./font
+import ./shape { Edge, NodeId, Shape }
+
+const max_tables = 32
+const max_edges = 200  // A hundred links, and the edges of their stubs.
+
+// Ten tables have 986,409 beginnings of orders, so with no extras this is enough to try them all.
+const max_steps = 1_000_000
+
+// Returns an order that fits, with as few copies and stubs as there can be, and at most
+// `max_extras` of them. Returns none if there's no such order, or finding one would take too long.
+// `parents_first` has each table once, after its parents.
+pub fn find_order(shape: Shape, parents_first: [NodeId], max_extras: Size) -> List<NodeId>? {
+  if shape.table_count > max_tables or shape.edges.size > max_edges { return none }
+  var below = List.filled(shape.table_count, u32(0))
+  for node in reverse parents_first {
+    for edge in shape.edges_of(node) { below[node] |= bit(edge.target) | below[edge.target] }
+  }
+
+  var search = Search { shape, below }
+  for extras in 0..=max_extras {
+    if search.place(font.root, 0, [], extras) { return take search.order }
+  }
+
+  none
+}
+
+fn bit(table_id: NodeId) -> u32 { u32(1) << table_id }
+
+// A link whose table is placed, but whose target isn't yet.
+data Waiting { edge: Edge, deadline: Size }
+
+type Search {
+  shape: read Shape,
+  below: List<u32>,  // For each table, a bit for every table that it leads to.
+  order: List<NodeId> = [],
+  steps_left: Int = max_steps,
+}
+
+// Puts the node at `start`, and returns whether the layout can be finished from there.
+fn Search.place(edit self, node: NodeId, start: Size, waiting: [Waiting], extras: Size) -> Bool {
+  if @steps_left == 0 { return false }
+  @steps_left -= 1
+
+  var left = waiting.filter(link => link.edge.target != node and link.edge.stub != node)
+  for edge in @shape.edges_of(node) {
+    left.push(Waiting { edge, deadline: start + edge.width.reach })
+  }
+
+  end = start + @shape.sizes[node]
+  if left.any(link => link.deadline < end) { return false }
+
+  @order.push(node)
+  if left.is_empty() or @place_any(end, left, extras) { return true }
+  @order.pop()
+  false
+}
+
+fn Search.place_any(edit self, start: Size, waiting: [Waiting], extras: Size) -> Bool {
+  var choices = List<NodeId>(), needed_later = u32(0)
+  for link in waiting {
+    choices.push_unique(link.edge.target)
+    if extras > 0 and link.edge.stub is some(stub) { choices.push_unique(stub) }
+    needed_later |= @below[link.edge.target]
+  }
+
+  for node in choices {
+    cost = Int(@shape.is_stub(node) or needed_later & bit(node) != 0)
+    if cost <= extras and @place(node, start, waiting, extras - cost) { return true }
+  }
+
+  false
+}

@@ -84,6 +84,20 @@ pub fn Layout.next_twins(self, shape: Shape) -> List<Size?> {
   twins
 }
 
+// Returns a shape that has a node for each piece, so that copies and stubs can be moved like
+// tables.
+pub fn Layout.as_shape(self, shape: Shape) -> Shape {
+  var ids = Map<Piece, NodeId>(), edges = List.filled(@pieces.size, List<Edge>())
+  for index, piece in @pieces { ids[piece] = NodeId(index) }
+  @for_each_route(shape, route => {
+    from = ids.get(route.from) else panic("a route starts at a piece")
+    target = ids.get(route.to) else panic("a route ends at a piece")
+    edges[from].push(Edge { target, width: shape.edges_of(route.from.node)[route.link].width })
+  })
+
+  Shape.of_nodes(@pieces.map(piece => shape.sizes[piece.node]), edges)
+}
+
 // Removes each piece that no link needs. That only brings the others closer together, so what fit
 // still fits, and more pieces may turn out to be spare.
 pub fn Layout.pruned(take self, shape: Shape) -> Layout {

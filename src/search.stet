@@ -55,16 +55,18 @@ fn repair(shape: Shape, first: Attempt) -> Attempt {
   if best.fits() { return best }
 
   parents_first = first.layout.pieces.map(piece => piece.node)
-  best.keep_better(
-    shape,
-    schedule.depth_first(shape, shape.weights(parents_first), schedule.no_copies),
-  )
+  weights = shape.weights(parents_first)
+  best.keep_better(shape, schedule.depth_first(shape, weights, schedule.no_copies))
   if best.fits() { return best }
 
   best.try_exhaustively(shape, parents_first, max_extras: 0)
   if best.fits() { return best }
 
-  best.try_copying_and_widening(shape, parents_first)
+  candidates = worth_widening(shape, weights)
+  best.try_copying_and_widening(shape, parents_first, candidates)
+  if best.fits() { return best }
+
+  best.try_nudging_repairs(shape, parents_first, candidates)
   if best.fits() { return best }
 
   best.try_exhaustively(shape, parents_first, max_extras: shape.edges.size)
@@ -79,8 +81,12 @@ fn Attempt.try_exhaustively(edit self, shape: Shape, parents_first: [NodeId], ma
 
 // Widening too little leaves overflows or costs copies, and widening too much crowds the tables
 // with stubs. So this tries the heaviest 0, 1, 2, 4... links, and keeps the smallest file.
-fn Attempt.try_copying_and_widening(edit self, shape: Shape, parents_first: [NodeId]) {
-  candidates = worth_widening(shape, shape.weights(parents_first))
+fn Attempt.try_copying_and_widening(
+  edit self,
+  shape: Shape,
+  parents_first: [NodeId],
+  candidates: [Int],
+) {
   var count = 0
   loop {
     widened = shape.widened(candidates[..count])
@@ -88,6 +94,22 @@ fn Attempt.try_copying_and_widening(edit self, shape: Shape, parents_first: [Nod
     if count == candidates.size or (@fits() and @copy_count(shape) == 0) { return }
     count = min(max(2 * count, 1), candidates.size)
   }
+}
+
+// One part of a font may need stubs or copies, while another only fits after nudging.
+fn Attempt.try_nudging_repairs(
+  edit self,
+  shape: Shape,
+  parents_first: [NodeId],
+  candidates: [Int],
+) {
+  widened = shape.widened(candidates)
+  if not candidates.is_empty() { @keep_better(shape, nudged_order(widened)) }
+
+  placed = schedule.depth_first(widened, widened.weights(parents_first), max_copies)
+  with_copies = Layout.of(widened, placed).pruned(widened)
+  nudged = nudged_order(with_copies.as_shape(widened))
+  @keep_better(shape, nudged.map(index => with_copies.pieces[index].node))
 }
 
 // Orders the tables by deadline, over and over. After each round, the two ends of every link that

@@ -83,7 +83,7 @@ test "it gives up when no order can fit" {
 
 // Makes a font that's known to fit in some order, though only just: each table gets its parents
 // from anywhere in the 64 KB before it. The tables are then listed in another order.
-fn tight_font(seed: Int, table_count: Size) -> font.Font {
+fn tight_font(seed: Int, table_count: Size) -> Text {
   var rng = random.new(seed), starts: List<Int> = [0]
   for i in 0..table_count {
     starts.push(starts[i] + 200 + rng.below(rng.between(1, 12_000)))
@@ -99,17 +99,27 @@ fn tight_font(seed: Int, table_count: Size) -> font.Font {
 
   var entries = List.filled_by(table_count, i => "t{i} {starts[i + 1] - starts[i]}{links[i]}")
   rng.shuffle(edit entries[1..])
-  sample(entries.join(";"))
+  entries.join(";")
 }
 
 // This is a floor on the heuristic's quality. Without nudging, it fits none of them.
 test "most tight fonts of a hundred tables are fitted by reordering alone" {
   fitted = List.filled_by(20, i => i).count(seed => {
-    found = fit(Shape.of(tight_font(seed, 100))) catch _ { return false }
+    found = fit(Shape.of(sample(tight_font(seed, 100)))) catch _ { return false }
     found.layout.pieces.size == 100
   })
 
   expect fitted >= 17
+}
+
+test "a tight font is still fitted when another part of it needs a stub or a copy" {
+  other_part =
+    each("top 8 t0= a? b?; a 70000; b 70000; ", "top 12 t0= a= b=; a 60000 s; b 60000 s; s 1; ")
+
+  fitted = List
+    .filled_by(20, i => i)
+    .count(seed => packed_order(other_part + tight_font(seed, 40)) != "gave up")
+  expect fitted == 20
 }
 
 // Whether some order of the tables, each placed once, has every link point forward and reach.

@@ -46,6 +46,17 @@ pub fn Shape.of(source: Font) -> Shape {
   shape
 }
 
+// A shape with no stubs. `edges` has a list for each node.
+pub fn Shape.of_nodes(sizes: [Size], edges: [List<Edge>]) -> Shape {
+  var shape = Shape { table_count: sizes.size }
+  for node, size in sizes {
+    shape.edges.extend(edges[node])
+    shape.end_node(size)
+  }
+
+  shape
+}
+
 fn Shape.end_node(edit self, size: Size) {
   @sizes.push(size)
   @edge_starts.push(u32(@edges.size))

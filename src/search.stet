@@ -22,10 +22,19 @@ pub data Fit { layout: Layout, repaired: List<Route> }
 pub fn first_layout(shape: Shape) -> Layout { Layout.of(shape, order.by_distance(shape)) }
 
 pub fn fit(shape: Shape) -> Fit fails GaveUp {
+  // If the first order fits, it's the answer.
+  claim if first_layout(shape).overflows(shape).is_empty() {
+    succeeds and result.layout == first_layout(shape) and result.repaired.is_empty()
+  }
+
+  // No link overflows in an answer, and giving up always names at least one that does.
+  claim if succeeds { result.layout.overflows(shape).is_empty() }
+  claim if fails GaveUp { overflows } { not overflows.is_empty() }
+
   first = Attempt(shape, first_layout(shape))
   if first.fits() { return Fit { layout: first.layout, repaired: [] } }
 
-  best = repair(shape, first)
+  best = Attempt(shape, repair(shape, first))
   if not best.fits() { fail GaveUp { overflows: best.overflows } }
   Fit { layout: best.layout, repaired: first.overflows }
 }
@@ -49,28 +58,28 @@ fn Attempt.keep_better(edit self, shape: Shape, order: [NodeId]) {
 }
 
 // Tries new orders first, and only copies or widens if none of those fits.
-fn repair(shape: Shape, first: Attempt) -> Attempt {
+fn repair(shape: Shape, first: Attempt) -> Layout {
   var best = first
   best.keep_better(shape, nudged_order(shape))
-  if best.fits() { return best }
+  if best.fits() { return best.layout }
 
   parents_first = first.layout.pieces.map(piece => piece.node)
   weights = shape.weights(parents_first)
   best.keep_better(shape, schedule.depth_first(shape, weights, schedule.no_copies))
-  if best.fits() { return best }
+  if best.fits() { return best.layout }
 
   best.try_exhaustively(shape, parents_first, max_extras: 0)
-  if best.fits() { return best }
+  if best.fits() { return best.layout }
 
   candidates = worth_widening(shape, weights)
   best.try_copying_and_widening(shape, parents_first, candidates)
-  if best.fits() { return best }
+  if best.fits() { return best.layout }
 
   best.try_nudging_repairs(shape, parents_first, candidates)
-  if best.fits() { return best }
+  if best.fits() { return best.layout }
 
   best.try_exhaustively(shape, parents_first, max_extras: shape.edges.size)
-  best
+  best.layout
 }
 
 fn Attempt.try_exhaustively(edit self, shape: Shape, parents_first: [NodeId], max_extras: Size) {

@@ -47,14 +47,12 @@ fn Attempt.new(shape: Shape, take layout: Layout) -> Attempt {
 
 fn Attempt.fits(self) -> Bool { @overflows.is_empty() }
 
-// How many pieces are copies of tables.
-fn Attempt.copy_count(self, shape: Shape) -> Int {
-  @layout.pieces.count(piece => not shape.is_stub(piece.node)) - shape.table_count
-}
-
-fn Attempt.keep_better(edit self, shape: Shape, order: [NodeId]) {
+// Returns whether the order fits, even if it's no better.
+fn Attempt.keep_better(edit self, shape: Shape, order: [NodeId]) -> ignorable Bool {
   other = Attempt(shape, Layout.of(shape, order).pruned(shape))
+  fits = other.fits()
   if (other.overflows.size, other.layout.size) < (@overflows.size, @layout.size) { self = other }
+  fits
 }
 
 // Tries new orders first, and only copies or widens if none of those fits.
@@ -89,19 +87,21 @@ fn Attempt.try_exhaustively(edit self, shape: Shape, parents_first: [NodeId], ma
 }
 
 // Widening too little leaves overflows or costs copies, and widening too much crowds the tables
-// with stubs. So this tries the heaviest 0, 1, 2, 4... links, and keeps the smallest file.
+// with stubs. So this widens all the candidates, then the heavier half, and so on down to none, and
+// keeps the smallest file. Once too few are widened, fewer seldom help, so it stops there.
 fn Attempt.try_copying_and_widening(
   edit self,
   shape: Shape,
   parents_first: [NodeId],
   candidates: [Int],
 ) {
-  var count = 0
+  var count = candidates.size
   loop {
     widened = shape.widened(candidates[..count])
-    @keep_better(shape, schedule.depth_first(widened, widened.weights(parents_first), max_copies))
-    if count == candidates.size or (@fits() and @copy_count(shape) == 0) { return }
-    count = min(max(2 * count, 1), candidates.size)
+    placed = schedule.depth_first(widened, widened.weights(parents_first), max_copies)
+    is_enough = @keep_better(shape, placed)
+    if count == 0 or (@fits() and not is_enough) { return }
+    count /= 2
   }
 }
 

@@ -60,7 +60,7 @@ test "a link that may be widened isn't, if a new order is enough" {
 
 test "only the links that are out of reach keep their stubs" {
   expect packed_order("r 8 a? b? c? d?; a 40000; b 40000; c 40000; d 40000")
-    == "r stub(a) stub(b) c d b a"
+    == "r stub(a) stub(b) d c b a"
 }
 
 test "a link is widened to make room for one that can't be" {

@@ -15,3 +15,12 @@
 4. A link is only widened where I permitted it.
 5. If the search gives up, it names the links that overflow, and writes no file.
 6. Every copy and every wide link in the file is explained.
+
+## Other rules
+- Tables with the same contents aren't merged. They're shared only where links name the same table.
+- Of several pieces of one table, the last counts as the original, and the others as its copies.
+- Links with the same target and tag may share a stub.
+- A table may be empty, and then an offset to it can equal the size of the file.
+- A name is any word that has no `#` or control character.
+- A file that's already at the output path is replaced whole, or left alone if the search gives up.
+  The output can't be the input file.

@@ -1,3 +1,93 @@
 # fit-offsets
 
-Packs a graph of binary tables so that their 16-bit forward offsets all reach.
+Packs a graph of binary tables into one file, so that all their 16-bit forward offsets reach. It
+tries a distance-guided order first. If links overflow, it reorders the tables, copies shared ones,
+or sends the links that permit it through a long offset, and it explains each repair.
+
+    stet build -o tmp/fit-offsets
+    tmp/fit-offsets examples/kerning.txt tmp/kerning.bin --map
+
+That prints the repairs, and with `--map` the start and size of everything in the file.
+`lookup+2 -> latin` is the link whose field is 2 bytes into the table `lookup`.
+
+    in the first order, 3 links overflow
+    widened: lookup+2 -> latin would need offset 80034, so it goes through a stub at 18
+    reordered: lookup+6 -> cyrillic needed offset 70016, and now has 14
+    copied: cyrillic+2 -> coverage would need offset 80014, so a copy at 50028 serves 1 link
+    copied: greek+2 -> coverage would need offset 70014, so a copy at 80038 serves 1 link
+    reordered: latin+2 -> coverage needed offset 90008, and now has 40004
+             0         10  header
+            10          8  lookup
+            18          6  stub(latin)
+            24      50004  cyrillic
+         50028          6  coverage (copy)
+         50034      30004  greek
+         80038          6  coverage (copy)
+         80044      40004  latin
+        120048          6  coverage
+        120054          4  names
+    packed 7 tables into 120058 bytes
+
+An input of `-` is standard input. With no link permitted to widen, the same font can't be packed:
+
+    $ sed 's/ wide ffff//' examples/kerning.txt | tmp/fit-offsets - tmp/narrow.bin
+    fit-offsets: gave up, and wrote no file. In the best layout found, 1 link overflows:
+      lookup+6 -> cyrillic needs offset 70028, which is 4493 too far
+
+It exits with 0 if it wrote the file, 1 if it gave up, 2 for bad input or arguments, and 3 if it
+couldn't write its output.
+
+## The input
+Each line starts a table or adds a field to the end of it, and `#` begins a comment.
+
+| Line | Meaning |
+|-|-|
+| `table NAME` | Starts a table. The first is the root, and goes at the start of the file. |
+| `bytes 0001 ab` | These bytes, in hex. |
+| `fill 40000 ab` | One byte, repeated. |
+| `offset16 NAME` | A 16-bit offset to a table. |
+| `offset16 NAME wide TAG` | The same, but it may be widened. TAG is bytes in hex. |
+| `offset32 NAME` | A 32-bit offset to a table. |
+
+An offset is unsigned and big-endian, and counts from the start of the table that holds it. The root
+has to lead to every table, there can be no cycle, and the tables may add up to 4 GiB.
+
+A widened link keeps its 16-bit field, which points to a *stub*: the tag, and then a 32-bit offset
+from the stub to the table. A reader knows a stub by its tag, so the table has to begin with fixed
+bytes that differ from the tag.
+
+## The search
+It stops at the first of these that fits. The same input always gives the same file.
+
+1. **The first order.** Of the tables whose parents are all placed, the one nearest the root goes
+   next, or in a tie the one that's first in the input. A link's length is the largest offset that
+   its field holds, plus its target's size.
+2. **Other orders.** It orders by deadline, and nudges the ends of each overflowing link together.
+   Then it goes depth first, as far as the deadlines allow. With up to 10 tables and 100 links, it
+   tries every order.
+3. **Copies and wide links.** It goes depth first again, and copies a shared table just before a
+   parent would lose reach of it. It tries widening all the permitted links, then the heavier half,
+   and so on, and keeps the smallest file. Any copy or stub that the layout can do without is dropped.
+4. **Last resorts.** It nudges a layout that has copies and stubs, and for a small font it tries up
+   to a million steps of an exhaustive search.
+
+The problem is NP-hard, so it can give up on a font that has a packing, or make more repairs than the
+fewest. An attempt also stops copying after 4 GiB, or ten million tables and links. A font of 28,000
+tables (3 MB) takes about 0.2 s, and one of 790,000 (97 MB) about 4 s and 700 MB of memory.
+
+## What's proved, and what's tested
+**Checked on every run, by a check that's proved.** Before a file is saved, it's read back. It's
+proved that no other file is ever written, and that if the check passes, a reader who starts at the
+root and follows any offsets only goes forward, finds exactly the tables that were described, and
+only goes through a stub where that was permitted. Parsing the description is only tested.
+
+**Proved.**
+- If the search finds no overflow in the first order, it returns that layout unchanged. That the
+  first order has each table once, and that overflows are found correctly, is only tested.
+- If the search gives up, it has at least one link to name, and no file is written. The message is
+  only tested.
+
+**Only tested.** On random fonts, a separate reader finds that the file has no spare bytes, that each
+copy and stub is needed where it stands, and that the report lists exactly the repairs in the file.
+Small fonts are compared with a search of every order. Other tests cover how often tight fonts are
+fitted, fonts of up to 200,000 tables, and that a crash or a full disk leaves no partial file.

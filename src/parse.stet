@@ -19,6 +19,10 @@ pub fn parse(input: [u8]) -> Font fails InvalidInput {
   for_each_line(input, (line_number, words) => {
     if words[0] != "table" { return }
     [_, name] = words else fail Mistake { message: "expected `table NAME`" }
+    if name.chars.any(c => c.is_unsafe_to_print()) {
+      fail Mistake { message: "a table's name can't have control characters" }
+    }
+
     if declared.get(name) is some(first) {
       fail Mistake { message: "table {name} is already on line {first.line_number}" }
     }

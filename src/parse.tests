@@ -44,6 +44,7 @@ test "a mistake in a line is reported with its number" {
   expect refusal("# nothing") == "1: there are no tables"
   expect refusal("\nbytes 00") == "2: expected `table NAME`"
   expect refusal("table a b") == "1: expected `table NAME`"
+  expect refusal("table a\u{1b}[2J") == "1: a table's name can't have control characters"
   expect refusal("table a\ntable a") == "2: table a is already on line 1"
   expect refusal("table a\nbyte 00") == "2: expected table, bytes, fill, offset16 or offset32"
   expect refusal("table a\nbytes") == "2: expected `bytes HEX...`"

@@ -53,6 +53,7 @@ pub fn is_faithful(source: Font, file: [u8], placements: [Placement]) -> Bool {
   // Offsets point forward, so going backward checks each table's children before it.
   var checked = Set<Placement>()
   for placement in reverse placements {
+    // This is why one lookup can stand for reading all that's below a child.
     invariant every each in checked { holds(source, file, each.id, each.start) }
 
     if not is_in_place(source, file, placement, checked) { return false }

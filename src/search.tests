@@ -77,6 +77,11 @@ test "parents that are close together share a stub" {
     == "r a b stub(s) c d s"
 }
 
+test "an empty table is placed and copied like any other" {
+  expect packed_order("r 4 a e; a 40000 b; b 40000 e; e 0") == "r a e b e"
+  expect packed_order("r 0") == "r"
+}
+
 test "it gives up when no order can fit" {
   expect packed_order("r 4 a b; a 65532; b 65532") == "gave up"
 }

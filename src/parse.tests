@@ -1,4 +1,5 @@
 import ./font { Link, Run }
+import ./sketches { description, random_sketches }
 
 const every_field = """
   table head  # the root
@@ -29,6 +30,34 @@ test "each kind of field" {
 
   leaf = Table { name: "leaf", size: 2, runs: [Run { at: 0, bytes: [0xff, 1] }] }
   expect parse(every_field).tables == [head, leaf, Table { name: "empty" }]
+}
+
+test "a random font is read as it was written" (seed: u32) {
+  written = random_sketches(seed, max_tables: 30)
+  tables = parse(description(written)).tables
+  expect tables.size == written.size
+  for id, sketch in written {
+    // The table's bytes, with zeros in its offset fields.
+    var expected = List<u8>(), links = List<Link>()
+    for field in sketch.fields {
+      match field {
+        :bytes(bytes) => expected.extend(bytes)
+        :fill(count, byte) => expected.grow_by(count, byte)
+        :offset16(target, tag) => {
+          links.push(Link { at: expected.size, width: :short, target: TableId(target), tag })
+          expected.grow_by(2, 0)
+        }
+        :offset32(target) => {
+          links.push(Link { at: expected.size, width: :long, target: TableId(target) })
+          expected.grow_by(4, 0)
+        }
+      }
+    }
+
+    var found = List.filled(tables[id].size, u8(0))
+    for run in tables[id].runs { found[run.at..][..run.bytes.size].copy_from(run.bytes) }
+    expect tables[id].name == "t{id}" and tables[id].links == links and found == expected
+  }
 }
 
 test "a byte-order mark and Windows line endings make no difference" {

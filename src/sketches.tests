@@ -1,0 +1,84 @@
+// Random fonts that use all of the input format: several tags, empty tables, and links anywhere in
+// a table. A sketch has a table's fields as they're written, so it owes nothing to the parser.
+import codec
+import random { Rng }
+
+pub type Field =
+  | bytes(List<u8>)
+  | fill(count: Int, byte: u8)
+  | offset16(target: Int, tag: List<u8>?)
+  | offset32(target: Int)
+
+pub data Sketch { fields: List<Field> = [] }
+
+// The tags have different sizes, and some begin with others.
+const tags: List<List<u8>> = [[0xff], [0xff, 0xff], [0xff, 0xff, 0, 1, 2], [0xfe, 1], [0, 0, 0]]
+
+// Some of these differ from a tag only in their last byte.
+const openings: List<List<u8>> = [[1], [0xfe, 0], [0, 0, 1], [0, 1, 0xff, 0xff]]
+
+// The font may fit at once, need any of the repairs, or be hopeless.
+pub fn random_sketches(seed: Int, max_tables: Int) -> List<Sketch> {
+  var rng = random.new(seed)
+  count = 1 + rng.below(max_tables)
+
+  // Links go forward in this order, so a table may be described before its parents.
+  var ids = List.filled_by(count, id => id)
+  rng.shuffle(edit ids[1..])
+
+  var sketches = List.filled(count, Sketch {}), parents: List<Int> = [0], tagged = Set<Int>()
+  usual_size = [100_000, 250_000, 500_000][rng.below(3)] / count
+  sketches[0].fields = random_data(edit rng, usual_size)
+  for child in ids[1..] {
+    is_empty = rng.chance(0.15)
+    for _ in 0..1 + rng.below(3) {
+      link = random_link(edit rng, child, may_widen: not is_empty)
+      if link is :offset16(_, some(_)) { tagged.add(child) }
+      sketches[parents[rng.below(parents.size)]].fields.push(link)
+    }
+
+    if is_empty { continue }
+    sketches[child].fields = random_data(edit rng, usual_size)
+    parents.push(child)
+  }
+
+  for edit sketch in sketches { rng.shuffle(edit sketch.fields) }
+  for id in tagged {
+    sketches[id].fields.insert(0, :bytes(openings[rng.below(openings.size)]))
+  }
+
+  sketches
+}
+
+fn random_link(edit rng: Rng, target: Int, may_widen: Bool) -> Field {
+  match rng.below(7) {
+    0 => :offset32(target)
+    1..=3 if may_widen => :offset16(target, tags[rng.below(tags.size)])
+    else => :offset16(target, none)
+  }
+}
+
+fn random_data(edit rng: Rng, usual_size: Int) -> List<Field> {
+  List<Field>.filled_by(rng.below(5), _ => {
+    if rng.chance(0.6) { return :fill(rng.below(usual_size), u8(rng.below(256))) }
+    :bytes(List.filled_by(1 + rng.below(4), _ => u8(rng.below(256))))
+  })
+}
+
+pub fn description(sketches: [Sketch]) -> Text {
+  var text = ""
+  for id, sketch in sketches {
+    text.add("table t{id}\n")
+    for field in sketch.fields {
+      text.add(match field {
+        :bytes(bytes) => "bytes {codec.hex(bytes)}\n"
+        :fill(count, byte) => "fill {count} {codec.hex([byte])}\n"
+        :offset16(target, none) => "offset16 t{target}\n"
+        :offset16(target, some(tag)) => "offset16 t{target} wide {codec.hex(tag)}\n"
+        :offset32(target) => "offset32 t{target}\n"
+      })
+    }
+  }
+
+  text
+}

@@ -1,7 +1,9 @@
 // Checks the file and the report against a plain reader and a plain first order. Both are written
 // from README.md, and call none of the packer's code.
 import ./font { Link, Table }
+import ./parse
 import ./samples { random_font, sample }
+import ./sketches { description, random_sketches }
 import ./write
 
 fn field_size(link: Link) -> Int {
@@ -16,61 +18,61 @@ fn number(bytes: [u8]) -> Int {
   value
 }
 
-// A link that the reader followed from the table at `from` to the one at `to`.
-data Hop { name: Text, link: Link, from: Int, stub: Int?, to: Int }
+// A table in the file. A start isn't enough to name one, since an empty table shares its start.
+data Spot { id: Int, start: Int }
 
-// `tables` has the table that was found at each start. No table in these tests is empty.
-data Reading { tables: Map<Int, Int> = Map(), hops: List<Hop> = [] }
+// A link that the reader followed, and where its stub starts if it has one.
+data Hop { name: Text, link: Link, from: Spot, stub: Int?, to: Spot }
 
-fn Reading.visit(edit self, source: Font, file: [u8], id: Int, start: Int) {
-  if @tables.get(start) is some(found) {
-    expect found == id
-    return
-  }
+// `parts` has the start, the size and the name of each table and stub that was found.
+data Reading {
+  tables: Set<Spot> = Set(),
+  hops: List<Hop> = [],
+  parts: Set<(Int, Int, Text)> = Set(),
+}
 
-  @tables[start] = id
-  wanted = source.tables[id]
-  for run in wanted.runs { expect file[start + run.at..].starts_with(run.bytes) }
+fn Reading.visit(edit self, source: Font, file: [u8], from: Spot) {
+  if not @tables.add(from) { return }
+  wanted = source.tables[from.id]
+  @parts.add((from.start, wanted.size, wanted.name))
+  for run in wanted.runs { expect file[from.start + run.at..].starts_with(run.bytes) }
   for link in wanted.links {
-    var to = start + number(file[start + link.at..][..field_size(link)]), stub: Int? = none
-    expect to >= start + wanted.size
-    if link.tag is some(tag) and file[to..].starts_with(tag) {
-      stub = to
-      to += number(file[to + tag.size..][..4])
+    target = source.tables[link.target].name
+    var start = from.start + number(file[from.start + link.at..][..field_size(link)])
+    var stub: Int? = none
+    expect start >= from.start + wanted.size
+    if link.tag is some(tag) and file[start..].starts_with(tag) {
+      stub = start
+      @parts.add((start, tag.size + 4, "stub({target})"))
+      start += number(file[start + tag.size..][..4])
     }
 
-    name = "{wanted.name}+{link.at} -> {source.tables[link.target].name}"
-    @hops.push(Hop { name, link, from: start, stub, to })
-    @visit(source, file, link.target, to)
+    to = Spot { id: link.target, start }
+    @hops.push(Hop { name: "{wanted.name}+{link.at} -> {target}", link, from, stub, to })
+    @visit(source, file, to)
   }
 }
 
-// Where the next table that's the same as the one at `start` begins.
-fn Reading.next_twin(self, start: Int) -> Int? {
-  @tables.keys().filter(other => other > start and @tables.get(other) == @tables.get(start)).min()
+// Where the next table that's the same as this one begins.
+fn Reading.next_twin(self, spot: Spot) -> Int? {
+  @tables.keys()
+    .filter(other => other.id == spot.id and other.start > spot.start)
+    .map(other => other.start)
+    .min()
 }
 
-fn plain_distance(tables: [Table], id: Int) -> Int {
-  var distances = List<Int>()
-  for parent, each_table in tables {
-    for link in each_table.links.filter(link => link.target == id) {
-      distances.push(plain_distance(tables, parent) + reach(link) + tables[id].size)
-    }
-  }
-
-  distances.min() else 0
-}
-
-// Returns the table at each start.
-fn plain_first_order(tables: [Table]) -> Map<Int, Int> {
-  var left = List.filled_by(tables.size, id => id), placed = Map<Int, Int>(), position = 0
+fn plain_first_order(tables: [Table]) -> List<Spot> {
+  var left = List.filled_by(tables.size, id => id), placed = List<Spot>(), position = 0
+  var distances = List.filled(tables.size, List<Int>())
   while not left.is_empty() {
-    ready = left.filter(id => {
-      not left.any(parent => tables[parent].links.any(link => link.target == id))
-    })
+    blocked = Set.of(left.flat_map(parent => tables[parent].links.map(link => Int(link.target))))
+    ready = left.filter(id => not blocked.has(id)).map(id => (distances[id].min() else 0, id))
+    (distance, next) = ready.min() else panic("there are no cycles")
+    for link in tables[next].links {
+      distances[link.target].push(distance + reach(link) + tables[link.target].size)
+    }
 
-    next = ready.min_by(id => (plain_distance(tables, id), id)) else panic("there are no cycles")
-    placed[position] = next
+    placed.push(Spot { id: next, start: position })
     position += tables[next].size
     left.retain(id => id != next)
   }
@@ -79,14 +81,14 @@ fn plain_first_order(tables: [Table]) -> Map<Int, Int> {
 }
 
 // Returns the offset that each overflowing link would need, by the link's name.
-fn plain_overflows(tables: [Table], placed: Map<Int, Int>) -> Map<Text, Int> {
+fn plain_overflows(tables: [Table], placed: [Spot]) -> Map<Text, Int> {
   var overflows = Map<Text, Int>()
-  for from, parent in placed {
-    for to, child in placed {
-      for link in tables[parent].links {
-        if link.target == child and to - from > reach(link) {
-          overflows["{tables[parent].name}+{link.at} -> {tables[child].name}"] = to - from
-        }
+  for from in placed {
+    for link in tables[from.id].links {
+      to = placed.first_where(spot => spot.id == link.target) else panic("every table is placed")
+      offset = to.start - from.start
+      if offset > reach(link) {
+        overflows["{tables[from.id].name}+{link.at} -> {tables[to.id].name}"] = offset
       }
     }
   }
@@ -94,42 +96,57 @@ fn plain_overflows(tables: [Table], placed: Map<Int, Int>) -> Map<Text, Int> {
   overflows
 }
 
-// The lines that the report should have, given only the file and the first order's overflows.
+// The lines that the report should have, in the order of their links' fields in the file, given
+// only the file and the first order's overflows.
 fn expected_repairs(reading: Reading, overflows: Map<Text, Int>) -> List<Text> {
-  var lines = List<Text>()
+  var lines = List<(Hop, Text)>()
   for hop in reading.hops {
-    offset = hop.to - hop.from
+    offset = hop.to.start - hop.from.start
     if hop.stub is some(stub) {
       expect offset > 65535  // The stub is needed.
-      lines.push(
-        "widened: {hop.name} would need offset {offset}, so it goes through a stub at {stub}"
-      )
+      line = "widened: {hop.name} would need offset {offset}, so it goes through a stub at {stub}"
+      lines.push((hop, line))
     } else if overflows.get(hop.name) is some(before) {
       if reading.next_twin(hop.from) is none and reading.next_twin(hop.to) is none {
-        lines.push("reordered: {hop.name} needed offset {before}, and now has {offset}")
+        lines.push((hop, "reordered: {hop.name} needed offset {before}, and now has {offset}"))
       }
     }
   }
 
-  for start, _ in reading.tables {
-    twin = reading.next_twin(start) else continue
-    users = reading.hops.filter(hop => hop.to == start and hop.stub is none)
-    stubs = Set.of(reading.hops.filter(hop => hop.to == start).filter_map(hop => hop.stub))
+  for spot in reading.tables {
+    twin = reading.next_twin(spot) else continue
+    users = reading.hops.filter(hop => hop.to == spot and hop.stub is none)
+    stubs = Set.of(reading.hops.filter(hop => hop.to == spot).filter_map(hop => hop.stub))
     count = users.size + stubs.size  // A stub has one link, however many lead to it.
-    neediest = users.min_by(hop => hop.from + reach(hop.link)) else panic("a stub needs no copy")
-    expect twin - neediest.from > reach(neediest.link)  // The copy is needed.
-    lines.push(
-      "copied: {neediest.name} would need offset {twin - neediest.from}, so a copy at {start} "
-        + "serves {count} {if count == 1 { "link" } else { "links" }}"
-    )
+    neediest =
+      users.min_by(hop => hop.from.start + reach(hop.link)) else panic("a stub needs no copy")
+    offset = twin - neediest.from.start
+    expect offset > reach(neediest.link)  // The copy is needed.
+    line = "copied: {neediest.name} would need offset {offset}, so a copy at {spot.start} "
+      + "serves {count} {if count == 1 { "link" } else { "links" }}"
+    lines.push((neediest, line))
   }
 
-  lines
+  lines.sorted_by(((hop, _)) => hop.from.start + hop.link.at).map(((_, line)) => line)
+}
+
+// Expects that the file has nothing but what the reader found, and that the map lists just that.
+fn check_map(reading: Reading, file: [u8], text: Str) {
+  parts = reading.parts.keys().sorted()
+  var end = 0, expected = List<Text>()
+  for index, (start, size, name) in parts {
+    expect start == end
+    end += size
+    is_copy = not name.starts_with("stub(") and parts[index + 1..].any(later => later.2 == name)
+    expected.push("{start} {size} {name}{if is_copy { " (copy)" } else { "" }}")
+  }
+
+  expect end == file.size
+  expect text.lines().map(line => line.words().list().join(" ")).sorted() == expected.sorted()
 }
 
 // Packs the font and checks everything about the result. Returns the report, or "gave up".
-fn checked_report(short_form: Str) -> Text {
-  source = sample(short_form)
+fn checked_report(source: Font) -> Text {
   shape = Shape.of(source)
   first_order = plain_first_order(source.tables)
   overflows = plain_overflows(source.tables, first_order)
@@ -141,32 +158,51 @@ fn checked_report(short_form: Str) -> Text {
 
   file = write.packed_bytes(source, shape, fit.layout)
   var reading = Reading {}
-  reading.visit(source, file, 0, 0)
-
-  // The file has nothing that the reader didn't reach. Each stub here takes six bytes.
-  stubs = Set.of(reading.hops.filter_map(hop => hop.stub))
-  expect file.size == reading.tables.values().sum(id => source.tables[id].size) + 6 * stubs.size
+  reading.visit(source, file, Spot { id: 0, start: 0 })
+  check_map(reading, file, map(source, shape, fit.layout))
 
   text = explanation(source, shape, fit)
   if overflows.is_empty() {
-    expect reading.tables == first_order and stubs.is_empty() and text == "the first order fits\n"
+    expect reading.tables == Set.of(first_order) and reading.parts.size == source.tables.size
+    expect text == "the first order fits\n"
   } else {
     lines = text.lines().map(line => "{line}")
     expect lines[0].starts_with("in the first order, {overflows.size} link")
-    expect lines[1..].sorted() == expected_repairs(reading, overflows).sorted()
+    expect lines[1..] == expected_repairs(reading, overflows)
   }
 
   text
 }
 
+fn varied_font(seed: Int, max_tables: Int) -> Font {
+  parse.parse(description(random_sketches(seed, max_tables)))
+}
+
 test "the file reads back, and the report has exactly its repairs" (seed: u32) {
-  _ = checked_report(random_font(seed, max_tables: 14))
+  _ = checked_report(sample(random_font(seed, max_tables: 14)))
+}
+
+test "so it does with several tags, empty tables, and links anywhere" (seed: u32) {
+  set_time_limit(120s)
+  _ = checked_report(varied_font(seed, max_tables: 14))
+  _ = checked_report(varied_font(seed, max_tables: 200))
+}
+
+fn expect_every_end(reports: [Text]) {
+  for words in ["first order fits", "reordered", "copied", "widened", "gave up"] {
+    expect reports.count(text => text.contains(words)) >= 6
+  }
 }
 
 test "the random fonts come to every kind of end" {
   set_time_limit(120s)
-  reports = List.filled_by(200, seed => checked_report(random_font(seed, max_tables: 14)))
-  for words in ["first order fits", "reordered", "copied", "widened", "gave up"] {
-    expect reports.count(text => text.contains(words)) >= 6
-  }
+  expect_every_end(
+    List.filled_by(200, seed => checked_report(sample(random_font(seed, max_tables: 14))))
+  )
+}
+
+test "the varied fonts come to every kind of end, small or large" {
+  set_time_limit(120s)
+  max_tables = each(14, 200)
+  expect_every_end(List.filled_by(200, seed => checked_report(varied_font(seed, max_tables))))
 }

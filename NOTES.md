@@ -20,6 +20,8 @@
 - Tables with the same contents aren't merged. They're shared only where links name the same table.
 - Of several pieces of one table, the last counts as the original, and the others as its copies.
 - Links with the same target and tag may share a stub.
+- On giving up, a link that overflows in several copies of its table is named once, with the offset
+  that it needs in the first of them.
 - A table may be empty, and then an offset to it can equal the size of the file.
 - A name is any word that has no `#` or control character.
 - A file that's already at the output path is replaced whole, or left alone if the search gives up.

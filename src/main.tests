@@ -99,6 +99,20 @@ test "giving up names the links, writes no file and leaves an old one alone" wit
   })
 }
 
+test "giving up names every link, however many there are" with scenarios {
+  names = List.filled_by(300, number => "t{number}")
+  with_input(describe("top 65536 {names.join(" ")}; {names.join(" 1; ")} 1"), () => {
+    var stderr =
+      "fit-offsets: gave up, and wrote no file. In the best layout found, 300 links overflow:\n"
+    for number, name in names {
+      stderr.add("  top+{64936 + 2 * number} -> {name} needs offset {65536 + number}, ")
+      stderr.add("which is {number + 1} too far\n")
+    }
+
+    expect run_command("in out") == CommandResult { exit_code: 1, stderr }
+  })
+}
+
 test "input that's missing or invalid exits with 2" with scenarios {
   with_input("table a\noffset16 b", () => {
     expect run_command("in out")

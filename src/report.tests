@@ -145,7 +145,35 @@ fn check_map(reading: Reading, file: [u8], text: Str) {
   expect text.lines().map(line => line.words().list().join(" ")).sorted() == expected.sorted()
 }
 
-// Packs the font and checks everything about the result. Returns the report, or "gave up".
+// The message for a layout that doesn't fit, worked out from nothing but the order of its pieces.
+fn expected_giving_up(source: Font, pieces: [Table]) -> Text {
+  expect pieces[0] == source.tables[0] and source.tables.all(each => pieces.has(each))
+  var starts: List<Int> = [0], lines = Map<Text, Text>()
+  for index, piece in pieces { starts.push(starts[index] + piece.size) }
+
+  for from, parent in pieces {
+    later = pieces[from + 1..]
+    offsets = starts[from + 1..].map(start => start - starts[from])
+    for link in parent.links {
+      target = source.tables[link.target].name
+      offset = offsets[later.find_where(piece => piece.name == target) else panic("it's later")]
+      stub = later.find_where(
+        piece => piece.name == "stub({target})" and link.tag == piece.runs[0].bytes
+      )
+      if offset <= reach(link) or (stub is some(index) and offsets[index] <= 65535) { continue }
+
+      name = "{parent.name}+{link.at} -> {target}"
+      if lines.has(name) { continue }
+      lines[name] = "\n  {name} needs offset {offset}, which is {offset - reach(link)} too far"
+    }
+  }
+
+  expect not lines.is_empty()
+  count = if lines.size == 1 { "1 link overflows" } else { "{lines.size} links overflow" }
+  "gave up, and wrote no file. In the best layout found, {count}:{lines.values().join("")}"
+}
+
+// Packs the font and checks everything about the result. Returns what the user is told.
 fn checked_report(source: Font) -> Text {
   shape = Shape.of(source)
   first_order = plain_first_order(source.tables)
@@ -153,7 +181,11 @@ fn checked_report(source: Font) -> Text {
   fit = search.fit(shape) catch e {
     expect not overflows.is_empty()
     expect e.overflows.all(route => route.offset() > 65535)
-    return "gave up"
+    expect e.overflows.size <= overflows.size  // The best layout is no worse than the first.
+    pieces = e.layout.pieces.map(piece => copy shape.contents(source, piece.node))
+    message = giving_up(source, shape, e.overflows)
+    expect message == expected_giving_up(source, pieces)
+    return message
   }
 
   file = write.packed_bytes(source, shape, fit.layout)
@@ -205,4 +237,15 @@ test "the varied fonts come to every kind of end, small or large" {
   set_time_limit(120s)
   max_tables = each(14, 200)
   expect_every_end(List.filled_by(200, seed => checked_report(varied_font(seed, max_tables))))
+}
+
+test "a link that overflows in several copies of its table is named once, with its first offset" {
+  source = sample("r 4 s a; a 70000 s; s 2 t; t 1")
+  shape = Shape.of(source)
+  overflows = Layout.of(shape, [0, 2, 1, 2, 1, 2, 3]).overflows(shape)
+  expect overflows.map(route => route.offset()) == [140_006, 70_000, 70_004, 70_000]
+  expect giving_up(source, shape, overflows)
+    == "gave up, and wrote no file. In the best layout found, 2 links overflow:\n"
+      + "  s+0 -> t needs offset 140006, which is 74471 too far\n"
+      + "  a+69998 -> s needs offset 70000, which is 4465 too far"
 }

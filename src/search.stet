@@ -13,8 +13,8 @@ const max_copies = Allowance { bytes: 1 << 32, tables_and_links: 10_000_000 }
 const max_rounds = 200
 const max_visits = 4_000_000
 
-// `overflows` are those of the best layout that was found.
-pub data GaveUp { overflows: List<Route> }
+// The best layout that was found, and its overflows.
+pub data GaveUp { layout: Layout, overflows: List<Route> }
 
 // A layout that fits, and the overflows in the first order that it had to repair.
 pub data Fit { layout: Layout, repaired: List<Route> }
@@ -29,13 +29,16 @@ pub fn fit(shape: Shape) -> Fit fails GaveUp {
 
   // No link overflows in an answer, and giving up always names at least one that does.
   claim if succeeds { result.layout.overflows(shape).is_empty() }
-  claim if fails GaveUp { overflows } { not overflows.is_empty() }
+  claim if fails GaveUp { overflows, .. } { not overflows.is_empty() }
 
   first = Attempt(shape, first_layout(shape))
   if first.fits() { return Fit { layout: first.layout, repaired: [] } }
 
   best = Attempt(shape, repair(shape, first))
-  if not best.fits() { fail GaveUp { overflows: best.overflows } }
+  if not best.fits() {
+    fail GaveUp { layout: best.layout, overflows: best.overflows }
+  }
+
   Fit { layout: best.layout, repaired: first.overflows }
 }
 

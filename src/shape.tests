@@ -1,0 +1,48 @@
+// Fonts at the edge of a long offset's reach. The search only sees sizes, so a shape can say that a
+// table has 4 GiB without anyone holding its bytes. test/long_reach.py writes the real files.
+import ./layout { Layout }
+import ./report
+import ./samples { sample }
+import ./search
+
+// Returns what the user is told if the font's second table, `a`, has this size.
+fn outcome(short_form: Str, size: Size) -> Text {
+  source = sample(short_form)
+  var shape = Shape.of(source)
+  shape.sizes[1] = size
+  fit = search.fit(shape) catch e { return report.giving_up(source, shape, e.overflows) }
+  report.explanation(source, shape, fit)
+}
+
+const gave_up = "gave up, and wrote no file. In the best layout found, 1 link overflows:\n  "
+const one_overflow = "in the first order, 1 link overflows\n"
+
+test "a long offset reaches 4,294,967,295 bytes, and no further" {
+  chain = "r 4 a=; a 4 b=; b 0"
+  expect outcome(chain, 4_294_967_295) == "the first order fits\n"
+  expect outcome(chain, 4_294_967_296)
+    == "{gave_up}a+0 -> b needs offset 4294967296, which is 1 too far"
+}
+
+test "a table is copied for a long offset only when it's out of reach" {
+  shared = "r 8 a= s=; a 4 s=; s 0"
+  expect outcome(shared, 4_294_967_295 - 8) == "the first order fits\n"
+  expect outcome(shared, 4_294_967_296 - 8)
+    == "{one_overflow}copied: r+4 -> s would need offset 4294967296, so a copy at 8 serves 1 link\n"
+}
+
+test "a stub's offset has the same reach" {
+  source = sample("r 4 a b?; a 70000; b 70000")
+  var shape = Shape.of(source)
+  (offset, expected) = each((4_294_967_295, List<Int>()), (4_294_967_296, [4_294_967_296]))
+  shape.sizes[1] = offset - 6  // The stub itself takes six bytes.
+  overflows = Layout.of(shape, [0, 3, 1, 2]).overflows(shape)
+  expect overflows.map(route => route.offset()) == expected
+  if overflows.is_empty() {
+    expect search.fit(shape).layout == Layout.of(shape, [0, 3, 1, 2])
+  } else {
+    expect search.fit(shape) fails search.GaveUp { .. }
+    expect report.giving_up(source, shape, overflows)
+      == "{gave_up}stub(b)+2 -> b needs offset 4294967296, which is 1 too far"
+  }
+}

@@ -18,11 +18,57 @@ pub data Run { at: Size, bytes: List<u8> }
 // its field then points to a stub, which is the tag followed by a long offset to the target.
 pub data Link { at: Size, width: Width, target: TableId, tag: List<u8>? = none }
 
-// The runs and the links are in order, and between them they cover each byte once.
-pub data Table { name: Text, size: Size = 0, runs: List<Run> = [], links: List<Link> = [] }
+pub spec fn Run.end(self) -> Int { @at + @bytes.size }
+
+pub spec fn Link.end(self) -> Int {
+  @at + if @width is :short { 2 } else { 4 }
+}
+
+pub type Table {
+  pub readonly name: Text,
+  pub readonly size: Size = 0,
+  pub readonly runs: List<Run> = [],
+  pub readonly links: List<Link> = [],
+}
+  // Between them, the runs and the links cover each of the table's bytes once.
+  claim has_no_gap(@runs, @links, @size)
+  claim has_no_overlap(@runs, @links, @size)
+
+pub spec fn has_no_gap(runs: [Run], links: [Link], size: Int) -> Bool {
+  opaque
+
+  every at in 0..size { is_in_run(runs, at) or is_in_link(links, at) }
+}
+
+pub spec fn is_in_run(runs: [Run], at: Int) -> Bool {
+  any run in runs { run.at <= at < run.end() }
+}
+
+pub spec fn is_in_link(links: [Link], at: Int) -> Bool {
+  any link in links { link.at <= at < link.end() }
+}
+
+// No two share a byte, and none goes past `size`.
+pub spec fn has_no_overlap(runs: [Run], links: [Link], size: Int) -> Bool {
+  opaque
+
+  every run in runs { run.end() <= size }
+    and every link in links { link.end() <= size }
+    and every j in 0..runs.size {
+      every i in 0..j { runs[i].end() <= runs[j].at }
+    }
+    and every j in 0..links.size {
+      every i in 0..j { links[i].end() <= links[j].at }
+    }
+    and every run in runs {
+      every link in links { run.end() <= link.at or link.end() <= run.at }
+    }
+}
 
 // The first table is the root. It leads to all the others, and no table leads to itself.
 pub data Font { tables: List<Table> }
+
+pub fn Table.new(take name: Text) -> Table { Table { name } }
 
 pub fn Table.add_bytes(edit self, take bytes: List<u8>) {
   if bytes.is_empty() { return }

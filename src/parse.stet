@@ -32,7 +32,7 @@ pub fn parse(input: [u8]) -> Font fails InvalidInput {
 
   var tables = List<Table>(), room = max_total_size
   for_each_line(input, (_, words) => {
-    if words is ["table", name] { return tables.push(Table { name }) }
+    if words is ["table", name] { return tables.push(Table(name)) }
     edit current = tables.last() else fail Mistake { message: "expected `table NAME`" }
     size_before = current.size
     add_field(edit current, words, declared, room)

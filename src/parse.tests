@@ -17,19 +17,18 @@ const every_field = """
   """
 
 test "each kind of field" {
-  head = Table {
-    name: "head",
-    size: 14,
-    runs: [Run { at: 0, bytes: [0, 1, 0xab, 7, 7] }, Run { at: 13, bytes: [9] }],
-    links: [
-      Link { at: 5, width: :short, target: 1 },
-      Link { at: 7, width: :short, target: 1, tag: [0xff, 0] },
-      Link { at: 9, width: :long, target: 2 },
-    ],
-  }
+  tables = parse(every_field).tables
+  expect tables.map(each => each.name) == ["head", "leaf", "empty"]
+  expect tables.map(each => each.size) == [14, 2, 0]
+  expect tables[0].runs == [Run { at: 0, bytes: [0, 1, 0xab, 7, 7] }, Run { at: 13, bytes: [9] }]
+  expect tables[0].links == [
+    Link { at: 5, width: :short, target: 1 },
+    Link { at: 7, width: :short, target: 1, tag: [0xff, 0] },
+    Link { at: 9, width: :long, target: 2 },
+  ]
 
-  leaf = Table { name: "leaf", size: 2, runs: [Run { at: 0, bytes: [0xff, 1] }] }
-  expect parse(every_field).tables == [head, leaf, Table { name: "empty" }]
+  expect tables[1].runs == [Run { at: 0, bytes: [0xff, 1] }] and tables[1].links.is_empty()
+  expect tables[2].runs.is_empty() and tables[2].links.is_empty()
 }
 
 test "a random font is read as it was written" (seed: u32) {

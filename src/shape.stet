@@ -34,7 +34,7 @@ pub fn Shape.of(source: Font) -> Shape {
 
   var stubs = List<Table>()
   for (target, tag), _ in stub_ids {
-    var stub = Table { name: "stub({source.tables[target].name})" }
+    var stub = Table("stub({source.tables[target].name})")
     stub.add_bytes(tag)
     stub.add_link(:long, target)
     shape.edges.push(Edge { target, width: :long })

@@ -20,6 +20,21 @@ pub spec fn holds(source: Font, file: [u8], id: Int, start: Int) -> Bool {
     }
 }
 
+// No byte goes unchecked: two files that both hold a table agree on all of it but its offsets.
+pub proof fn every_byte_counts(
+  source: Font,
+  id: TableId,
+  a: [u8],
+  in_a: Size,
+  b: [u8],
+  in_b: Size,
+) {
+  require holds(source, a, id, in_a) and holds(source, b, id, in_b)
+  claim every at in 0..source.tables[id].size {
+    font.is_in_link(source.tables[id].links, at) or a[in_a + at] == b[in_b + at]
+  }
+}
+
 spec fn has_bytes(file: [u8], at: Int, bytes: [u8]) -> Bool {
   0 <= at and at + bytes.size <= file.size and file[at..at + bytes.size] == bytes
 }

@@ -1,4 +1,6 @@
 // The tables and links that are to be packed, as the input describes them.
+import codec
+import graph { Graph }
 
 // A position in a font's list of tables.
 pub type TableId = u32
@@ -65,9 +67,6 @@ pub spec fn has_no_overlap(runs: [Run], links: [Link], size: Int) -> Bool {
     }
 }
 
-// The first table is the root. It leads to all the others, and no table leads to itself.
-pub data Font { tables: List<Table> }
-
 pub fn Table.new(take name: Text) -> Table { Table { name } }
 
 pub fn Table.add_bytes(edit self, take bytes: List<u8>) {
@@ -87,7 +86,175 @@ pub fn Table.add_link(edit self, width: Width, target: TableId, take tag: List<u
 }
 
 // Whether a reader can tell this table from a stub with this tag, wherever things are placed.
-pub fn Table.differs_from(self, tag: [u8]) -> Bool {
+fn Table.differs_from(self, tag: [u8]) -> Bool {
+  claim result == @opens_unlike(tag)
+
   opening = @runs.first() else return false
   opening.at == 0 and not opening.bytes.starts_with(tag) and not tag.starts_with(opening.bytes)
+}
+
+pub spec fn Table.opens_unlike(self, tag: [u8]) -> Bool {
+  opaque
+
+  @runs.first() is some(opening)
+    and opening.at == 0
+    and any i in 0..min(tag.size, opening.bytes.size) { opening.bytes[i] != tag[i] }
+}
+
+// The first table is the root.
+pub type Font { pub readonly tables: List<Table>, pub readonly depths: ProofOnly<List<Int>> }
+  claim 0 < @tables.size <= 1 << 30
+  claim has_sound_links(@tables)
+  // No table leads to itself, and only the root lacks a parent. So it leads to all the others.
+  claim links_go_deeper(@tables, @depths)
+  claim every id in 1..@tables.size { has_parent(@tables, id) }
+
+// Each link names a table, which can't be taken for the link's stub.
+pub spec fn has_sound_links(tables: [Table]) -> Bool {
+  opaque
+
+  every parent in tables {
+    every link in parent.links {
+      link.target < tables.size
+        and if link.tag is some(tag) { tables[link.target].opens_unlike(tag) }
+    }
+  }
+}
+
+pub spec fn links_go_deeper(tables: [Table], depths: [Int]) -> Bool {
+  opaque
+
+  depths.size == tables.size
+    and every depth in depths { 0 <= depth <= tables.size }
+    and every id, parent in tables {
+      every link in parent.links {
+        link.target < tables.size and depths[id] < depths[link.target]
+      }
+    }
+}
+
+pub spec fn has_parent(tables: [Table], id: Int) -> Bool {
+  opaque
+
+  any parent in tables {
+    any link in parent.links { link.target == id }
+  }
+}
+
+// Why some tables don't make a font, and the table that's at fault.
+pub data Flaw { id: Int, message: Text }
+
+pub fn Font.new(take tables: List<Table>) -> Font fails Flaw {
+  require not tables.is_empty()
+
+  children_first = sort_children_first(tables)
+  spec depths = range_list(0, tables.size).map(id => tables.size - position_of(children_first, id))
+  refuse_strays(tables, children_first)
+  refuse_ambiguous_tags(tables)
+  Font { tables, depths: proof_only(depths) }
+}
+
+spec fn position_of(order: [TableId], id: Int) -> Int {
+  claim 0 <= result <= order.size
+  claim result == order.size or order[result] == id
+  claim every i in 0..result { order[i] != id }
+
+  order.find_where(each => each == id) else order.size
+}
+
+fn sort_children_first(tables: [Table]) -> List<TableId> fails Flaw {
+  claim if succeeds { result.size == tables.size <= 1 << 30 }
+  claim if succeeds {
+    every id, parent in tables {
+      every link in parent.links {
+        link.target < tables.size and position_of(result, link.target) < position_of(result, id)
+      }
+    }
+  }
+
+  links = Graph.from_edges(tables.size, link_ends(tables))
+    else fail Flaw { id: root, message: "there are more than 2^30 tables or links" }
+  order = links.reverse_toposort() catch cycle {
+    first = cycle.nodes[0]
+    path = (cycle.nodes + [first]).map(id => tables[id].name).join(" -> ")
+    fail Flaw { id: first, message: "offsets can't all point forward in the cycle {path}" }
+  }
+
+  prove every id, parent in tables {
+    every link in parent.links {
+      link.target < tables.size and links.has_edge(id, link.target)
+    }
+  }
+
+  prove every id in 0..tables.size { position_of(order, id) < order.size }
+  prove every id in 0..tables.size { links.all_successors_in(id, order, position_of(order, id)) }
+  order
+}
+
+// Returns the parent and the target of each link.
+fn link_ends(tables: [Table]) -> List<(Int, Int)> {
+  claim every id, parent in tables {
+    every link in parent.links { result.has((id, Int(link.target))) }
+  }
+
+  var ends = List<(Int, Int)>()
+  for id, parent in tables {
+    invariant every earlier in 0..id {
+      every link in tables[earlier].links { ends.has((earlier, Int(link.target))) }
+    }
+
+    spec before = ends
+    for index, link in parent.links {
+      invariant before.is_prefix_of(ends)
+      invariant every i in 0..index { ends.has((id, Int(parent.links[i].target))) }
+
+      ends.push((id, link.target))
+    }
+  }
+
+  ends
+}
+
+fn refuse_strays(tables: [Table], children_first: [TableId]) fails Flaw {
+  claim if succeeds {
+    every id in 1..tables.size { has_parent(tables, id) }
+  }
+
+  var is_reached = List.filled(tables.size, false)
+  is_reached[root] = true
+  for parent in reverse children_first {
+    invariant every id in 1..tables.size {
+      if is_reached[id] { has_parent(tables, id) }
+    }
+
+    if not is_reached[parent] { continue }
+    for link in tables[parent].links {
+      invariant every id in 1..tables.size {
+        if is_reached[id] { has_parent(tables, id) }
+      }
+
+      is_reached[link.target] = true
+    }
+  }
+
+  if is_reached.find(false) is some(id) {
+    fail Flaw { id, message: "the root, {tables[root].name}, doesn't lead to {tables[id].name}" }
+  }
+}
+
+fn refuse_ambiguous_tags(tables: [Table]) fails Flaw {
+  claim if succeeds { has_sound_links(tables) }
+
+  for id, parent in tables {
+    for link in parent.links {
+      target = tables[link.target]
+      if link.tag is some(tag) and not target.differs_from(tag) {
+        fail Flaw {
+          id,
+          message: "{target.name} must begin with bytes that differ from the tag {codec.hex(tag)} "
+            + "of {parent.name}+{link.at}, or a reader could take it for a stub",
+        }
+      }
+    }
+  }
 }

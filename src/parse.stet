@@ -1,6 +1,5 @@
 // Reads the text that describes a font's tables. README.md has the format.
 import codec
-import graph { Graph }
 import ./font { Font, Table, TableId, Width }
 
 // No offset reaches further than this, and a line of `fill` could ask for any amount of memory.
@@ -43,12 +42,9 @@ pub fn parse(input: [u8]) -> Font fails InvalidInput {
     fail InvalidInput { line_number: 1, message: "there are no tables" }
   }
 
-  if first_flaw(tables) is some((id, message)) {
-    declaration = declared.get(tables[id].name) else panic("every table was declared")
-    fail InvalidInput { line_number: declaration.line_number, message }
+  Font(tables) catch flaw {
+    fail InvalidInput { line_number: declared.values()[flaw.id].line_number, message: flaw.message }
   }
-
-  Font { tables }
 }
 
 // Calls `visit` with the number and the words of each line that has more than a comment.
@@ -109,37 +105,4 @@ fn parse_hex(word: Str) -> List<u8> {
 fn find(declared: Map<Text, Declaration>, name: Str) -> TableId {
   declaration = declared.get(name) else fail Mistake { message: "there's no table {name}" }
   declaration.id
-}
-
-// Looks for what no single line shows, and returns the table that's at fault with a message.
-fn first_flaw(tables: [Table]) -> (Int, Text)? {
-  links = Graph.of(tables, (edit edges, parent) => {
-    for link in parent.links { edges.add(link.target) }
-  })
-
-  _ = links.reverse_toposort() catch cycle {
-    first = cycle.nodes[0]
-    path = (cycle.nodes + [first]).map(id => tables[id].name).join(" -> ")
-    return (first, "offsets can't all point forward in the cycle {path}")
-  }
-
-  // allow(slow-guard): the list that's checked has one item.
-  if links.reached([font.root]).find(false) is some(id) {
-    return (id, "the root, {tables[font.root].name}, doesn't lead to {tables[id].name}")
-  }
-
-  for id, parent in tables {
-    for link in parent.links {
-      target = tables[link.target]
-      if link.tag is some(tag) and not target.differs_from(tag) {
-        return (
-          id,
-          "{target.name} must begin with bytes that differ from the tag {codec.hex(tag)} "
-            + "of {parent.name}+{link.at}, or a reader could take it for a stub",
-        )
-      }
-    }
-  }
-
-  none
 }

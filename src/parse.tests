@@ -60,7 +60,7 @@ test "a random font is read as it was written" (seed: u32) {
 }
 
 test "a byte-order mark and Windows line endings make no difference" {
-  expect parse("\u{feff}" + every_field.replace("\n", "\r\n")) == parse(every_field)
+  expect parse("\u{feff}" + every_field.replace("\n", "\r\n")).tables == parse(every_field).tables
 }
 
 fn refusal(input: [u8]) -> Text {

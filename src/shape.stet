@@ -1,5 +1,5 @@
 // A font as the search sees it: sizes and links, in flat lists.
-import ./font { Font, Table, TableId, Width }
+import ./font { Font, Link, Table, TableId, Width }
 
 // The first nodes are the font's tables, under the same numbers. The rest are the stubs that a
 // layout may use, one for each target and tag.
@@ -8,81 +8,267 @@ pub type NodeId = u32
 pub data Edge { target: NodeId, width: Width, stub: NodeId? = none }
 
 pub type Shape {
-  pub readonly sizes: List<Size> = [],
-  pub readonly edges: List<Edge> = [],  // Each node's are together, in the order of its links.
-  edge_starts: List<u32> = [0],
+  pub readonly sizes: List<Size>,
+  pub readonly edges: List<Edge>,  // Each node's are together, in the order of its links.
+  edge_starts: List<u32>,
   pub readonly table_count: Size,
-  stubs: Frozen<List<Table>> = Frozen.of([]),
+  stubs: Frozen<List<Table>>,
+  edge_lists: ProofOnly<List<List<Edge>>>,
+  depths: ProofOnly<List<Int>>,
+}
+  claim 0 < @table_count <= @sizes.size < u32.max_value()
+  claim @edge_lists.size == @sizes.size and @depths.size == @sizes.size
+  claim flattens(@edge_lists, @edges, @edge_starts)
+
+spec fn flattens(lists: [List<Edge>], edges: [Edge], starts: [u32]) -> Bool {
+  opaque
+
+  starts.size == lists.size + 1
+    and starts[lists.size] == edges.size
+    and every node in 0..lists.size {
+      starts[node] <= starts[node + 1] <= edges.size
+        and edges[starts[node]..starts[node + 1]] == lists[node]
+    }
+}
+
+// A node's edges, size and depth, for proofs.
+pub spec fn Shape.links(self, node: Int) -> [Edge] {
+  if 0 <= node < @edge_lists.size { @edge_lists[node] } else { [] }
+}
+
+pub spec fn Shape.size_of(self, node: Int) -> Int { @sizes.get(node) else 0 }
+
+pub spec fn Shape.depth(self, node: Int) -> Int { @depths.get(node) else 0 }
+
+// What each node stands for: the font's tables, and then the stubs.
+pub spec fn Shape.tables(self, source: Font) -> [Table] { source.tables + @stubs }
+
+// The shape has the font's sizes and links, and a stub for just the links that may be widened.
+pub spec fn Shape.describes(self, source: Font) -> Bool {
+  opaque
+
+  tables = @tables(source)
+  @table_count == source.tables.size
+    and @sizes.size == tables.size
+    and every node in 0..tables.size {
+      @sizes[node] == tables[node].size
+        and @links(node).size == tables[node].links.size
+        and every i in 0..tables[node].links.size {
+          stands_for(@links(node)[i], tables[node].links[i], tables, @table_count)
+        }
+    }
+}
+
+pub spec fn stands_for(edge: Edge, link: Link, tables: [Table], table_count: Int) -> Bool {
+  edge.target == link.target
+    and link.target < table_count
+    and edge.width == link.width
+    and if link.tag is some(tag) {
+      edge.stub is some(stub)
+        and table_count <= stub < tables.size
+        and is_stub_for(tables[stub], link.target, tag)
+    } else {
+      edge.stub is none
+    }
+}
+
+// A stub is its tag, and then a long offset to its target.
+pub spec fn is_stub_for(stub: Table, target: Int, tag: [u8]) -> Bool {
+  opaque
+
+  stub.size == tag.size + 4
+    and (tag.size == 0 or (stub.runs is [run] and run.at == 0 and run.bytes == tag))
+    and stub.links is [link]
+    and link.at == tag.size
+    and link.width is :long
+    and link.target == target
+    and link.tag is none
+}
+
+data StubKey { target: TableId, tag: List<u8> }
+
+// The stubs that a font needs, numbered from 0 as they're met.
+type StubKeys { keys: List<StubKey> = [], numbers: Map<StubKey, Size> = Map() }
+  claim every key, number in @numbers { @keys.get(number) == key }
+
+fn StubKeys.number(edit self, key: StubKey) -> Size {
+  claim @keys == old @keys or @keys == old @keys + [key]
+  claim @keys.get(result) == key
+
+  if @numbers.get(key) is some(number) { return number }
+  @numbers[key] = @keys.size
+  @keys.push(key)
+  @keys.size - 1
+}
+
+// Like `stands_for`, while the stubs are only keys.
+spec fn are_keyed(edges: [Edge], links: [Link], keys: [StubKey], table_count: Int) -> Bool {
+  edges.size == links.size and every i in 0..links.size {
+    edges[i].target == links[i].target
+      and edges[i].width == links[i].width
+      and if links[i].tag is some(tag) {
+        edges[i].stub is some(stub)
+          and keys.get(stub - table_count) is some(key)
+          and key.target == links[i].target
+          and key.tag == tag
+      } else {
+        edges[i].stub is none
+      }
+  }
+}
+
+// Fills `edges` with one for each link.
+fn find_edges(edit edges: List<Edge>, links: [Link], edit stubs: StubKeys, table_count: Size) {
+  proved require every link in links { link.target < table_count }
+  proved require every key in stubs.keys { key.target < table_count }
+  claim every key in stubs.keys { key.target < table_count }
+  claim (old stubs.keys).is_prefix_of(stubs.keys)
+  claim are_keyed(edges, links, stubs.keys, table_count)
+
+  edges.clear()
+  for index, link in links {
+    invariant every key in stubs.keys { key.target < table_count }
+    invariant (old stubs.keys).is_prefix_of(stubs.keys)
+    invariant are_keyed(edges, links[..index], stubs.keys, table_count)
+
+    var edge = Edge { target: link.target, width: link.width }
+    if link.tag is some(tag) {
+      edge.stub = NodeId(table_count + stubs.number(StubKey { target: link.target, tag }))
+    }
+
+    edges.push(edge)
+  }
+}
+
+fn make_stub(source: Font, key: StubKey) -> Table {
+  claim is_stub_for(result, key.target, key.tag)
+
+  var stub = Table("stub({source.tables[key.target].name})")
+  stub.add_bytes(key.tag)
+  stub.add_link(:long, key.target)
+  stub
+}
+
+// A shape's lists, as they're built.
+type Nodes {
+  sizes: List<Size> = [],
+  edges: List<Edge> = [],
+  edge_starts: List<u32> = [0],
+  edge_lists: ProofOnly<List<List<Edge>>> = proof_only([]),
+}
+  claim @edge_lists.size == @sizes.size and flattens(@edge_lists, @edges, @edge_starts)
+
+fn Nodes.add(edit self, size: Size, edges: [Edge]) {
+  claim @sizes == old @sizes + [size] and @edge_lists == old @edge_lists + [edges]
+
+  @sizes.push(size)
+  @edges.extend(edges)
+  @edge_starts.push(u32(@edges.size))
+  @edge_lists = proof_only(@edge_lists + [edges])
+}
+
+fn Nodes.into_shape(take self, take stubs: List<Table>, depths: ProofOnly<List<Int>>) -> Shape {
+  require stubs.size < @sizes.size < u32.max_value()
+  proved require depths.size == @sizes.size
+
+  Nodes { sizes, edges, edge_starts, edge_lists } = take self
+  Shape {
+    table_count: sizes.size - stubs.size,
+    sizes,
+    edges,
+    edge_starts,
+    stubs: Frozen.of(stubs),
+    edge_lists,
+    depths,
+  }
 }
 
 pub fn Shape.of(source: Font) -> Shape {
-  var shape = Shape { table_count: source.tables.size }
-  var stub_ids = Map<(TableId, List<u8>), NodeId>()
-  for parent in source.tables {
-    for link in parent.links {
-      var edge = Edge { target: link.target, width: link.width }
-      if link.tag is some(tag) {
-        unused_id = NodeId(shape.table_count + stub_ids.size)
-        edge.stub = stub_ids.get_or_insert((link.target, tag), unused_id)
-      }
+  claim result.describes(source)
 
-      shape.edges.push(edge)
+  tables = source.tables
+  var nodes = Nodes {}, needed = StubKeys {}, edges = List<Edge>()
+  for id, parent in tables {
+    invariant nodes.sizes.size == id and every key in needed.keys { key.target < tables.size }
+    invariant every node in 0..id {
+      nodes.sizes[node] == tables[node].size
+        and are_keyed(nodes.edge_lists[node], tables[node].links, needed.keys, tables.size)
     }
 
-    shape.end_node(parent.size)
+    find_edges(edit edges, parent.links, edit needed, tables.size)
+    nodes.add(parent.size, edges)
   }
 
+  spec table_nodes = nodes
   var stubs = List<Table>()
-  for (target, tag), _ in stub_ids {
-    var stub = Table("stub({source.tables[target].name})")
-    stub.add_bytes(tag)
-    stub.add_link(:long, target)
-    shape.edges.push(Edge { target, width: :long })
-    shape.end_node(stub.size)
+  for number, key in needed.keys {
+    invariant stubs.size == number and nodes.sizes.size == tables.size + number
+    invariant table_nodes.sizes.is_prefix_of(nodes.sizes)
+      and table_nodes.edge_lists.is_prefix_of(nodes.edge_lists)
+    invariant every i in 0..number {
+      is_stub_for(stubs[i], needed.keys[i].target, needed.keys[i].tag)
+        and nodes.sizes[tables.size + i] == stubs[i].size
+        and nodes.edge_lists[tables.size + i]
+          == [Edge { target: needed.keys[i].target, width: :long }]
+    }
+
+    stub = make_stub(source, key)
+    nodes.add(stub.size, [Edge { target: key.target, width: :long }])
     stubs.push(stub)
   }
 
-  shape.stubs = Frozen.of(stubs)
-  shape
+  // A stub is just above its target.
+  spec depths = source.depths.map(depth => 2 * depth + 1)
+    + needed.keys.map(key => 2 * (source.depths.get(key.target) else 0))
+  nodes.into_shape(stubs, proof_only(depths))
 }
 
 // A shape with no stubs. `edges` has a list for each node.
 pub fn Shape.of_nodes(sizes: [Size], edges: [List<Edge>]) -> Shape {
-  var shape = Shape { table_count: sizes.size }
-  for node, size in sizes {
-    shape.edges.extend(edges[node])
-    shape.end_node(size)
-  }
-
-  shape
-}
-
-fn Shape.end_node(edit self, size: Size) {
-  @sizes.push(size)
-  @edge_starts.push(u32(@edges.size))
+  var nodes = Nodes {}
+  for node, size in sizes { nodes.add(size, edges[node]) }
+  nodes.into_shape([], proof_only(range_list(0, sizes.size)))
 }
 
 pub fn Shape.node_count(self) -> Size { @sizes.size }
 
 pub fn Shape.edges_of(self, node: NodeId) -> [Edge] {
+  claim result == @links(node)
+
   @edges[@edge_starts[node]..@edge_starts[node + 1]]
 }
 
 pub fn Shape.is_stub(self, node: NodeId) -> Bool { node >= @table_count }
 
 pub fn Shape.contents(self, source: Font, node: NodeId) -> read Table {
+  claim if @table_count == source.tables.size { identical(result, @tables(source)[node]) }
+
   if @is_stub(node) { @stubs[node - @table_count] } else { source.tables[node] }
 }
 
 // Returns the shape in which the edges at these positions lead to their stubs.
 pub fn Shape.widened(self, positions: [Int]) -> Shape {
-  var shape = copy self
+  var edges = copy @edges
   for position in positions {
-    edit edge = shape.edges[position]
+    edit edge = edges[position]
     edge.target = edge.stub else panic("only a link that has a tag is widened")
   }
 
-  shape
+  Shape {
+    ..self,
+    edge_lists: proof_only(
+      range_list(0, @sizes.size).map(node => slice_of(edges, @edge_starts, node))
+    ),
+    edges,
+  }
+}
+
+spec fn slice_of(edges: [Edge], starts: [u32], node: Int) -> List<Edge> {
+  if 0 <= node < starts.size - 1 and starts[node] <= starts[node + 1] <= edges.size {
+    edges[starts[node]..starts[node + 1]]
+  } else {
+    []
+  }
 }
 
 // Returns how many edges lead to each node, leaving out those of stubs that aren't in use.

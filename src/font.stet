@@ -13,6 +13,11 @@ pub table Width | size: Size | reach: Size {
   long          | 4          | 0xffff_ffff
 }
 
+// Whether a field can hold this offset. Claims use this and not `reach`, so that they check it.
+pub spec fn Width.can_hold(self, offset: Int) -> Bool {
+  offset < if self is :short { 1 << 16 } else { 1 << 32 }
+}
+
 // Bytes that go into the file as they are, `at` bytes from the start of their table.
 pub data Run { at: Size, bytes: List<u8> }
 

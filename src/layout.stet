@@ -9,15 +9,85 @@ pub data Piece { node: NodeId, start: Size }
 // the link's stub isn't, the link leads there.
 pub type Layout { pub readonly pieces: List<Piece>, pub readonly size: Size }
 
+// The node of the piece at this index, or -1 if there's none.
+pub spec fn Layout.node_at(self, index: Int) -> Int {
+  if 0 <= index < @pieces.size { @pieces[index].node } else { -1 }
+}
+
+// The start of the piece at this index, or the end of the file if there's none.
+pub spec fn Layout.start_at(self, index: Int) -> Int {
+  if 0 <= index < @pieces.size { @pieces[index].start } else { @size }
+}
+
+pub spec fn Layout.has_order(self, order: [NodeId]) -> Bool {
+  @pieces.size == order.size and every index in 0..order.size { @node_at(index) == order[index] }
+}
+
+pub spec fn Layout.is_end_to_end(self, shape: Shape) -> Bool {
+  opaque
+
+  @start_at(0) == 0 and every index, piece in @pieces {
+    piece.node < shape.sizes.size and @start_at(index + 1) == piece.start + shape.sizes[piece.node]
+  }
+}
+
 pub fn Layout.of(shape: Shape, order: [NodeId]) -> Layout {
+  claim result.has_order(order) and result.is_end_to_end(shape)
+
   var pieces = List<Piece>(), size: Size = 0
   pieces.reserve_exact(order.size)
-  for node in order {
+  for done, node in order {
+    invariant pieces.size == done and (pieces.first()?.start else size) == 0
+    invariant every index, piece in pieces {
+      piece.node == order[index]
+        and piece.node < shape.sizes.size
+        and (pieces.get(index + 1)?.start else size) == piece.start + shape.sizes[piece.node]
+    }
+
     pieces.push(Piece { node, start: size })
     size += shape.sizes[node]
   }
 
   Layout { pieces, size }
+}
+
+// The index of the node's first piece from `from` on, or the number of pieces if it has none.
+pub spec fn Layout.next_index(self, node: Int, from: Int) -> Int {
+  decreases max(@pieces.size - from, 0)
+  claim min(from, @pieces.size) <= result <= @pieces.size
+  claim result == @pieces.size or @node_at(result) == node
+  claim every index in from..result { @node_at(index) != node }
+
+  if from >= @pieces.size { return @pieces.size }
+  if @node_at(from) == node { from } else { @next_index(node, from + 1) }
+}
+
+// The index of the piece that an edge of the piece at `from` leads to.
+pub spec fn Layout.follow(self, from: Int, edge: Edge) -> Int {
+  direct = @next_index(edge.target, from + 1)
+  if not @is_in_reach(from, edge, direct) and edge.stub is some(node) {
+    stub = @next_index(node, from + 1)
+    if @is_in_reach(from, edge, stub) { return stub }
+  }
+
+  direct
+}
+
+pub spec fn Layout.is_in_reach(self, from: Int, edge: Edge, to: Int) -> Bool {
+  from < to < @pieces.size and edge.width.can_hold(@start_at(to) - @start_at(from))
+}
+
+// Whether an edge of the piece at `from` points forward and fits its field.
+pub spec fn Layout.reaches(self, from: Int, edge: Edge) -> Bool {
+  @is_in_reach(from, edge, @follow(from, edge))
+}
+
+pub spec fn Layout.fits(self, shape: Shape) -> Bool {
+  opaque
+
+  every from in 0..@pieces.size {
+    every edge in shape.links(@node_at(from)) { @reaches(from, edge) }
+  }
 }
 
 // One link of one piece. `link` is its position among its node's links.
@@ -30,8 +100,52 @@ pub fn Route.deadline(self, shape: Shape) -> Size {
   @from.start + shape.edges_of(@from.node)[@link].width.reach
 }
 
-// `next_starts` has the start of each node's first piece after `from`.
-fn destination(from: Piece, edge: Edge, next_starts: [Size?]) -> Piece {
+// Whether this is the route of a link of the piece at `from`, which doesn't reach.
+pub spec fn Layout.is_overflow(self, shape: Shape, from: Int, route: Route) -> Bool {
+  opaque
+
+  @pieces.get(from) == route.from
+    and shape.links(route.from.node).get(route.link) is some(edge)
+    and @pieces.get(@follow(from, edge)) == route.to
+    and not @reaches(from, edge)
+}
+
+pub spec fn Layout.lists_overflow(
+  self,
+  shape: Shape,
+  routes: [Route],
+  from: Int,
+  link: Int,
+) -> Bool {
+  any route in routes { route.link == link and @is_overflow(shape, from, route) }
+}
+
+// Whether these are all the links that don't reach, and no others.
+pub spec fn Layout.has_overflows(self, shape: Shape, routes: [Route]) -> Bool {
+  opaque
+
+  every route in routes {
+    any from in 0..@pieces.size { @is_overflow(shape, from, route) }
+  }
+    and every from in 0..@pieces.size {
+      every link, edge in shape.links(@node_at(from)) {
+        @reaches(from, edge) or @lists_overflow(shape, routes, from, link)
+      }
+    }
+}
+
+// Whether `starts` has the start of each node's first piece from `from` on.
+pub spec fn Layout.has_next_starts(self, from: Int, starts: [Size?]) -> Bool {
+  every node in 0..starts.size { starts[node] == @pieces.get(@next_index(node, from))?.start }
+}
+
+// Returns the piece that an edge of the piece at `index` leads to. Going from the end of the file
+// to its start, a caller can keep `next_starts` up to date with one write for each piece.
+pub fn Layout.destination(self, index: Size, edge: Edge, next_starts: [Size?]) -> Piece {
+  proved require @has_next_starts(index + 1, next_starts)
+  claim @pieces.get(@follow(index, edge)) == result
+
+  from = @pieces[index]
   direct = next_starts[edge.target] else panic("a link's target is placed after it")
   deadline = from.start + edge.width.reach
   if direct > deadline and edge.stub is some(node) and next_starts[node] is some(start) {
@@ -41,32 +155,60 @@ fn destination(from: Piece, edge: Edge, next_starts: [Size?]) -> Piece {
   Piece { node: edge.target, start: direct }
 }
 
-// Visits every link of every piece, from the end of the file to its start.
-pub fn Layout.for_each_route(self, shape: Shape, visit: fn(Route)) {
-  var next_starts = List<Size?>.filled(shape.node_count(), none)
-  for from in reverse @pieces {
+// Returns every link of every piece, in the order of the file.
+pub fn Layout.routes(self, shape: Shape) -> List<Route> {
+  var found = List<Route>(), next_starts = List<Size?>.filled(shape.node_count(), none)
+  for index, from in reverse @pieces {
+    invariant @has_next_starts(index, next_starts)
+
     for link, edge in reverse shape.edges_of(from.node) {
-      visit(Route { from, link, to: destination(from, edge, next_starts) })
+      found.push(Route { from, link, to: @destination(index, edge, next_starts) })
     }
 
     next_starts[from.node] = from.start
   }
-}
 
-// Returns every link of every piece, in the order of the file.
-pub fn Layout.routes(self, shape: Shape) -> List<Route> {
-  var found = List<Route>()
-  @for_each_route(shape, route => found.push(route))
   found.reverse()
   found
 }
 
 // Returns the links that don't fit their fields, in the order of the file.
 pub fn Layout.overflows(self, shape: Shape) -> List<Route> {
-  var found = List<Route>()
-  @for_each_route(shape, route => {
-    if route.to.start > route.deadline(shape) { found.push(route) }
-  })
+  claim @has_overflows(shape, result)
+  claim result.is_empty() == @fits(shape)
+
+  var found = List<Route>(), next_starts = List<Size?>.filled(shape.node_count(), none)
+  for index, from in reverse @pieces {
+    invariant @has_next_starts(index, next_starts)
+    invariant every route in found {
+      any done in 0..@pieces.size { @is_overflow(shape, done, route) }
+    }
+
+    invariant every done in index..@pieces.size {
+      every link, edge in shape.links(@node_at(done)) {
+        @reaches(done, edge) or @lists_overflow(shape, found, done, link)
+      }
+    }
+
+    spec before = found
+    edges = shape.edges_of(from.node)
+    for link, edge in reverse edges {
+      invariant before.is_prefix_of(found)
+      invariant every route in found {
+        any done in 0..@pieces.size { @is_overflow(shape, done, route) }
+      }
+
+      invariant every done in link..edges.size {
+        @reaches(index, edges[done]) or @lists_overflow(shape, found, index, done)
+      }
+
+      route = Route { from, link, to: @destination(index, edge, next_starts) }
+      prove @is_overflow(shape, index, route) == (route.offset() > edge.width.reach)
+      if route.offset() > edge.width.reach { found.push(route) }
+    }
+
+    next_starts[from.node] = from.start
+  }
 
   found.reverse()
   found
@@ -75,9 +217,19 @@ pub fn Layout.overflows(self, shape: Shape) -> List<Route> {
 // Returns, for each piece, where the next piece of the same node starts. That's none for the last
 // one, which counts as the original.
 pub fn Layout.next_twins(self, shape: Shape) -> List<Size?> {
+  claim result.size == @pieces.size
+  claim every index in 0..@pieces.size {
+    result[index] == @pieces.get(@next_index(@node_at(index), index + 1))?.start
+  }
+
   var next_starts = List<Size?>.filled(shape.node_count(), none)
   var twins = List<Size?>.filled(@pieces.size, none)
   for index, piece in reverse @pieces {
+    invariant @has_next_starts(index, next_starts)
+    invariant every done in index..@pieces.size {
+      twins[done] == @pieces.get(@next_index(@node_at(done), done + 1))?.start
+    }
+
     twins[index] = replace(edit next_starts[piece.node], piece.start)
   }
 
@@ -89,11 +241,17 @@ pub fn Layout.next_twins(self, shape: Shape) -> List<Size?> {
 pub fn Layout.as_shape(self, shape: Shape) -> Shape {
   var ids = Map<Piece, NodeId>(), edges = List.filled(@pieces.size, List<Edge>())
   for index, piece in @pieces { ids[piece] = NodeId(index) }
-  @for_each_route(shape, route => {
-    from = ids.get(route.from) else panic("a route starts at a piece")
-    target = ids.get(route.to) else panic("a route ends at a piece")
-    edges[from].push(Edge { target, width: shape.edges_of(route.from.node)[route.link].width })
-  })
+  var next_starts = List<Size?>.filled(shape.node_count(), none)
+  for index, from in reverse @pieces {
+    invariant @has_next_starts(index, next_starts)
+
+    for edge in reverse shape.edges_of(from.node) {
+      target = ids.get(@destination(index, edge, next_starts)) else panic("a route ends at a piece")
+      edges[index].push(Edge { target, width: edge.width })
+    }
+
+    next_starts[from.node] = from.start
+  }
 
   Shape.of_nodes(@pieces.map(piece => shape.sizes[piece.node]), edges)
 }
@@ -115,9 +273,15 @@ fn Layout.needed_nodes(self, shape: Shape) -> List<NodeId> {
   var deadlines = List<Size?>.filled(shape.node_count(), none), needed = List<NodeId>()
   deadlines[font.root] = 0
   var next_starts = List<Size?>.filled(shape.node_count(), none)
-  for piece in reverse @pieces { next_starts[piece.node] = piece.start }
+  for index, piece in reverse @pieces {
+    invariant @has_next_starts(index, next_starts)
+
+    next_starts[piece.node] = piece.start
+  }
 
   for index, piece in @pieces {
+    invariant @has_next_starts(index, next_starts)
+
     next_starts[piece.node] = twins[index]
     deadline = deadlines[piece.node] else continue
     if twins[index] is some(twin) and twin <= deadline { continue }
@@ -125,7 +289,7 @@ fn Layout.needed_nodes(self, shape: Shape) -> List<NodeId> {
     deadlines[piece.node] = none
     for edge in shape.edges_of(piece.node) {
       limit = piece.start + edge.width.reach
-      node = destination(piece, edge, next_starts).node
+      node = @destination(index, edge, next_starts).node
       deadlines[node] = min(deadlines[node] else limit, limit)
     }
   }

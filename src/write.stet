@@ -24,13 +24,21 @@ fn assemble(source: Font, shape: Shape, layout: Layout) -> List<u8> {
     }
   }
 
-  layout.for_each_route(shape, route => {
-    link = shape.contents(source, route.from.node).links[route.link]
-    match link.width {
-      :short => file.store_be16(route.from.start + link.at, u16(route.offset()))
-      :long => file.store_be32(route.from.start + link.at, u32(route.offset()))
+  var next_starts = List<Size?>.filled(shape.node_count(), none)
+  for index, from in reverse layout.pieces {
+    invariant layout.has_next_starts(index, next_starts)
+
+    edges = shape.edges_of(from.node)
+    for position, link in shape.contents(source, from.node).links {
+      offset = layout.destination(index, edges[position], next_starts).start - from.start
+      match link.width {
+        :short => file.store_be16(from.start + link.at, u16(offset))
+        :long => file.store_be32(from.start + link.at, u32(offset))
+      }
     }
-  })
+
+    next_starts[from.node] = from.start
+  }
 
   file
 }

@@ -256,11 +256,29 @@ pub fn Layout.as_shape(self, shape: Shape) -> Shape {
   Shape.of_nodes(@pieces.map(piece => shape.sizes[piece.node]), edges)
 }
 
+// Whether some link leads to the piece at this index.
+pub spec fn Layout.is_linked(self, shape: Shape, to: Int) -> Bool {
+  opaque
+
+  any from in 0..@pieces.size {
+    any edge in shape.links(@node_at(from)) { @follow(from, edge) == to }
+  }
+}
+
+pub spec fn Layout.has_no_spare_piece(self, shape: Shape) -> Bool {
+  every index in 1..@pieces.size { @is_linked(shape, index) }
+}
+
 // Removes each piece that no link needs. That only brings the others closer together, so what fit
 // still fits, and more pieces may turn out to be spare.
 pub fn Layout.pruned(take self, shape: Shape) -> Layout {
+  proved require @is_end_to_end(shape)
+  claim result.is_end_to_end(shape) and result.has_no_spare_piece(shape)
+
   var layout = self
   loop {
+    invariant layout.is_end_to_end(shape)
+
     needed = layout.needed_nodes(shape)
     if needed.size == layout.pieces.size { return layout }
     layout = Layout.of(shape, needed)
@@ -269,6 +287,8 @@ pub fn Layout.pruned(take self, shape: Shape) -> Layout {
 
 // A piece is needed if a link is waiting for its node, and can't wait for the next piece of it.
 fn Layout.needed_nodes(self, shape: Shape) -> List<NodeId> {
+  claim if result.size == @pieces.size { @has_no_spare_piece(shape) }
+
   twins = @next_twins(shape)
   var deadlines = List<Size?>.filled(shape.node_count(), none), needed = List<NodeId>()
   deadlines[font.root] = 0
@@ -281,6 +301,16 @@ fn Layout.needed_nodes(self, shape: Shape) -> List<NodeId> {
 
   for index, piece in @pieces {
     invariant @has_next_starts(index, next_starts)
+    invariant needed.size <= index
+    invariant if needed.size == index {
+      every done in 1..index { @is_linked(shape, done) }
+    }
+
+    invariant every node, deadline in deadlines {
+      if deadline is not none and needed.size == index {
+        if index == 0 { node == font.root } else { @is_linked(shape, @next_index(node, index)) }
+      }
+    }
 
     next_starts[piece.node] = twins[index]
     deadline = deadlines[piece.node] else continue
@@ -288,6 +318,12 @@ fn Layout.needed_nodes(self, shape: Shape) -> List<NodeId> {
     needed.push(piece.node)
     deadlines[piece.node] = none
     for edge in shape.edges_of(piece.node) {
+      invariant every node, waiting in deadlines {
+        if waiting is not none and needed.size == index + 1 {
+          @is_linked(shape, @next_index(node, index + 1))
+        }
+      }
+
       limit = piece.start + edge.width.reach
       node = @destination(index, edge, next_starts).node
       deadlines[node] = min(deadlines[node] else limit, limit)

@@ -1,6 +1,6 @@
 // Where each node goes in the file, and so where each link leads.
 import ./font
-import ./shape { Edge, NodeId, Shape }
+import ./shape { Edge, NodeId, Shape, has_edge }
 
 pub data Piece { node: NodeId, start: Size }
 
@@ -239,21 +239,84 @@ pub fn Layout.next_twins(self, shape: Shape) -> List<Size?> {
 // Returns a shape that has a node for each piece, so that copies and stubs can be moved like
 // tables.
 pub fn Layout.as_shape(self, shape: Shape) -> Shape {
+  proved require @is_end_to_end(shape) and @has_no_spare_piece(shape)
+  claim result.sizes.size == @pieces.size
+  claim every from in 0..@pieces.size {
+    every edge in shape.links(@node_at(from)) { result.links_to(from, @follow(from, edge)) }
+  }
+
+  proof pieces_differ(self, shape)
   var ids = Map<Piece, NodeId>(), edges = List.filled(@pieces.size, List<Edge>())
-  for index, piece in @pieces { ids[piece] = NodeId(index) }
+  for index, piece in @pieces {
+    invariant every done in 0..index { ids.get(@pieces[done]) is some(id) and id == done }
+
+    ids[piece] = NodeId(index)
+  }
+
   var next_starts = List<Size?>.filled(shape.node_count(), none)
   for index, from in reverse @pieces {
     invariant @has_next_starts(index, next_starts)
+    invariant edges.size == @pieces.size
+    invariant every done in index..@pieces.size { @are_followed(shape, done, edges[done]) }
 
-    for edge in reverse shape.edges_of(from.node) {
-      target = ids.get(@destination(index, edge, next_starts)) else panic("a route ends at a piece")
-      edges[index].push(Edge { target, width: edge.width })
-    }
-
+    edges[index] = @piece_edges(shape, index, next_starts, ids)
     next_starts[from.node] = from.start
   }
 
+  prove every from in 0..@pieces.size {
+    every edge in shape.links(@node_at(from)) { has_edge(edges, from, @follow(from, edge)) }
+  }
+
   Shape.of_nodes(@pieces.map(piece => shape.sizes[piece.node]), edges)
+}
+
+// Whether `edges` lead to the indexes of just the pieces that the one at `from` links to.
+spec fn Layout.are_followed(self, shape: Shape, from: Int, edges: [Edge]) -> Bool {
+  links = shape.links(@node_at(from))
+  edges.size == links.size
+    and every edge in edges { from < edge.target < @pieces.size and edge.stub is none }
+    and every i in 0..links.size { edges[i].target == @follow(from, links[i]) }
+}
+
+fn Layout.piece_edges(
+  self,
+  shape: Shape,
+  index: Size,
+  next_starts: [Size?],
+  ids: Map<Piece, NodeId>,
+) -> List<Edge> {
+  proved require @has_next_starts(index + 1, next_starts)
+  proved require every i, piece in @pieces { ids.get(piece) is some(id) and id == i }
+  claim @are_followed(shape, index, result)
+
+  shape.edges_of(@pieces[index].node).map(edge => {
+    target = ids.get(@destination(index, edge, next_starts)) else panic("a route ends at a piece")
+    Edge { target, width: edge.width }
+  })
+}
+
+pub proof fn starts_rise(layout: Layout, shape: Shape, from: Int, to: Int) {
+  require layout.is_end_to_end(shape) and 0 <= from < to <= layout.pieces.size
+  decreases to
+  claim layout.start_at(from) + shape.size_of(layout.node_at(from)) <= layout.start_at(to)
+
+  if from < to - 1 { starts_rise(layout, shape, from, to - 1) }
+}
+
+// Even two pieces of an empty table differ, since the link to the second lies between them.
+proof fn pieces_differ(layout: Layout, shape: Shape) {
+  require layout.is_end_to_end(shape) and layout.has_no_spare_piece(shape)
+  claim every j in 0..layout.pieces.size {
+    every i in 0..j { layout.pieces[i] != layout.pieces[j] }
+  }
+
+  prove every j in 0..layout.pieces.size {
+    every i in 0..j {
+      layout.start_at(i) + shape.size_of(layout.node_at(i)) <= layout.start_at(j)
+    }
+  } by {
+    starts_rise(layout, shape, i, j)
+  }
 }
 
 // Whether some link leads to the piece at this index.

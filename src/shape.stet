@@ -19,6 +19,51 @@ pub type Shape {
   claim 0 < @table_count <= @sizes.size < u32.max_value()
   claim @edge_lists.size == @sizes.size and @depths.size == @sizes.size
   claim flattens(@edge_lists, @edges, @edge_starts)
+  claim has_sound_edges(@edge_lists, @sizes, @depths, @table_count)
+  claim every id in 1..@table_count { has_parent(@edge_lists, @table_count, id) }
+
+// Each edge leads to a deeper node, so there's no cycle. A stub leads to its link's target.
+spec fn has_sound_edges(
+  lists: [List<Edge>],
+  sizes: [Size],
+  depths: [Int],
+  table_count: Int,
+) -> Bool {
+  opaque
+
+  lists.size == sizes.size == depths.size
+    and every depth in depths { depth >= 0 }
+    and every node, edges in lists {
+      every edge in edges {
+        sizes[node] > 0
+          and edge.target < lists.size
+          and depths[node] < depths[edge.target]
+          and (node < table_count or (edge.target < table_count and edge.stub is none))
+          and if edge.stub is some(stub) {
+            table_count <= stub < lists.size
+              and depths[node] < depths[stub]
+              and (edge.target == stub or has_edge(lists, stub, edge.target))
+          }
+      }
+    }
+}
+
+pub spec fn has_edge(lists: [List<Edge>], from: Int, to: Int) -> Bool {
+  0 <= from < lists.size and any edge in lists[from] { edge.target == to }
+}
+
+// A table is always in use, and a stub is if a table's edge has it as its target.
+spec fn is_in_use(lists: [List<Edge>], table_count: Int, node: Int) -> Bool {
+  0 <= node < table_count or any parent in 0..table_count { has_edge(lists, parent, node) }
+}
+
+spec fn has_parent(lists: [List<Edge>], table_count: Int, node: Int) -> Bool {
+  opaque
+
+  any parent in 0..lists.size {
+    is_in_use(lists, table_count, parent) and has_edge(lists, parent, node)
+  }
+}
 
 spec fn flattens(lists: [List<Edge>], edges: [Edge], starts: [u32]) -> Bool {
   opaque
@@ -31,12 +76,16 @@ spec fn flattens(lists: [List<Edge>], edges: [Edge], starts: [u32]) -> Bool {
     }
 }
 
-// A node's edges, size and depth, for proofs.
+// The shape as proofs read it.
 pub spec fn Shape.links(self, node: Int) -> [Edge] {
   if 0 <= node < @edge_lists.size { @edge_lists[node] } else { [] }
 }
 
 pub spec fn Shape.size_of(self, node: Int) -> Int { @sizes.get(node) else 0 }
+
+pub spec fn Shape.links_to(self, from: Int, to: Int) -> Bool { has_edge(@edge_lists, from, to) }
+
+pub spec fn Shape.is_used(self, node: Int) -> Bool { is_in_use(@edge_lists, @table_count, node) }
 
 pub spec fn Shape.depth(self, node: Int) -> Int { @depths.get(node) else 0 }
 
@@ -170,6 +219,10 @@ fn Nodes.add(edit self, size: Size, edges: [Edge]) {
 fn Nodes.into_shape(take self, take stubs: List<Table>, depths: ProofOnly<List<Int>>) -> Shape {
   require stubs.size < @sizes.size < u32.max_value()
   proved require depths.size == @sizes.size
+  proved require has_sound_edges(@edge_lists, @sizes, depths, @sizes.size - stubs.size)
+  proved require every id in 1..@sizes.size - stubs.size {
+    has_parent(@edge_lists, @sizes.size - stubs.size, id)
+  }
 
   Nodes { sizes, edges, edge_starts, edge_lists } = take self
   Shape {
@@ -225,8 +278,27 @@ pub fn Shape.of(source: Font) -> Shape {
 
 // A shape with no stubs. `edges` has a list for each node.
 pub fn Shape.of_nodes(sizes: [Size], edges: [List<Edge>]) -> Shape {
+  proved require edges.size == sizes.size
+  proved require every node in 0..sizes.size {
+    every edge in edges[node] {
+      sizes[node] > 0 and node < edge.target < sizes.size and edge.stub is none
+    }
+  }
+
+  proved require every node in 1..sizes.size {
+    any parent in 0..node { has_edge(edges, parent, node) }
+  }
+
+  claim result.sizes == sizes and result.table_count == sizes.size
+  claim every node in 0..sizes.size { result.links(node) == edges[node] }
+
   var nodes = Nodes {}
-  for node, size in sizes { nodes.add(size, edges[node]) }
+  for node, size in sizes {
+    invariant nodes.sizes == sizes[..node] and nodes.edge_lists == edges[..node]
+
+    nodes.add(size, edges[node])
+  }
+
   nodes.into_shape([], proof_only(range_list(0, sizes.size)))
 }
 
@@ -246,20 +318,58 @@ pub fn Shape.contents(self, source: Font, node: NodeId) -> read Table {
   if @is_stub(node) { @stubs[node - @table_count] } else { source.tables[node] }
 }
 
+// Whether this is the other shape, but for some edges that lead to their stubs.
+pub spec fn Shape.widens(self, other: Shape) -> Bool {
+  opaque
+
+  @sizes == other.sizes
+    and @table_count == other.table_count
+    and every node in 0..@sizes.size { are_widened(@links(node), other.links(node)) }
+}
+
+spec fn are_widened(edges: [Edge], plain: [Edge]) -> Bool {
+  edges.size == plain.size and every i in 0..edges.size {
+    edges[i].stub == plain[i].stub
+      and (edges[i].target == plain[i].target or edges[i].target == plain[i].stub)
+  }
+}
+
 // Returns the shape in which the edges at these positions lead to their stubs.
 pub fn Shape.widened(self, positions: [Int]) -> Shape {
+  claim result.widens(self)
+
   var edges = copy @edges
   for position in positions {
+    invariant are_widened(edges, @edges)
+
     edit edge = edges[position]
     edge.target = edge.stub else panic("only a link that has a tag is widened")
   }
 
-  Shape {
-    ..self,
-    edge_lists: proof_only(
-      range_list(0, @sizes.size).map(node => slice_of(edges, @edge_starts, node))
-    ),
-    edges,
+  spec lists = range_list(0, @sizes.size).map(node => slice_of(edges, @edge_starts, node))
+  prove every node in 0..@sizes.size { are_widened(lists[node], @edge_lists[node]) }
+  proof widening_keeps_parents(self, lists)
+  Shape { ..self, edge_lists: proof_only(lists), edges }
+}
+
+// A table that loses an edge to widening gains the stub as a parent.
+proof fn widening_keeps_parents(shape: Shape, lists: [List<Edge>]) {
+  require lists.size == shape.sizes.size
+  require every node in 0..lists.size { are_widened(lists[node], shape.edge_lists[node]) }
+  claim has_sound_edges(lists, shape.sizes, shape.depths, shape.table_count)
+  claim every id in 1..shape.table_count { has_parent(lists, shape.table_count, id) }
+
+  prove every node in 0..lists.size {
+    if shape.is_used(node) { is_in_use(lists, shape.table_count, node) }
+  }
+
+  prove every parent in 0..lists.size {
+    every i, edge in shape.edge_lists[parent] {
+      if shape.is_used(parent) { has_parent(lists, shape.table_count, edge.target) }
+    }
+  } by {
+    prove has_edge(lists, parent, lists[parent][i].target)
+    cases lists[parent][i].target == edge.target
   }
 }
 

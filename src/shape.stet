@@ -1,4 +1,6 @@
 // A font as the search sees it: sizes and links, in flat lists.
+part parents
+
 import ./font { Font, Link, Table, TableId, Width }
 
 // The first nodes are the font's tables, under the same numbers. The rest are the stubs that a
@@ -381,16 +383,17 @@ spec fn slice_of(edges: [Edge], starts: [u32], node: Int) -> List<Edge> {
   }
 }
 
-// Returns how many edges lead to each node, leaving out those of stubs that aren't in use.
-pub fn Shape.parent_counts(self) -> List<u32> {
-  var counts = List.filled(@node_count(), u32(0))
-  for index in 0..@node_count() {
-    node = NodeId(index)
-    if @is_stub(node) and counts[node] == 0 { continue }
-    for edge in @edges_of(node) { counts[edge.target] += 1 }
-  }
+pub spec fn comes_after(order: [NodeId], index: Int, node: Int) -> Bool {
+  any later in 0..order.size { later > index and order[later] == node }
+}
 
-  counts
+// Whether the order begins with the root, and each edge's target comes after it, however far.
+pub spec fn Shape.points_forward(self, order: [NodeId]) -> Bool {
+  opaque
+
+  order.first() == font.root and every index, node in order {
+    every edge in @links(node) { comes_after(order, index, edge.target) }
+  }
 }
 
 // Returns roughly how many bytes have to stay close behind each node: its own, and all that its

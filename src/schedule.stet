@@ -9,7 +9,8 @@
 // been placed so far, as an assembler writes out a pool of constants before they go out of reach.
 import ./deadlines { Deadlines }
 import ./font { Width }
-import ./shape { NodeId, Shape }
+import ./shape { NodeId, Shape, count_to }
+import ./shape { all_placed, children_wait, finishing, only_the_root_starts_ready, placing }
 
 // How much may be copied. Copies can multiply a font many times over, so there has to be an end.
 pub data Allowance { bytes: Int, tables_and_links: Int }
@@ -18,6 +19,8 @@ pub const no_copies = Allowance { bytes: 0, tables_and_links: 0 }
 
 // `weights` come from `Shape.weights`.
 pub fn depth_first(shape: Shape, weights: [Size], allowance: Allowance) -> List<NodeId> {
+  claim shape.points_forward(result)
+
   var scheduler = Scheduler {
     shape,
     weights,
@@ -28,7 +31,14 @@ pub fn depth_first(shape: Shape, weights: [Size], allowance: Allowance) -> List<
     counted_in: List.filled(shape.node_count(), 0),
   }
 
-  while scheduler.preferred() is some(node) { scheduler.place(scheduler.choose(node)) }
+  proof only_the_root_starts_ready(shape)
+  while scheduler.preferred() is some(node) {
+    invariant scheduler.is_consistent() and identical(scheduler.shape, shape)
+
+    scheduler.place(scheduler.choose(node))
+  }
+
+  proof all_placed(shape, scheduler.order, scheduler.is_done)
   take scheduler.order
 }
 
@@ -47,14 +57,61 @@ type Scheduler {
   calls: Int = 0,
 }
 
+spec fn Scheduler.is_consistent(self) -> Bool {
+  @shape.is_under_way(@order, @is_done)
+    and @has_right_counts()
+    and @has_ready_nodes_stacked()
+    and every node: NodeId {
+      if @waiting.is_queued(node) { @is_pending(node) and @order.size > 0 }
+    }
+}
+
+spec fn Scheduler.is_pending(self, node: Int) -> Bool { @shape.is_pending(@is_done, node) }
+
+spec fn Scheduler.has_right_counts(self) -> Bool {
+  @parents_left.size == @shape.sizes.size and every node in 0..@parents_left.size {
+    @parents_left[node] == @shape.waits_for(@is_done, node)
+  }
+}
+
+// The stacks have every node that's ready. They may also have some that are done.
+spec fn Scheduler.has_ready_nodes_stacked(self) -> Bool {
+  every node: NodeId {
+    is_ready = @shape.is_used(node) and @parents_left.get(node) == 0
+    if @near.has(node) or @far.has(node) { is_ready } else { not (is_ready and @is_pending(node)) }
+  }
+}
+
+// Only the root can go first.
+spec fn Scheduler.may_go_next(self, node: Int) -> Bool {
+  @is_pending(node) and (@order.size > 0 or @parents_left.get(node) == 0)
+}
+
 // Returns the node that going depth first would take next.
 fn Scheduler.preferred(edit self) -> NodeId? {
-  while @near.last() is some(node) and @is_done[node] { @near.pop() }
-  while @far.last() is some(node) and @is_done[node] { @far.pop() }
+  proved require @is_consistent()
+  claim @is_consistent()
+  claim if result is some(next) { @may_go_next(next) } else { @near.is_empty() and @far.is_empty() }
+
+  while @near.last() is some(node) and @is_done[node] {
+    invariant @has_ready_nodes_stacked()
+
+    @near.pop()
+  }
+
+  while @far.last() is some(node) and @is_done[node] {
+    invariant @has_ready_nodes_stacked()
+
+    @far.pop()
+  }
+
   @near.last() else @far.last()
 }
 
 fn Scheduler.choose(edit self, preferred: NodeId) -> NodeId {
+  proved require @is_consistent() and @may_go_next(preferred)
+  claim @is_consistent() and @may_go_next(result)
+
   urgent = @waiting.most_urgent() else return preferred
   if urgent == preferred or not @can_place(urgent) { return preferred }
   is_safe = @waiting.can_go_first(preferred, @position) and @has_room_for_children(preferred)
@@ -88,10 +145,19 @@ fn Scheduler.has_room_for_children(edit self, node: NodeId) -> Bool {
 }
 
 fn Scheduler.place(edit self, node: NodeId) {
+  proved require @is_consistent() and @may_go_next(node)
+  claim @is_consistent()
+
+  proof placing(@shape, @order, @is_done, node)
+  proof children_wait(@shape, @is_done, node)
   @order.push(node)
   @waiting.remove(node)
   edges = @shape.edges_of(node)
   for edge in edges {
+    invariant every other: NodeId {
+      if @waiting.is_queued(other) { @is_pending(other) and other != node }
+    }
+
     if edge.width is :short { @waiting.add(edge.target, @position + edge.width.reach) }
   }
 
@@ -102,9 +168,21 @@ fn Scheduler.place(edit self, node: NodeId) {
 }
 
 fn Scheduler.finish(edit self, node: NodeId) {
+  proved require @has_right_counts() and @has_ready_nodes_stacked() and @is_pending(node)
+  claim @has_right_counts() and @has_ready_nodes_stacked()
+  claim @is_done == (old @is_done).with_item_at(node, true)
+
+  proof finishing(@shape, @is_done, node)
+  proof children_wait(@shape, @is_done, node)
   @is_done[node] = true
   near_before = @near.size
-  for edge in reverse @shape.edges_of(node) {
+  edges = @shape.edges_of(node)
+  for index, edge in reverse edges {
+    invariant @has_ready_nodes_stacked()
+    invariant every other in 0..@parents_left.size {
+      @parents_left[other] == @shape.waits_for(@is_done, other) + count_to(edges[..index], other)
+    }
+
     child = edge.target
     @parents_left[child] -= 1
     if not @is_ready(child) { continue }

@@ -1,7 +1,7 @@
 // Tries every layout of a small font, so that an example that's made by hand doesn't get a repair
 // that it didn't need just because a heuristic missed something.
 import ./font
-import ./shape { Edge, NodeId, Shape }
+import ./shape { Edge, NodeId, Shape, comes_after }
 
 const max_tables = 32
 const max_edges = 200  // A hundred links, and the edges of their stubs.
@@ -13,6 +13,8 @@ const max_steps = 1_000_000
 // `max_extras` of them. Returns none if there's no such order, or finding one would take too long.
 // `parents_first` has each table once, after its parents.
 pub fn find_order(shape: Shape, parents_first: [NodeId], max_extras: Size) -> List<NodeId>? {
+  claim if result is some(order) { shape.points_forward(order) }
+
   if shape.table_count > max_tables or shape.edges.size > max_edges { return none }
   var below = List.filled(shape.table_count, u32(0))
   for node in reverse parents_first {
@@ -21,6 +23,8 @@ pub fn find_order(shape: Shape, parents_first: [NodeId], max_extras: Size) -> Li
 
   var search = Search { shape, below }
   for extras in 0..=max_extras {
+    invariant search.order.is_empty() and identical(search.shape, shape)
+
     if search.place(font.root, 0, [], extras) { return take search.order }
   }
 
@@ -39,14 +43,41 @@ type Search {
   steps_left: Int = max_steps,
 }
 
+// Whether each link so far has its target after it, or is waiting for it.
+spec fn accounts_for(shape: Shape, order: [NodeId], waiting: [Waiting]) -> Bool {
+  every link in waiting {
+    if link.edge.stub is some(stub) {
+      stub == link.edge.target or shape.links_to(stub, link.edge.target)
+    }
+  }
+    and every index, node in order {
+      every edge in shape.links(node) {
+        comes_after(order, index, edge.target) or waits_for(waiting, edge.target)
+      }
+    }
+}
+
+spec fn waits_for(waiting: [Waiting], node: Int) -> Bool {
+  any link in waiting { link.edge.target == node }
+}
+
 // Puts the node at `start`, and returns whether the layout can be finished from there.
 fn Search.place(edit self, node: NodeId, start: Size, waiting: [Waiting], extras: Size) -> Bool {
+  proved require accounts_for(@shape, @order, waiting) and (@order.first() else node) == font.root
+  claim identical(@shape, old @shape)
+  claim if result { @shape.points_forward(@order) } else { @order == old @order }
+
   if @steps_left == 0 { return false }
   @steps_left -= 1
 
   var left = waiting.filter(link => link.edge.target != node and link.edge.stub != node)
   for edge in @shape.edges_of(node) {
     left.push(Waiting { edge, deadline: start + edge.width.reach })
+  }
+
+  prove every edge in @shape.links(node) { waits_for(left, edge.target) }
+  prove every link in waiting {
+    link.edge.target == node or waits_for(left, link.edge.target)
   }
 
   end = start + @shape.sizes[node]
@@ -59,6 +90,10 @@ fn Search.place(edit self, node: NodeId, start: Size, waiting: [Waiting], extras
 }
 
 fn Search.place_any(edit self, start: Size, waiting: [Waiting], extras: Size) -> Bool {
+  proved require accounts_for(@shape, @order, waiting) and @order.first() == font.root
+  claim identical(@shape, old @shape)
+  claim if result { @shape.points_forward(@order) } else { @order == old @order }
+
   var choices = List<NodeId>(), needed_later = u32(0)
   for link in waiting {
     choices.push_unique(link.edge.target)
@@ -67,6 +102,8 @@ fn Search.place_any(edit self, start: Size, waiting: [Waiting], extras: Size) ->
   }
 
   for node in choices {
+    invariant @order == old @order and identical(@shape, old @shape)
+
     cost = Int(@shape.is_stub(node) or needed_later & bit(node) != 0)
     if cost <= extras and @place(node, start, waiting, extras - cost) { return true }
   }

@@ -1,6 +1,6 @@
 // Where each node goes in the file, and so where each link leads.
 import ./font
-import ./shape { Edge, NodeId, Shape, has_edge }
+import ./shape { Edge, NodeId, Shape, comes_after, has_edge }
 
 pub data Piece { node: NodeId, start: Size }
 
@@ -31,8 +31,18 @@ pub spec fn Layout.is_end_to_end(self, shape: Shape) -> Bool {
   }
 }
 
+// Whether the root comes first, and each link has a piece of its target after it, however far.
+pub spec fn Layout.is_sound(self, shape: Shape) -> Bool {
+  opaque
+
+  @is_end_to_end(shape) and @node_at(0) == font.root and every from in 0..@pieces.size {
+    every edge in shape.links(@node_at(from)) { @next_index(edge.target, from + 1) < @pieces.size }
+  }
+}
+
 pub fn Layout.of(shape: Shape, order: [NodeId]) -> Layout {
-  claim result.has_order(order) and result.is_end_to_end(shape)
+  proved require shape.points_forward(order)
+  claim result.has_order(order) and result.is_sound(shape)
 
   var pieces = List<Piece>(), size: Size = 0
   pieces.reserve_exact(order.size)
@@ -143,6 +153,9 @@ pub spec fn Layout.has_next_starts(self, from: Int, starts: [Size?]) -> Bool {
 // to its start, a caller can keep `next_starts` up to date with one write for each piece.
 pub fn Layout.destination(self, index: Size, edge: Edge, next_starts: [Size?]) -> Piece {
   proved require @has_next_starts(index + 1, next_starts)
+  proved require @next_index(edge.target, index + 1) < @pieces.size
+  proved require edge.target < next_starts.size and (edge.stub else 0) < next_starts.size
+  claim never panics
   claim @pieces.get(@follow(index, edge)) == result
 
   from = @pieces[index]
@@ -157,6 +170,8 @@ pub fn Layout.destination(self, index: Size, edge: Edge, next_starts: [Size?]) -
 
 // Returns every link of every piece, in the order of the file.
 pub fn Layout.routes(self, shape: Shape) -> List<Route> {
+  proved require @is_sound(shape)
+
   var found = List<Route>(), next_starts = List<Size?>.filled(shape.node_count(), none)
   for index, from in reverse @pieces {
     invariant @has_next_starts(index, next_starts)
@@ -174,6 +189,8 @@ pub fn Layout.routes(self, shape: Shape) -> List<Route> {
 
 // Returns the links that don't fit their fields, in the order of the file.
 pub fn Layout.overflows(self, shape: Shape) -> List<Route> {
+  proved require @is_sound(shape)
+  claim never panics
   claim @has_overflows(shape, result)
   claim result.is_empty() == @fits(shape)
 
@@ -239,11 +256,8 @@ pub fn Layout.next_twins(self, shape: Shape) -> List<Size?> {
 // Returns a shape that has a node for each piece, so that copies and stubs can be moved like
 // tables.
 pub fn Layout.as_shape(self, shape: Shape) -> Shape {
-  proved require @is_end_to_end(shape) and @has_no_spare_piece(shape)
-  claim result.sizes.size == @pieces.size
-  claim every from in 0..@pieces.size {
-    every edge in shape.links(@node_at(from)) { result.links_to(from, @follow(from, edge)) }
-  }
+  proved require @is_sound(shape) and @has_no_spare_piece(shape)
+  claim @is_mirrored_by(shape, result)
 
   proof pieces_differ(self, shape)
   var ids = Map<Piece, NodeId>(), edges = List.filled(@pieces.size, List<Edge>())
@@ -270,6 +284,41 @@ pub fn Layout.as_shape(self, shape: Shape) -> Shape {
   Shape.of_nodes(@pieces.map(piece => shape.sizes[piece.node]), edges)
 }
 
+// Whether `movable` has an edge for each link, between the indexes of the pieces that it joins.
+pub spec fn Layout.is_mirrored_by(self, shape: Shape, movable: Shape) -> Bool {
+  every from in 0..@pieces.size {
+    every edge in shape.links(@node_at(from)) { movable.links_to(from, @follow(from, edge)) }
+  }
+}
+
+pub proof fn moved_pieces_point_forward(
+  layout: Layout,
+  shape: Shape,
+  movable: Shape,
+  indexes: [NodeId],
+  nodes: [NodeId],
+) {
+  require layout.is_sound(shape) and layout.is_mirrored_by(shape, movable)
+  require movable.points_forward(indexes) and nodes.size == indexes.size
+  require every i, node in nodes { node == layout.node_at(indexes[i]) }
+  claim shape.points_forward(nodes)
+
+  prove every i, node in nodes {
+    every edge in shape.links(node) {
+      comes_after(nodes, i, layout.node_at(layout.follow(indexes[i], edge)))
+    }
+  } by {
+    prove comes_after(indexes, i, layout.follow(indexes[i], edge))
+  }
+
+  prove every i, node in nodes {
+    every edge in shape.links(node) {
+      comes_after(nodes, i, edge.target)
+        or (edge.stub is some(stub) and comes_after(nodes, i, stub))
+    }
+  }
+}
+
 // Whether `edges` lead to the indexes of just the pieces that the one at `from` links to.
 spec fn Layout.are_followed(self, shape: Shape, from: Int, edges: [Edge]) -> Bool {
   links = shape.links(@node_at(from))
@@ -286,6 +335,7 @@ fn Layout.piece_edges(
   ids: Map<Piece, NodeId>,
 ) -> List<Edge> {
   proved require @has_next_starts(index + 1, next_starts)
+  proved require @is_sound(shape) and next_starts.size == shape.sizes.size
   proved require every i, piece in @pieces { ids.get(piece) is some(id) and id == i }
   claim @are_followed(shape, index, result)
 
@@ -335,12 +385,12 @@ pub spec fn Layout.has_no_spare_piece(self, shape: Shape) -> Bool {
 // Removes each piece that no link needs. That only brings the others closer together, so what fit
 // still fits, and more pieces may turn out to be spare.
 pub fn Layout.pruned(take self, shape: Shape) -> Layout {
-  proved require @is_end_to_end(shape)
-  claim result.is_end_to_end(shape) and result.has_no_spare_piece(shape)
+  proved require @is_sound(shape)
+  claim result.is_sound(shape) and result.has_no_spare_piece(shape)
 
   var layout = self
   loop {
-    invariant layout.is_end_to_end(shape)
+    invariant layout.is_sound(shape)
 
     needed = layout.needed_nodes(shape)
     if needed.size == layout.pieces.size { return layout }
@@ -350,6 +400,8 @@ pub fn Layout.pruned(take self, shape: Shape) -> Layout {
 
 // A piece is needed if a link is waiting for its node, and can't wait for the next piece of it.
 fn Layout.needed_nodes(self, shape: Shape) -> List<NodeId> {
+  proved require @is_sound(shape)
+  claim shape.points_forward(result)
   claim if result.size == @pieces.size { @has_no_spare_piece(shape) }
 
   twins = @next_twins(shape)
@@ -364,6 +416,21 @@ fn Layout.needed_nodes(self, shape: Shape) -> List<NodeId> {
 
   for index, piece in @pieces {
     invariant @has_next_starts(index, next_starts)
+    invariant (needed.first() else font.root) == font.root
+    invariant if needed.is_empty() {
+      every node, deadline in deadlines { (deadline is not none) == (node == font.root) }
+    }
+
+    invariant every node, deadline in deadlines {
+      deadline is none or @next_index(node, index) < @pieces.size
+    }
+
+    invariant every done, node in needed {
+      every edge in shape.links(node) {
+        comes_after(needed, done, edge.target) or is_awaited(shape, deadlines, edge.target)
+      }
+    }
+
     invariant needed.size <= index
     invariant if needed.size == index {
       every done in 1..index { @is_linked(shape, done) }
@@ -380,7 +447,18 @@ fn Layout.needed_nodes(self, shape: Shape) -> List<NodeId> {
     if twins[index] is some(twin) and twin <= deadline { continue }
     needed.push(piece.node)
     deadlines[piece.node] = none
-    for edge in shape.edges_of(piece.node) {
+    spec others = deadlines
+    edges = shape.edges_of(piece.node)
+    for link, edge in edges {
+      invariant every node, waiting in deadlines {
+        if waiting is none {
+          others[node] is none
+        } else {
+          @next_index(node, index + 1) < @pieces.size
+        }
+      }
+
+      invariant every done in 0..link { is_awaited(shape, deadlines, edges[done].target) }
       invariant every node, waiting in deadlines {
         if waiting is not none and needed.size == index + 1 {
           @is_linked(shape, @next_index(node, index + 1))
@@ -394,4 +472,11 @@ fn Layout.needed_nodes(self, shape: Shape) -> List<NodeId> {
   }
 
   needed
+}
+
+// Whether a link is waiting for the node, or for one such as a stub that leads to it.
+spec fn is_awaited(shape: Shape, deadlines: [Size?], target: Int) -> Bool {
+  any node, deadline in deadlines {
+    deadline is not none and (node == target or shape.links_to(node, target))
+  }
 }

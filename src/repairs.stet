@@ -18,6 +18,8 @@ pub data Widened { route: Route, offset_without: Int }
 
 // Returns the repairs in the order of the file, by the links that they're for.
 pub fn list(shape: Shape, fit: Fit) -> List<Repair> {
+  proved require fit.layout.is_sound(shape)
+
   routes = fit.layout.routes(shape)
   copies = find_copies(shape, fit, routes)
   offsets_before = Map.of(fit.repaired, route => ((route.from.node, route.link), route.offset()))

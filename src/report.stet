@@ -14,6 +14,8 @@ fn link_name(source: Font, shape: Shape, route: Route) -> Text {
 
 // A line for each repair, in the order of the file.
 pub fn explanation(source: Font, shape: Shape, fit: Fit) -> Text {
+  proved require fit.layout.is_sound(shape)
+
   if fit.repaired.is_empty() { return "the first order fits\n" }
   var text = "in the first order, {count_overflows(fit.repaired.size)}\n"
 

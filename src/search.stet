@@ -27,9 +27,13 @@ pub fn fit(shape: Shape) -> Fit fails GaveUp {
     succeeds and result.layout == first_layout(shape) and result.repaired.is_empty()
   }
 
-  // No link overflows in an answer, and giving up always names at least one that does.
-  claim if succeeds { result.layout.overflows(shape).is_empty() }
-  claim if fails GaveUp { overflows, .. } { not overflows.is_empty() }
+  // In an answer, each link points forward and fits its field.
+  claim if succeeds { result.layout.is_sound(shape) and result.layout.fits(shape) }
+
+  // Giving up names every link that overflows and no other, and there's at least one.
+  claim if fails GaveUp { layout, overflows } {
+    layout.is_sound(shape) and layout.has_overflows(shape, overflows) and not overflows.is_empty()
+  }
 
   first = Attempt(shape, first_layout(shape))
   if first.fits() { return Fit { layout: first.layout, repaired: [] } }
@@ -45,6 +49,8 @@ pub fn fit(shape: Shape) -> Fit fails GaveUp {
 data Attempt { layout: Layout, overflows: List<Route> }
 
 fn Attempt.new(shape: Shape, take layout: Layout) -> Attempt {
+  proved require layout.is_sound(shape)
+
   Attempt { overflows: layout.overflows(shape), layout }
 }
 
@@ -52,6 +58,9 @@ fn Attempt.fits(self) -> Bool { @overflows.is_empty() }
 
 // Returns whether the order fits, even if it's no better.
 fn Attempt.keep_better(edit self, shape: Shape, order: [NodeId]) -> ignorable Bool {
+  proved require @layout.is_sound(shape) and shape.points_forward(order)
+  claim @layout.is_sound(shape)
+
   other = Attempt(shape, Layout.of(shape, order).pruned(shape))
   fits = other.fits()
   if (other.overflows.size, other.layout.size) < (@overflows.size, @layout.size) { self = other }
@@ -60,6 +69,9 @@ fn Attempt.keep_better(edit self, shape: Shape, order: [NodeId]) -> ignorable Bo
 
 // Tries new orders first, and only copies or widens if none of those fits.
 fn repair(shape: Shape, first: Attempt) -> Layout {
+  proved require first.layout.is_sound(shape)
+  claim result.is_sound(shape)
+
   var best = first
   best.keep_better(shape, nudged_order(shape))
   if best.fits() { return best.layout }
@@ -84,6 +96,9 @@ fn repair(shape: Shape, first: Attempt) -> Layout {
 }
 
 fn Attempt.try_exhaustively(edit self, shape: Shape, parents_first: [NodeId], max_extras: Size) {
+  proved require @layout.is_sound(shape)
+  claim @layout.is_sound(shape)
+
   if exhaustive.find_order(shape, parents_first, max_extras) is some(placed) {
     @keep_better(shape, placed)
   }
@@ -98,8 +113,13 @@ fn Attempt.try_copying_and_widening(
   parents_first: [NodeId],
   candidates: [Int],
 ) {
+  proved require @layout.is_sound(shape)
+  claim @layout.is_sound(shape)
+
   var count = candidates.size
   loop {
+    invariant @layout.is_sound(shape)
+
     widened = shape.widened(candidates[..count])
     placed = schedule.depth_first(widened, widened.weights(parents_first), max_copies)
     is_enough = @keep_better(shape, placed)
@@ -115,21 +135,31 @@ fn Attempt.try_nudging_repairs(
   parents_first: [NodeId],
   candidates: [Int],
 ) {
+  proved require @layout.is_sound(shape)
+  claim @layout.is_sound(shape)
+
   widened = shape.widened(candidates)
   if not candidates.is_empty() { @keep_better(shape, nudged_order(widened)) }
 
   placed = schedule.depth_first(widened, widened.weights(parents_first), max_copies)
   with_copies = Layout.of(widened, placed).pruned(widened)
-  nudged = nudged_order(with_copies.as_shape(widened))
-  @keep_better(shape, nudged.map(index => with_copies.pieces[index].node))
+  movable = with_copies.as_shape(widened)
+  nudged = nudged_order(movable)
+  nodes = nudged.map(index => with_copies.pieces[index].node)
+  proof layout.moved_pieces_point_forward(with_copies, widened, movable, nudged, nodes)
+  @keep_better(shape, nodes)
 }
 
 // Orders the tables by deadline, over and over. After each round, the two ends of every link that
 // overflowed are nudged toward each other. Returns the order that had the fewest overflows.
 fn nudged_order(shape: Shape) -> List<NodeId> {
+  claim shape.points_forward(result)
+
   var delays = List.filled(shape.node_count(), 0)
   var best = List<NodeId>(), fewest = Int.max_value()
-  for _ in 0..min(max_rounds, max_visits.ceil_div(shape.node_count() + shape.edges.size)) {
+  for round in 0..min(max_rounds, max_visits.ceil_div(shape.node_count() + shape.edges.size)) {
+    invariant if round == 0 { fewest == Int.max_value() } else { shape.points_forward(best) }
+
     placed = order.by_deadline(shape, delays)
     overflows = Layout.of(shape, placed).overflows(shape)
     if overflows.is_empty() { return placed }

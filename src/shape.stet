@@ -396,6 +396,25 @@ pub spec fn Shape.points_forward(self, order: [NodeId]) -> Bool {
   }
 }
 
+// If a link's stub comes after it, so does its target.
+pub proof fn order_suits_both(widened: Shape, plain: Shape, order: [NodeId]) {
+  require widened.widens(plain) and widened.points_forward(order)
+
+  about widened.widens(plain), widened.points_forward(order)
+  claim plain.points_forward(order)
+
+  prove every index, node in order {
+    every i, edge in plain.links(node) { comes_after(order, index, edge.target) }
+  } by {
+    spec stub = widened.links(node)[i].target
+    prove comes_after(order, index, stub)
+    if stub != edge.target {
+      prove stub >= plain.table_count and plain.links_to(stub, edge.target)
+      prove widened.links_to(stub, edge.target)
+    }
+  }
+}
+
 // Returns roughly how many bytes have to stay close behind each node: its own, and all that its
 // short offsets lead to. `order` has parents before children. A shared table counts once for each
 // path to it, which can double at every level, so a weight stops growing at a long offset's reach.

@@ -5,6 +5,8 @@ import ./shape { Shape }
 import ./verify { Placement }
 
 pub fn packed_bytes(source: Font, shape: Shape, layout: Layout) -> List<u8> {
+  proved require layout.is_sound(shape)
+
   // Whatever the search did, a reader of these bytes finds the font that was described.
   claim verify.holds(source, result, font.root, 0)
 
@@ -17,6 +19,8 @@ pub fn packed_bytes(source: Font, shape: Shape, layout: Layout) -> List<u8> {
 }
 
 fn assemble(source: Font, shape: Shape, layout: Layout) -> List<u8> {
+  proved require layout.is_sound(shape)
+
   var file = List.filled(layout.size, u8(0))
   for piece in layout.pieces {
     for run in shape.contents(source, piece.node).runs {

@@ -35,12 +35,12 @@ pub proof fn every_byte_counts(
   }
 }
 
-spec fn has_bytes(file: [u8], at: Int, bytes: [u8]) -> Bool {
+pub spec fn has_bytes(file: [u8], at: Int, bytes: [u8]) -> Bool {
   0 <= at and at + bytes.size <= file.size and file[at..at + bytes.size] == bytes
 }
 
 // The big-endian number in a field of two or four bytes.
-spec fn number_at(file: [u8], at: Int, size: Int) -> Int? {
+pub spec fn number_at(file: [u8], at: Int, size: Int) -> Int? {
   if at < 0 or at + size > file.size { return none }
   if size == 2 { return file[at] * 0x100 + file[at + 1] }
   if size != 4 { return none }

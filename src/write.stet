@@ -1,11 +1,44 @@
 // Turns a layout that fits into bytes.
-import ./font { Font }
+import ./font { Font, Link, Table }
 import ./layout { Layout }
 import ./shape { Shape }
-import ./verify { Placement }
+import ./verify { Placement, has_bytes, number_at }
+
+// Whether these bytes are the table, with these offsets in its links' fields.
+pub spec fn spells(bytes: [u8], contents: Table, offsets: [Int]) -> Bool {
+  opaque
+
+  bytes.size == contents.size
+    and offsets.size == contents.links.size
+    and every run in contents.runs { has_bytes(bytes, run.at, run.bytes) }
+    and every i, link in contents.links { field(bytes, link) == offsets[i] }
+}
+
+spec fn field(bytes: [u8], link: Link) -> Int? { number_at(bytes, link.at, link.end() - link.at) }
+
+pub spec fn offsets_of(shape: Shape, layout: Layout, index: Int) -> [Int] {
+  shape.links(layout.node_at(index))
+    .map(edge => layout.start_at(layout.follow(index, edge)) - layout.start_at(index))
+}
+
+pub spec fn has_piece(source: Font, shape: Shape, layout: Layout, file: [u8], index: Int) -> Bool {
+  (start, end) = (layout.start_at(index), layout.start_at(index + 1))
+  start <= end <= file.size
+    and shape.tables(source).get(layout.node_at(index)) is some(contents)
+    and spells(file[start..end], contents, offsets_of(shape, layout, index))
+}
+
+// Whether the file is the layout's pieces, and nothing more.
+pub spec fn is_written(source: Font, shape: Shape, layout: Layout, file: [u8]) -> Bool {
+  opaque
+
+  file.size == layout.size
+    and every index in 0..layout.pieces.size { has_piece(source, shape, layout, file, index) }
+}
 
 pub fn packed_bytes(source: Font, shape: Shape, layout: Layout) -> List<u8> {
-  proved require layout.is_sound(shape)
+  proved require shape.describes(source) and layout.is_sound(shape) and layout.fits(shape)
+  claim is_written(source, shape, layout, result)
 
   // Whatever the search did, a reader of these bytes finds the font that was described.
   claim verify.holds(source, result, font.root, 0)
@@ -19,30 +52,67 @@ pub fn packed_bytes(source: Font, shape: Shape, layout: Layout) -> List<u8> {
 }
 
 fn assemble(source: Font, shape: Shape, layout: Layout) -> List<u8> {
-  proved require layout.is_sound(shape)
+  proved require shape.describes(source) and layout.is_sound(shape) and layout.fits(shape)
+  claim never panics
+  claim is_written(source, shape, layout, result)
 
-  var file = List.filled(layout.size, u8(0))
-  for piece in layout.pieces {
-    for run in shape.contents(source, piece.node).runs {
-      file[piece.start + run.at..][..run.bytes.size].copy_from(run.bytes)
-    }
-  }
-
+  var file = List.filled(layout.size, u8(0)), offsets = List<Int>()
   var next_starts = List<Size?>.filled(shape.node_count(), none)
-  for index, from in reverse layout.pieces {
+  for index, piece in reverse layout.pieces {
     invariant layout.has_next_starts(index, next_starts)
-
-    edges = shape.edges_of(from.node)
-    for position, link in shape.contents(source, from.node).links {
-      offset = layout.destination(index, edges[position], next_starts).start - from.start
-      match link.width {
-        :short => file.store_be16(from.start + link.at, u16(offset))
-        :long => file.store_be32(from.start + link.at, u32(offset))
-      }
+    invariant every done in index..layout.pieces.size {
+      layout.start_at(index) <= layout.start_at(done)
+        and has_piece(source, shape, layout, file, done)
     }
 
-    next_starts[from.node] = from.start
+    offsets.clear()
+    for done, edge in shape.edges_of(piece.node) {
+      invariant offsets == offsets_of(shape, layout, index)[..done]
+
+      offsets.push(layout.destination(index, edge, next_starts).start - piece.start)
+    }
+
+    contents = shape.contents(source, piece.node)
+    write_table(edit file[piece.start..piece.start + contents.size], contents, offsets)
+    next_starts[piece.node] = piece.start
   }
 
   file
+}
+
+fn write_table(edit bytes: [u8], contents: Table, offsets: [Int]) {
+  proved require bytes.size == contents.size and offsets.size == contents.links.size
+  proved require every i, link in contents.links {
+    offsets[i] >= 0 and link.width.can_hold(offsets[i])
+  }
+
+  claim never panics
+  claim spells(bytes, contents, offsets)
+
+  for done, run in contents.runs {
+    invariant every i in 0..done {
+      has_bytes(bytes, contents.runs[i].at, contents.runs[i].bytes)
+    }
+
+    bytes[run.at..run.at + run.bytes.size].copy_from(run.bytes)
+  }
+
+  for done, link in contents.links {
+    invariant every run in contents.runs { has_bytes(bytes, run.at, run.bytes) }
+    invariant every i in 0..done { field(bytes, contents.links[i]) == offsets[i] }
+
+    write_field(edit bytes, link, offsets[done])
+  }
+}
+
+fn write_field(edit bytes: [u8], link: Link, offset: Int) {
+  proved require link.end() <= bytes.size and offset >= 0 and link.width.can_hold(offset)
+  claim never panics
+  claim field(bytes, link) == offset
+  claim every at in 0..bytes.size { link.at <= at < link.end() or bytes[at] == (old bytes)[at] }
+
+  match link.width {
+    :short => bytes.store_be16(link.at, u16(offset))
+    :long => bytes.store_be32(link.at, u32(offset))
+  }
 }

@@ -49,7 +49,7 @@ pub spec fn number_at(file: [u8], at: Int, size: Int) -> Int? {
 
 // Where a link of the table at `start` takes a reader. Only a link with a tag can go through a
 // stub.
-spec fn destination(file: [u8], start: Int, link: Link) -> Int? {
+pub spec fn destination(file: [u8], start: Int, link: Link) -> Int? {
   near = start + try number_at(file, start + link.at, if link.width is :short { 2 } else { 4 })
   if link.tag is some(tag) and has_bytes(file, near, tag) {
     near + try number_at(file, near + tag.size, 4)
@@ -61,26 +61,75 @@ spec fn destination(file: [u8], start: Int, link: Link) -> Int? {
 // Where the writer says that it put a table.
 pub data Placement { id: TableId, start: Size }
 
+// Whether the table is there, and each of its links leads forward to one of the placements.
+pub spec fn is_placed(
+  source: Font,
+  file: [u8],
+  placement: Placement,
+  placements: [Placement],
+) -> Bool {
+  opaque
+
+  wanted = source.tables.get(placement.id) else return false
+  start = placement.start
+  start + wanted.size <= file.size
+    and every run in wanted.runs { has_bytes(file, start + run.at, run.bytes) }
+    and every link in wanted.links {
+      destination(file, start, link) is some(next)
+        and start < next <= file.size
+        and start + wanted.size <= next
+        and is_listed(placements, link.target, next)
+    }
+}
+
+pub spec fn is_listed(placements: [Placement], id: Int, start: Int) -> Bool {
+  any each in placements { each.id == id and each.start == start }
+}
+
+pub spec fn are_in_order(placements: [Placement]) -> Bool {
+  every j in 0..placements.size {
+    every i in 0..j { placements[i].start <= placements[j].start }
+  }
+}
+
+spec fn are_right(source: Font, file: [u8], placements: [Placement]) -> Bool {
+  is_listed(placements, font.root, 0)
+    and are_in_order(placements)
+    and every each in placements { is_placed(source, file, each, placements) }
+}
+
 // The placements are only a hint, which saves reading a shared table once for each path to it.
 pub fn is_faithful(source: Font, file: [u8], placements: [Placement]) -> Bool {
   claim if result { holds(source, file, font.root, 0) }
+  claim if are_right(source, file, placements) { result }
 
   // Offsets point forward, so going backward checks each table's children before it.
   var checked = Set<Placement>()
-  for placement in reverse placements {
+  for index, placement in reverse placements {
     // This is why one lookup can stand for reading all that's below a child.
     invariant every each in checked { holds(source, file, each.id, each.start) }
+    invariant every done in index..placements.size { checked.has(placements[done]) }
 
-    if not is_in_place(source, file, placement, checked) { return false }
+    if not is_in_place(source, file, placement, checked, proof_only(placements)) { return false }
     checked.add(placement)
   }
 
   checked.has(Placement { id: font.root, start: 0 })
 }
 
-fn is_in_place(source: Font, file: [u8], placement: Placement, checked: Set<Placement>) -> Bool {
+fn is_in_place(
+  source: Font,
+  file: [u8],
+  placement: Placement,
+  checked: Set<Placement>,
+  all: ProofOnly<List<Placement>>,
+) -> Bool {
   proved require every each in checked { holds(source, file, each.id, each.start) }
   claim if result { holds(source, file, placement.id, placement.start) }
+  claim if is_placed(source, file, placement, all)
+      and every each in all { each.start <= placement.start or checked.has(each) } {
+    result
+  }
 
   start = placement.start
   wanted = source.tables.get(placement.id) else return false
@@ -101,6 +150,7 @@ fn matches(file: [u8], at: Int, bytes: [u8]) -> Bool {
 
 fn follow(file: [u8], start: Size, link: Link) -> Size? {
   claim if result is some(next) { destination(file, start, link) == next and next <= file.size }
+  claim if destination(file, start, link) is some(next) and next <= file.size { result is not none }
 
   var next: Int = start + match link.width {
     :short => Int(try file.be16(start + link.at))

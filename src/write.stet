@@ -1,8 +1,10 @@
 // Turns a layout that fits into bytes.
+part proofs/reading_back
+
 import ./font { Font, Link, Table }
-import ./layout { Layout }
-import ./shape { Shape }
-import ./verify { Placement, has_bytes, number_at }
+import ./layout { Layout, Piece, starts_rise }
+import ./shape { Shape, is_stub_for, stands_for }
+import ./verify { Placement, has_bytes, is_listed, number_at }
 
 // Whether these bytes are the table, with these offsets in its links' fields.
 pub spec fn spells(bytes: [u8], contents: Table, offsets: [Int]) -> Bool {
@@ -38,17 +40,54 @@ pub spec fn is_written(source: Font, shape: Shape, layout: Layout, file: [u8]) -
 
 pub fn packed_bytes(source: Font, shape: Shape, layout: Layout) -> List<u8> {
   proved require shape.describes(source) and layout.is_sound(shape) and layout.fits(shape)
+
+  // Any layout that fits can be written and read back.
+  claim never panics
   claim is_written(source, shape, layout, result)
 
   // Whatever the search did, a reader of these bytes finds the font that was described.
   claim verify.holds(source, result, font.root, 0)
 
   file = assemble(source, shape, layout)
-  placements = layout.pieces
-    .filter(piece => not shape.is_stub(piece.node))
-    .map(piece => Placement { id: piece.node, start: piece.start })
+  placements = list_placements(shape, layout)
+  prove every index, piece in layout.pieces {
+    if piece.node < shape.table_count {
+      verify.is_placed(source, file, Placement { id: piece.node, start: piece.start }, placements)
+    }
+  } by {
+    table_reads_back(source, shape, layout, file, placements, index)
+  }
+
   if not verify.is_faithful(source, file, placements) { panic("the packed bytes don't read back") }
   file
+}
+
+// Whether the placements are those of the layout's tables, which leaves out its stubs.
+spec fn are_placements_of(shape: Shape, pieces: [Piece], placements: [Placement]) -> Bool {
+  every piece in pieces {
+    if piece.node < shape.table_count { is_listed(placements, piece.node, piece.start) }
+  }
+    and every each in placements {
+      each.id < shape.table_count and pieces.has(Piece { node: each.id, start: each.start })
+    }
+}
+
+fn list_placements(shape: Shape, layout: Layout) -> List<Placement> {
+  proved require layout.is_end_to_end(shape)
+  claim are_placements_of(shape, layout.pieces, result) and verify.are_in_order(result)
+
+  var placements = List<Placement>()
+  for index, piece in layout.pieces {
+    invariant are_placements_of(shape, layout.pieces[..index], placements)
+    invariant verify.are_in_order(placements)
+    invariant every each in placements { each.start <= layout.start_at(index) }
+
+    if not shape.is_stub(piece.node) {
+      placements.push(Placement { id: piece.node, start: piece.start })
+    }
+  }
+
+  placements
 }
 
 fn assemble(source: Font, shape: Shape, layout: Layout) -> List<u8> {

@@ -1,0 +1,138 @@
+// Why the read-back check accepts what the writer wrote.
+part of write
+
+spec fn is_packed(source: Font, shape: Shape, layout: Layout, file: [u8]) -> Bool {
+  shape.describes(source)
+    and layout.is_sound(shape)
+    and layout.fits(shape)
+    and is_written(source, shape, layout, file)
+}
+
+// What `spells` says of a slice of the file, by positions in the whole file.
+spec fn spells_at(file: [u8], start: Int, contents: Table, offsets: [Int]) -> Bool {
+  start + contents.size <= file.size
+    and offsets.size == contents.links.size
+    and every run in contents.runs { has_bytes(file, start + run.at, run.bytes) }
+    and every i, link in contents.links {
+      number_at(file, start + link.at, link.end() - link.at) == offsets[i]
+    }
+}
+
+proof fn slice_is_in_file(file: [u8], start: Int, end: Int, contents: Table, offsets: [Int]) {
+  require 0 <= start <= end <= file.size and spells(file[start..end], contents, offsets)
+  claim spells_at(file, start, contents, offsets)
+}
+
+proof fn piece_is_in_file(source: Font, shape: Shape, layout: Layout, file: [u8], index: Int) {
+  require is_written(source, shape, layout, file) and 0 <= index < layout.pieces.size
+  claim shape.tables(source).get(layout.node_at(index)) is some(contents)
+    and spells_at(file, layout.start_at(index), contents, offsets_of(shape, layout, index))
+
+  prove has_piece(source, shape, layout, file, index)
+
+  slice_is_in_file(
+    file,
+    layout.start_at(index),
+    layout.start_at(index + 1),
+    shape.tables(source)[layout.node_at(index)],
+    offsets_of(shape, layout, index),
+  )
+}
+
+// A reader doesn't take a table for a stub.
+proof fn table_lacks_tag(file: [u8], start: Int, contents: Table, tag: [u8]) {
+  require contents.opens_unlike(tag)
+  require every run in contents.runs { has_bytes(file, start + run.at, run.bytes) }
+  claim not has_bytes(file, start, tag)
+}
+
+// A reader finds a stub's tag, and then the offset to the next piece of its target.
+proof fn stub_reads_back(
+  source: Font,
+  shape: Shape,
+  layout: Layout,
+  file: [u8],
+  index: Int,
+  target: Int,
+  tag: [u8],
+) {
+  require is_packed(source, shape, layout, file)
+  require shape.tables(source).get(layout.node_at(index)) is some(stub)
+    and is_stub_for(stub, target, tag)
+
+  spec start = layout.start_at(index)
+  spec to = layout.next_index(target, index + 1)
+  claim to < layout.pieces.size and has_bytes(file, start, tag)
+  claim number_at(file, start + tag.size, 4) == layout.start_at(to) - start
+
+  piece_is_in_file(source, shape, layout, file, index)
+  prove shape.links(layout.node_at(index)) is [edge] and edge.target == target and edge.stub is none
+}
+
+// A reader who follows a link, through a stub or not, comes to a later piece of its target.
+proof fn link_reads_back(
+  source: Font,
+  shape: Shape,
+  layout: Layout,
+  file: [u8],
+  from: Int,
+  position: Int,
+  link: Link,
+) {
+  require is_packed(source, shape, layout, file)
+  require source.tables.get(layout.node_at(from)) is some(parent)
+    and parent.links.get(position) == link
+  claim any to in from + 1..layout.pieces.size {
+    layout.node_at(to) == link.target
+      and verify.destination(file, layout.start_at(from), link) == layout.start_at(to)
+  }
+
+  spec edge = shape.links(layout.node_at(from))[position]
+  spec near = layout.follow(from, edge)
+  prove stands_for(edge, link, shape.tables(source), shape.table_count)
+  prove from < near < layout.pieces.size
+  piece_is_in_file(source, shape, layout, file, from)
+  prove number_at(file, layout.start_at(from) + link.at, link.end() - link.at)
+    == layout.start_at(near) - layout.start_at(from)
+  if link.tag is some(tag) {
+    if layout.node_at(near) == link.target {
+      piece_is_in_file(source, shape, layout, file, near)
+      table_lacks_tag(file, layout.start_at(near), source.tables[link.target], tag)
+    } else {
+      stub_reads_back(source, shape, layout, file, near, link.target, tag)
+    }
+  }
+}
+
+proof fn table_reads_back(
+  source: Font,
+  shape: Shape,
+  layout: Layout,
+  file: [u8],
+  placements: [Placement],
+  index: Int,
+) {
+  require is_packed(source, shape, layout, file)
+    and are_placements_of(shape, layout.pieces, placements)
+  require 0 <= layout.node_at(index) < shape.table_count
+
+  spec piece = layout.pieces[index]
+  claim verify.is_placed(source, file, Placement { id: piece.node, start: piece.start }, placements)
+
+  spec wanted = source.tables[piece.node]
+  piece_is_in_file(source, shape, layout, file, index)
+  prove every to in index + 1..layout.pieces.size {
+    piece.start + wanted.size <= layout.start_at(to) <= file.size
+  } by {
+    starts_rise(layout, shape, index, to)
+    starts_rise(layout, shape, to, layout.pieces.size)
+  }
+
+  prove every position, link in wanted.links {
+    verify.destination(file, piece.start, link) is some(next)
+      and piece.start < piece.start + wanted.size <= next <= file.size
+      and is_listed(placements, link.target, next)
+  } by {
+    link_reads_back(source, shape, layout, file, index, position, link)
+  }
+}

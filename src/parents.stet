@@ -57,7 +57,7 @@ pub fn Shape.parent_counts(self) -> List<u32> {
   counts
 }
 
-proof fn no_pending_edges(shape: Shape, is_done: [Bool], child: Int, end: Int) {
+pub proof fn no_pending_edges(shape: Shape, is_done: [Bool], child: Int, end: Int) {
   decreases max(end, 0)
   claim (shape.pending_edges(is_done, child, end) == 0) == every parent in 0..end {
     not (shape.is_pending(is_done, parent) and shape.links_to(parent, child))

@@ -159,7 +159,7 @@ pub fn Font.new(take tables: List<Table>) -> Font fails Flaw {
   Font { tables, depths: proof_only(depths) }
 }
 
-spec fn position_of(order: [TableId], id: Int) -> Int {
+pub spec fn position_of(order: [TableId], id: Int) -> Int {
   claim 0 <= result <= order.size
   claim result == order.size or order[result] == id
   claim every i in 0..result { order[i] != id }

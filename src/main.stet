@@ -3,10 +3,13 @@ import cli
 import io
 import system
 import ./font { Font }
+import ./layout { Layout }
+import ./order
 import ./parse
 import ./report
 import ./search
 import ./shape { Shape }
+import ./unrepaired
 import ./verify
 import ./write
 
@@ -14,6 +17,26 @@ import ./write
 // described.
 claim before io.save(_, bytes, _) {
   any read_font(_) returned source { verify.holds(source, bytes, font.root, 0) }
+}
+
+// If the first order fits, that's the file: nothing in it is copied or widened.
+claim before io.save(_, bytes, _) {
+  any read_font(_) returned source {
+    first = order.by_distance(Shape.of(source))
+    if unrepaired.fits(source, first) { unrepaired.is_file(source, first, bytes) }
+  }
+}
+
+// It never gives up on a font whose first order fits.
+claim before report.giving_up(source, _, _) {
+  not unrepaired.fits(source, order.by_distance(Shape.of(source)))
+}
+
+// The message is made from all the overflows of a whole layout, and there's at least one.
+claim before report.giving_up(source, shape, routes) {
+  shape.describes(source)
+    and not routes.is_empty()
+    and any best: Layout { best.is_sound(shape) and best.has_overflows(shape, routes) }
 }
 
 claim before io.save(_, _, _) { search.fit never failed }
@@ -48,9 +71,17 @@ fn refuse_to_overwrite_input(options: Options) {
 }
 
 fn run(options: Options) {
+  // A run only succeeds if the file was saved.
+  claim if succeeds { io.save returned _ }
+
   source = read_font(options.input)
   refuse_to_overwrite_input(options)
   shape = Shape.of(source)
+  spec first = order.by_distance(shape)
+  proof if unrepaired.fits(source, first) {
+    unrepaired.layout_is_plain(source, shape, first, search.first_layout(shape))
+  }
+
   fit = search.fit(shape) catch e {
     fail Failure.gave_up(report.giving_up(source, shape, e.overflows))
   }

@@ -19,7 +19,11 @@ pub data GaveUp { layout: Layout, overflows: List<Route> }
 // A layout that fits, and the overflows in the first order that it had to repair.
 pub data Fit { layout: Layout, repaired: List<Route> }
 
-pub fn first_layout(shape: Shape) -> Layout { Layout.of(shape, order.by_distance(shape)) }
+pub fn first_layout(shape: Shape) -> Layout {
+  claim result.is_sound(shape) and result.has_order(order.by_distance(shape))
+
+  Layout.of(shape, order.by_distance(shape))
+}
 
 pub fn fit(shape: Shape) -> Fit fails GaveUp {
   // If the first order fits, it's the answer.

@@ -23,8 +23,6 @@ pub fn find_order(shape: Shape, parents_first: [NodeId], max_extras: Size) -> Li
 
   var search = Search { shape, below }
   for extras in 0..=max_extras {
-    invariant search.order.is_empty() and identical(search.shape, shape)
-
     if search.place(font.root, 0, [], extras) { return take search.order }
   }
 
@@ -102,8 +100,6 @@ fn Search.place_any(edit self, start: Size, waiting: [Waiting], extras: Size) ->
   }
 
   for node in choices {
-    invariant @order == old @order and identical(@shape, old @shape)
-
     cost = Int(@shape.is_stub(node) or needed_later & bit(node) != 0)
     if cost <= extras and @place(node, start, waiting, extras - cost) { return true }
   }

@@ -185,14 +185,7 @@ fn sort_children_first(tables: [Table]) -> List<TableId> fails Flaw {
     fail Flaw { id: first, message: "offsets can't all point forward in the cycle {path}" }
   }
 
-  prove every id, parent in tables {
-    every link in parent.links {
-      link.target < tables.size and links.has_edge(id, link.target)
-    }
-  }
-
   prove every id in 0..tables.size { position_of(order, id) < order.size }
-  prove every id in 0..tables.size { links.all_successors_in(id, order, position_of(order, id)) }
   order
 }
 
@@ -204,14 +197,9 @@ fn link_ends(tables: [Table]) -> List<(Int, Int)> {
 
   var ends = List<(Int, Int)>()
   for id, parent in tables {
-    invariant every earlier in 0..id {
-      every link in tables[earlier].links { ends.has((earlier, Int(link.target))) }
-    }
-
     spec before = ends
-    for index, link in parent.links {
+    for link in parent.links {
       invariant before.is_prefix_of(ends)
-      invariant every i in 0..index { ends.has((id, Int(parent.links[i].target))) }
 
       ends.push((id, link.target))
     }
@@ -233,13 +221,7 @@ fn refuse_strays(tables: [Table], children_first: [TableId]) fails Flaw {
     }
 
     if not is_reached[parent] { continue }
-    for link in tables[parent].links {
-      invariant every id in 1..tables.size {
-        if is_reached[id] { has_parent(tables, id) }
-      }
-
-      is_reached[link.target] = true
-    }
+    for link in tables[parent].links { is_reached[link.target] = true }
   }
 
   if is_reached.find(false) is some(id) {

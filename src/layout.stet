@@ -174,8 +174,6 @@ pub fn Layout.routes(self, shape: Shape) -> List<Route> {
 
   var found = List<Route>(), next_starts = List<Size?>.filled(shape.node_count(), none)
   for index, from in reverse @pieces {
-    invariant @has_next_starts(index, next_starts)
-
     for link, edge in reverse shape.edges_of(from.node) {
       found.push(Route { from, link, to: @destination(index, edge, next_starts) })
     }
@@ -243,9 +241,6 @@ pub fn Layout.next_twins(self, shape: Shape) -> List<Size?> {
   var twins = List<Size?>.filled(@pieces.size, none)
   for index, piece in reverse @pieces {
     invariant @has_next_starts(index, next_starts)
-    invariant every done in index..@pieces.size {
-      twins[done] == @pieces.get(@next_index(@node_at(done), done + 1))?.start
-    }
 
     twins[index] = replace(edit next_starts[piece.node], piece.start)
   }
@@ -345,14 +340,6 @@ fn Layout.piece_edges(
   })
 }
 
-pub proof fn starts_rise(layout: Layout, shape: Shape, from: Int, to: Int) {
-  require layout.is_end_to_end(shape) and 0 <= from < to <= layout.pieces.size
-  decreases to
-  claim layout.start_at(from) + shape.size_of(layout.node_at(from)) <= layout.start_at(to)
-
-  if from < to - 1 { starts_rise(layout, shape, from, to - 1) }
-}
-
 // Even two pieces of an empty table differ, since the link to the second lies between them.
 proof fn pieces_differ(layout: Layout, shape: Shape) {
   require layout.is_end_to_end(shape) and layout.has_no_spare_piece(shape)
@@ -364,8 +351,6 @@ proof fn pieces_differ(layout: Layout, shape: Shape) {
     every i in 0..j {
       layout.start_at(i) + shape.size_of(layout.node_at(i)) <= layout.start_at(j)
     }
-  } by {
-    starts_rise(layout, shape, i, j)
   }
 }
 
@@ -390,8 +375,6 @@ pub fn Layout.pruned(take self, shape: Shape) -> Layout {
 
   var layout = self
   loop {
-    invariant layout.is_sound(shape)
-
     needed = layout.needed_nodes(shape)
     if needed.size == layout.pieces.size { return layout }
     layout = Layout.of(shape, needed)

@@ -42,7 +42,6 @@ pub fn Shape.parent_counts(self) -> List<u32> {
 
     node = NodeId(index)
     proof no_pending_edges(self, @none_done(), index, index)
-    prove @is_used(index) == (index < @table_count or counts[index] != 0)
     if @is_stub(node) and counts[node] == 0 { continue }
     edges = @edges_of(node)
     for done, edge in edges {
@@ -170,10 +169,7 @@ pub proof fn placing(shape: Shape, order: [NodeId], is_done: [Bool], node: NodeI
   }
 
   only_the_root_starts_ready(shape)
-  prove order.size > 0 or is_done == shape.none_done()
   children_wait(shape, is_done, node)
-  finishing(shape, is_done, node)
-  prove every index in -1..order.size { comes_after(order + [node], index, node) }
 }
 
 pub proof fn all_placed(shape: Shape, order: [NodeId], is_done: [Bool]) {

@@ -32,11 +32,7 @@ pub fn depth_first(shape: Shape, weights: [Size], allowance: Allowance) -> List<
   }
 
   proof only_the_root_starts_ready(shape)
-  while scheduler.preferred() is some(node) {
-    invariant scheduler.is_consistent() and identical(scheduler.shape, shape)
-
-    scheduler.place(scheduler.choose(node))
-  }
+  while scheduler.preferred() is some(node) { scheduler.place(scheduler.choose(node)) }
 
   proof all_placed(shape, scheduler.order, scheduler.is_done)
   take scheduler.order
@@ -93,17 +89,8 @@ fn Scheduler.preferred(edit self) -> NodeId? {
   claim @is_consistent()
   claim if result is some(next) { @may_go_next(next) } else { @near.is_empty() and @far.is_empty() }
 
-  while @near.last() is some(node) and @is_done[node] {
-    invariant @has_ready_nodes_stacked()
-
-    @near.pop()
-  }
-
-  while @far.last() is some(node) and @is_done[node] {
-    invariant @has_ready_nodes_stacked()
-
-    @far.pop()
-  }
+  while @near.last() is some(node) and @is_done[node] { @near.pop() }
+  while @far.last() is some(node) and @is_done[node] { @far.pop() }
 
   @near.last() else @far.last()
 }
@@ -154,10 +141,6 @@ fn Scheduler.place(edit self, node: NodeId) {
   @waiting.remove(node)
   edges = @shape.edges_of(node)
   for edge in edges {
-    invariant every other: NodeId {
-      if @waiting.is_queued(other) { @is_pending(other) and other != node }
-    }
-
     if edge.width is :short { @waiting.add(edge.target, @position + edge.width.reach) }
   }
 

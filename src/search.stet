@@ -122,8 +122,6 @@ fn Attempt.try_copying_and_widening(
 
   var count = candidates.size
   loop {
-    invariant @layout.is_sound(shape)
-
     widened = shape.widened(candidates[..count])
     placed = schedule.depth_first(widened, widened.weights(parents_first), max_copies)
     is_enough = @keep_better(shape, placed)

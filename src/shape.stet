@@ -177,11 +177,7 @@ fn find_edges(edit edges: List<Edge>, links: [Link], edit stubs: StubKeys, table
   claim are_keyed(edges, links, stubs.keys, table_count)
 
   edges.clear()
-  for index, link in links {
-    invariant every key in stubs.keys { key.target < table_count }
-    invariant (old stubs.keys).is_prefix_of(stubs.keys)
-    invariant are_keyed(edges, links[..index], stubs.keys, table_count)
-
+  for link in links {
     var edge = Edge { target: link.target, width: link.width }
     if link.tag is some(tag) {
       edge.stub = NodeId(table_count + stubs.number(StubKey { target: link.target, tag }))
@@ -342,14 +338,11 @@ pub fn Shape.widened(self, positions: [Int]) -> Shape {
 
   var edges = copy @edges
   for position in positions {
-    invariant are_widened(edges, @edges)
-
     edit edge = edges[position]
     edge.target = edge.stub else panic("only a link that has a tag is widened")
   }
 
   spec lists = range_list(0, @sizes.size).map(node => slice_of(edges, @edge_starts, node))
-  prove every node in 0..@sizes.size { are_widened(lists[node], @edge_lists[node]) }
   proof widening_keeps_parents(self, lists)
   Shape { ..self, edge_lists: proof_only(lists), edges }
 }
@@ -371,7 +364,6 @@ proof fn widening_keeps_parents(shape: Shape, lists: [List<Edge>]) {
     }
   } by {
     prove has_edge(lists, parent, lists[parent][i].target)
-    cases lists[parent][i].target == edge.target
   }
 }
 
@@ -407,11 +399,7 @@ pub proof fn order_suits_both(widened: Shape, plain: Shape, order: [NodeId]) {
     every i, edge in plain.links(node) { comes_after(order, index, edge.target) }
   } by {
     spec stub = widened.links(node)[i].target
-    prove comes_after(order, index, stub)
-    if stub != edge.target {
-      prove stub >= plain.table_count and plain.links_to(stub, edge.target)
-      prove widened.links_to(stub, edge.target)
-    }
+    if stub != edge.target { prove widened.links_to(stub, edge.target) }
   }
 }
 

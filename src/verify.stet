@@ -108,6 +108,8 @@ pub fn is_faithful(source: Font, file: [u8], placements: [Placement]) -> Bool {
   for index, placement in reverse placements {
     // This is why one lookup can stand for reading all that's below a child.
     invariant every each in checked { holds(source, file, each.id, each.start) }
+
+    // And this is why the lookup finds any child that's really there.
     invariant every done in index..placements.size { checked.has(placements[done]) }
 
     if not is_in_place(source, file, placement, checked, proof_only(placements)) { return false }

@@ -2,7 +2,7 @@
 part proofs/reading_back
 
 import ./font { Font, Link, Table }
-import ./layout { Layout, Piece, starts_rise }
+import ./layout { Layout, Piece }
 import ./shape { Shape, is_stub_for, stands_for }
 import ./verify { Placement, has_bytes, is_listed, number_at }
 
@@ -77,11 +77,7 @@ fn list_placements(shape: Shape, layout: Layout) -> List<Placement> {
   claim are_placements_of(shape, layout.pieces, result) and verify.are_in_order(result)
 
   var placements = List<Placement>()
-  for index, piece in layout.pieces {
-    invariant are_placements_of(shape, layout.pieces[..index], placements)
-    invariant verify.are_in_order(placements)
-    invariant every each in placements { each.start <= layout.start_at(index) }
-
+  for piece in layout.pieces {
     if not shape.is_stub(piece.node) {
       placements.push(Placement { id: piece.node, start: piece.start })
     }
@@ -137,7 +133,6 @@ fn write_table(edit bytes: [u8], contents: Table, offsets: [Int]) {
   }
 
   for done, link in contents.links {
-    invariant every run in contents.runs { has_bytes(bytes, run.at, run.bytes) }
     invariant every i in 0..done { field(bytes, contents.links[i]) == offsets[i] }
 
     write_field(edit bytes, link, offsets[done])

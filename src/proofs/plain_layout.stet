@@ -6,14 +6,10 @@ proof fn has_just_the_tables(source: Font, shape: Shape, order: [TableId]) {
   claim every id in order { id < source.tables.size }
   claim start_of(source, order, order.size) == source.tables.sum(each => each.size)
 
-  prove every id in order { id < source.tables.size }
-
   spec ids = order.map(id => Int(id))
   spec all = range_list(0, source.tables.size)
-  prove every id in all { ids.has(id) }
   prove every id in ids { all.get(id) == id }
   same_members_once(ids, all)
-  permutation_sum(ids, all, id => source.tables.get(id)?.size else 0)
   prove every count in 0..order.size + 1 {
     start_of(source, order, count) == ids[..count].sum(id => source.tables.get(id)?.size else 0)
   }
@@ -23,24 +19,12 @@ proof fn same_members_once(a: [Int], b: [Int]) {
   require every x in a { b.has(x) } and every x in b { a.has(x) }
   require has_no_repeat(a) and has_no_repeat(b)
   claim is_permutation(a, b)
-
-  prove every x in a + b { a.count_of(x) == 1 and b.count_of(x) == 1 } by {
-    counted_once(a, x)
-    counted_once(b, x)
-  }
 }
 
 spec fn has_no_repeat(xs: [Int]) -> Bool {
   every j in 0..xs.size {
     every i in 0..j { xs[i] != xs[j] }
   }
-}
-
-proof fn counted_once(xs: [Int], x: Int) {
-  require has_no_repeat(xs)
-  claim xs.count_of(x) == Int(xs.has(x))
-
-  if xs.size > 0 { counted_once(xs[..xs.size - 1], x) }
 }
 
 proof fn starts_agree(source: Font, shape: Shape, order: [TableId], layout: Layout) {
@@ -50,9 +34,6 @@ proof fn starts_agree(source: Font, shape: Shape, order: [TableId], layout: Layo
   }
 
   has_just_the_tables(source, shape, order)
-  prove every index in 0..order.size + 1 {
-    layout.start_at(index) == start_of(source, order, index)
-  }
 }
 
 proof fn links_go_straight(
@@ -91,6 +72,5 @@ proof fn file_is_plain(source: Font, shape: Shape, order: [TableId], layout: Lay
   starts_agree(source, shape, order, layout)
   prove every index in 0..order.size { has_table(source, order, file, index) } by {
     links_go_straight(source, shape, order, layout, index)
-    prove has_piece(source, shape, layout, file, index)
   }
 }

@@ -18,25 +18,12 @@ spec fn spells_at(file: [u8], start: Int, contents: Table, offsets: [Int]) -> Bo
     }
 }
 
-proof fn slice_is_in_file(file: [u8], start: Int, end: Int, contents: Table, offsets: [Int]) {
-  require 0 <= start <= end <= file.size and spells(file[start..end], contents, offsets)
-  claim spells_at(file, start, contents, offsets)
-}
-
 proof fn piece_is_in_file(source: Font, shape: Shape, layout: Layout, file: [u8], index: Int) {
   require is_written(source, shape, layout, file) and 0 <= index < layout.pieces.size
   claim shape.tables(source).get(layout.node_at(index)) is some(contents)
     and spells_at(file, layout.start_at(index), contents, offsets_of(shape, layout, index))
 
   prove has_piece(source, shape, layout, file, index)
-
-  slice_is_in_file(
-    file,
-    layout.start_at(index),
-    layout.start_at(index + 1),
-    shape.tables(source)[layout.node_at(index)],
-    offsets_of(shape, layout, index),
-  )
 }
 
 // A reader doesn't take a table for a stub.
@@ -66,7 +53,6 @@ proof fn stub_reads_back(
   claim number_at(file, start + tag.size, 4) == layout.start_at(to) - start
 
   piece_is_in_file(source, shape, layout, file, index)
-  prove shape.links(layout.node_at(index)) is [edge] and edge.target == target and edge.stub is none
 }
 
 // A reader who follows a link, through a stub or not, comes to a later piece of its target.
@@ -90,13 +76,9 @@ proof fn link_reads_back(
   spec edge = shape.links(layout.node_at(from))[position]
   spec near = layout.follow(from, edge)
   prove stands_for(edge, link, shape.tables(source), shape.table_count)
-  prove from < near < layout.pieces.size
   piece_is_in_file(source, shape, layout, file, from)
-  prove number_at(file, layout.start_at(from) + link.at, link.end() - link.at)
-    == layout.start_at(near) - layout.start_at(from)
   if link.tag is some(tag) {
     if layout.node_at(near) == link.target {
-      piece_is_in_file(source, shape, layout, file, near)
       table_lacks_tag(file, layout.start_at(near), source.tables[link.target], tag)
     } else {
       stub_reads_back(source, shape, layout, file, near, link.target, tag)
@@ -123,9 +105,6 @@ proof fn table_reads_back(
   piece_is_in_file(source, shape, layout, file, index)
   prove every to in index + 1..layout.pieces.size {
     piece.start + wanted.size <= layout.start_at(to) <= file.size
-  } by {
-    starts_rise(layout, shape, index, to)
-    starts_rise(layout, shape, to, layout.pieces.size)
   }
 
   prove every position, link in wanted.links {

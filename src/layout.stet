@@ -1,12 +1,14 @@
 // Where each node goes in the file, and so where each link leads.
+part movable, pruning
+
 import ./font
 import ./shape { Edge, NodeId, Shape, comes_after, has_edge }
 
 pub data Piece { node: NodeId, start: Size }
 
 // The pieces lie end to end. A node may have several, and a link leads to the first piece of its
-// target that comes after it. There has to be one. If that's out of reach, and the next piece of
-// the link's stub isn't, the link leads there.
+// target that comes after it. If that's out of reach, and the next piece of the link's stub isn't,
+// the link leads there.
 pub type Layout { pub readonly pieces: List<Piece>, pub readonly size: Size }
 
 // The node of the piece at this index, or -1 if there's none.
@@ -246,220 +248,4 @@ pub fn Layout.next_twins(self, shape: Shape) -> List<Size?> {
   }
 
   twins
-}
-
-// Returns a shape that has a node for each piece, so that copies and stubs can be moved like
-// tables.
-pub fn Layout.as_shape(self, shape: Shape) -> Shape {
-  proved require @is_sound(shape) and @has_no_spare_piece(shape)
-  claim @is_mirrored_by(shape, result)
-
-  proof pieces_differ(self, shape)
-  var ids = Map<Piece, NodeId>(), edges = List.filled(@pieces.size, List<Edge>())
-  for index, piece in @pieces {
-    invariant every done in 0..index { ids.get(@pieces[done]) is some(id) and id == done }
-
-    ids[piece] = NodeId(index)
-  }
-
-  var next_starts = List<Size?>.filled(shape.node_count(), none)
-  for index, from in reverse @pieces {
-    invariant @has_next_starts(index, next_starts)
-    invariant edges.size == @pieces.size
-    invariant every done in index..@pieces.size { @are_followed(shape, done, edges[done]) }
-
-    edges[index] = @piece_edges(shape, index, next_starts, ids)
-    next_starts[from.node] = from.start
-  }
-
-  prove every from in 0..@pieces.size {
-    every edge in shape.links(@node_at(from)) { has_edge(edges, from, @follow(from, edge)) }
-  }
-
-  Shape.of_nodes(@pieces.map(piece => shape.sizes[piece.node]), edges)
-}
-
-// Whether `movable` has an edge for each link, between the indexes of the pieces that it joins.
-pub spec fn Layout.is_mirrored_by(self, shape: Shape, movable: Shape) -> Bool {
-  every from in 0..@pieces.size {
-    every edge in shape.links(@node_at(from)) { movable.links_to(from, @follow(from, edge)) }
-  }
-}
-
-pub proof fn moved_pieces_point_forward(
-  layout: Layout,
-  shape: Shape,
-  movable: Shape,
-  indexes: [NodeId],
-  nodes: [NodeId],
-) {
-  require layout.is_sound(shape) and layout.is_mirrored_by(shape, movable)
-  require movable.points_forward(indexes) and nodes.size == indexes.size
-  require every i, node in nodes { node == layout.node_at(indexes[i]) }
-  claim shape.points_forward(nodes)
-
-  prove every i, node in nodes {
-    every edge in shape.links(node) {
-      comes_after(nodes, i, layout.node_at(layout.follow(indexes[i], edge)))
-    }
-  } by {
-    prove comes_after(indexes, i, layout.follow(indexes[i], edge))
-  }
-
-  prove every i, node in nodes {
-    every edge in shape.links(node) {
-      comes_after(nodes, i, edge.target)
-        or (edge.stub is some(stub) and comes_after(nodes, i, stub))
-    }
-  }
-}
-
-// Whether `edges` lead to the indexes of just the pieces that the one at `from` links to.
-spec fn Layout.are_followed(self, shape: Shape, from: Int, edges: [Edge]) -> Bool {
-  links = shape.links(@node_at(from))
-  edges.size == links.size
-    and every edge in edges { from < edge.target < @pieces.size and edge.stub is none }
-    and every i in 0..links.size { edges[i].target == @follow(from, links[i]) }
-}
-
-fn Layout.piece_edges(
-  self,
-  shape: Shape,
-  index: Size,
-  next_starts: [Size?],
-  ids: Map<Piece, NodeId>,
-) -> List<Edge> {
-  proved require @has_next_starts(index + 1, next_starts)
-  proved require @is_sound(shape) and next_starts.size == shape.sizes.size
-  proved require every i, piece in @pieces { ids.get(piece) is some(id) and id == i }
-  claim @are_followed(shape, index, result)
-
-  shape.edges_of(@pieces[index].node).map(edge => {
-    target = ids.get(@destination(index, edge, next_starts)) else panic("a route ends at a piece")
-    Edge { target, width: edge.width }
-  })
-}
-
-// Even two pieces of an empty table differ, since the link to the second lies between them.
-proof fn pieces_differ(layout: Layout, shape: Shape) {
-  require layout.is_end_to_end(shape) and layout.has_no_spare_piece(shape)
-  claim every j in 0..layout.pieces.size {
-    every i in 0..j { layout.pieces[i] != layout.pieces[j] }
-  }
-
-  prove every j in 0..layout.pieces.size {
-    every i in 0..j {
-      layout.start_at(i) + shape.size_of(layout.node_at(i)) <= layout.start_at(j)
-    }
-  }
-}
-
-// Whether some link leads to the piece at this index.
-pub spec fn Layout.is_linked(self, shape: Shape, to: Int) -> Bool {
-  opaque
-
-  any from in 0..@pieces.size {
-    any edge in shape.links(@node_at(from)) { @follow(from, edge) == to }
-  }
-}
-
-pub spec fn Layout.has_no_spare_piece(self, shape: Shape) -> Bool {
-  every index in 1..@pieces.size { @is_linked(shape, index) }
-}
-
-// Removes each piece that no link needs. That only brings the others closer together, so what fit
-// still fits, and more pieces may turn out to be spare.
-pub fn Layout.pruned(take self, shape: Shape) -> Layout {
-  proved require @is_sound(shape)
-  claim result.is_sound(shape) and result.has_no_spare_piece(shape)
-
-  var layout = self
-  loop {
-    needed = layout.needed_nodes(shape)
-    if needed.size == layout.pieces.size { return layout }
-    layout = Layout.of(shape, needed)
-  }
-}
-
-// A piece is needed if a link is waiting for its node, and can't wait for the next piece of it.
-fn Layout.needed_nodes(self, shape: Shape) -> List<NodeId> {
-  proved require @is_sound(shape)
-  claim shape.points_forward(result)
-  claim if result.size == @pieces.size { @has_no_spare_piece(shape) }
-
-  twins = @next_twins(shape)
-  var deadlines = List<Size?>.filled(shape.node_count(), none), needed = List<NodeId>()
-  deadlines[font.root] = 0
-  var next_starts = List<Size?>.filled(shape.node_count(), none)
-  for index, piece in reverse @pieces {
-    invariant @has_next_starts(index, next_starts)
-
-    next_starts[piece.node] = piece.start
-  }
-
-  for index, piece in @pieces {
-    invariant @has_next_starts(index, next_starts)
-    invariant (needed.first() else font.root) == font.root
-    invariant if needed.is_empty() {
-      every node, deadline in deadlines { (deadline is not none) == (node == font.root) }
-    }
-
-    invariant every node, deadline in deadlines {
-      deadline is none or @next_index(node, index) < @pieces.size
-    }
-
-    invariant every done, node in needed {
-      every edge in shape.links(node) {
-        comes_after(needed, done, edge.target) or is_awaited(shape, deadlines, edge.target)
-      }
-    }
-
-    invariant needed.size <= index
-    invariant if needed.size == index {
-      every done in 1..index { @is_linked(shape, done) }
-    }
-
-    invariant every node, deadline in deadlines {
-      if deadline is not none and needed.size == index {
-        if index == 0 { node == font.root } else { @is_linked(shape, @next_index(node, index)) }
-      }
-    }
-
-    next_starts[piece.node] = twins[index]
-    deadline = deadlines[piece.node] else continue
-    if twins[index] is some(twin) and twin <= deadline { continue }
-    needed.push(piece.node)
-    deadlines[piece.node] = none
-    spec others = deadlines
-    edges = shape.edges_of(piece.node)
-    for link, edge in edges {
-      invariant every node, waiting in deadlines {
-        if waiting is none {
-          others[node] is none
-        } else {
-          @next_index(node, index + 1) < @pieces.size
-        }
-      }
-
-      invariant every done in 0..link { is_awaited(shape, deadlines, edges[done].target) }
-      invariant every node, waiting in deadlines {
-        if waiting is not none and needed.size == index + 1 {
-          @is_linked(shape, @next_index(node, index + 1))
-        }
-      }
-
-      limit = piece.start + edge.width.reach
-      node = @destination(index, edge, next_starts).node
-      deadlines[node] = min(deadlines[node] else limit, limit)
-    }
-  }
-
-  needed
-}
-
-// Whether a link is waiting for the node, or for one such as a stub that leads to it.
-spec fn is_awaited(shape: Shape, deadlines: [Size?], target: Int) -> Bool {
-  any node, deadline in deadlines {
-    deadline is not none and (node == target or shape.links_to(node, target))
-  }
 }

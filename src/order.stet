@@ -128,15 +128,20 @@ fn by_rank(shape: Shape, ranking: Ranking) -> List<NodeId> {
   spec var is_done = shape.none_done()
   proof only_the_root_starts_ready(shape)
   while ready.pop(is_before) is some(next) {
+    // The counts are right, so the queue has just the nodes that are ready.
     invariant is_done.size == shape.sizes.size
     invariant every node in 0..shape.sizes.size {
       parents_left[node] == shape.waits_for(is_done, node)
     }
 
     invariant are_queued(shape, ready.items(), is_done, parents_left)
+
+    // Each node so far had the lowest rank of those.
     invariant is_ranked(ready.items(), ranks)
     invariant if ranking is :distance { are_distances_so_far(shape, order, ranks) }
     invariant takes_least(shape, order, ranks)
+
+    // Each was placed once, after its parents.
     invariant shape.is_under_way(order, is_done)
     invariant every node in order { is_done.get(node) == true and shape.is_used(node) }
     invariant every j in 0..order.size {

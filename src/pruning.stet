@@ -1,0 +1,116 @@
+// Drops the copies and stubs that a layout can do without.
+part of layout
+
+// Whether some link leads to the piece at this index.
+pub spec fn Layout.is_linked(self, shape: Shape, to: Int) -> Bool {
+  opaque
+
+  any from in 0..@pieces.size {
+    any edge in shape.links(@node_at(from)) { @follow(from, edge) == to }
+  }
+}
+
+pub spec fn Layout.has_no_spare_piece(self, shape: Shape) -> Bool {
+  every index in 1..@pieces.size { @is_linked(shape, index) }
+}
+
+// Removes each piece that no link needs. That only brings the others closer together, so what fit
+// still fits, and more pieces may turn out to be spare.
+pub fn Layout.pruned(take self, shape: Shape) -> Layout {
+  proved require @is_sound(shape)
+  claim result.is_sound(shape) and result.has_no_spare_piece(shape)
+
+  var layout = self
+  loop {
+    needed = layout.needed_nodes(shape)
+    if needed.size == layout.pieces.size { return layout }
+    layout = Layout.of(shape, needed)
+  }
+}
+
+// A piece is needed if a link is waiting for its node, and can't wait for the next piece of it.
+fn Layout.needed_nodes(self, shape: Shape) -> List<NodeId> {
+  proved require @is_sound(shape)
+  claim shape.points_forward(result)
+  claim if result.size == @pieces.size { @has_no_spare_piece(shape) }
+
+  twins = @next_twins(shape)
+  var deadlines = List<Size?>.filled(shape.node_count(), none), needed = List<NodeId>()
+  deadlines[font.root] = 0
+  var next_starts = List<Size?>.filled(shape.node_count(), none)
+  for index, piece in reverse @pieces {
+    invariant @has_next_starts(index, next_starts)
+
+    next_starts[piece.node] = piece.start
+  }
+
+  for index, piece in @pieces {
+    invariant @has_next_starts(index, next_starts)
+
+    // The root is kept first.
+    invariant (needed.first() else font.root) == font.root
+    invariant if needed.is_empty() {
+      every node, deadline in deadlines { (deadline is not none) == (node == font.root) }
+    }
+
+    // No link loses its target: it has one or is waiting, and what it waits for is still to come.
+    invariant every node, deadline in deadlines {
+      deadline is none or @next_index(node, index) < @pieces.size
+    }
+
+    invariant every done, node in needed {
+      every edge in shape.links(node) {
+        comes_after(needed, done, edge.target) or is_awaited(shape, deadlines, edge.target)
+      }
+    }
+
+    // Until a piece is dropped, each one that's kept or awaited has a link that leads to it.
+    invariant needed.size <= index
+    invariant if needed.size == index {
+      every done in 1..index { @is_linked(shape, done) }
+    }
+
+    invariant every node, deadline in deadlines {
+      if deadline is not none and needed.size == index {
+        if index == 0 { node == font.root } else { @is_linked(shape, @next_index(node, index)) }
+      }
+    }
+
+    next_starts[piece.node] = twins[index]
+    deadline = deadlines[piece.node] else continue
+    if twins[index] is some(twin) and twin <= deadline { continue }
+    needed.push(piece.node)
+    deadlines[piece.node] = none
+    spec others = deadlines
+    edges = shape.edges_of(piece.node)
+    for link, edge in edges {
+      invariant every node, waiting in deadlines {
+        if waiting is none {
+          others[node] is none
+        } else {
+          @next_index(node, index + 1) < @pieces.size
+        }
+      }
+
+      invariant every done in 0..link { is_awaited(shape, deadlines, edges[done].target) }
+      invariant every node, waiting in deadlines {
+        if waiting is not none and needed.size == index + 1 {
+          @is_linked(shape, @next_index(node, index + 1))
+        }
+      }
+
+      limit = piece.start + edge.width.reach
+      node = @destination(index, edge, next_starts).node
+      deadlines[node] = min(deadlines[node] else limit, limit)
+    }
+  }
+
+  needed
+}
+
+// Whether a link is waiting for the node, or for one such as a stub that leads to it.
+spec fn is_awaited(shape: Shape, deadlines: [Size?], target: Int) -> Bool {
+  any node, deadline in deadlines {
+    deadline is not none and (node == target or shape.links_to(node, target))
+  }
+}

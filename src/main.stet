@@ -19,6 +19,17 @@ claim before io.save(_, bytes, _) {
   any read_font(_) returned source { verify.holds(source, bytes, font.root, 0) }
 }
 
+// That file is whole tables and stubs, end to end, and each offset in it fits its field and points
+// to the start of a later one.
+claim before io.save(_, bytes, _) {
+  any read_font(_) returned source {
+    shape = Shape.of(source)
+    any found: Layout {
+      found.is_sound(shape) and found.fits(shape) and write.is_written(source, shape, found, bytes)
+    }
+  }
+}
+
 // If the first order fits, that's the file: nothing in it is copied or widened.
 claim before io.save(_, bytes, _) {
   any read_font(_) returned source {

@@ -25,3 +25,9 @@ test "pruning removes a spare copy, and then what only that copy needed" {
   smaller = Shape.of(sample("r 4 s a; a 30000 s; s 30000 t; t 1"))
   expect Layout.of(smaller, [0, 2, 3, 1, 2, 3]).pruned(smaller) == Layout.of(smaller, [0, 1, 2, 3])
 }
+
+test "a copy is dropped exactly when its link can reach the original" {
+  (offset, piece_count) = each((65535, 3), (65536, 4))
+  shape = Shape.of(sample("r 4 s a; a {offset - 5} s; s 1"))
+  expect Layout.of(shape, [0, 2, 1, 2]).pruned(shape).pieces.size == piece_count
+}

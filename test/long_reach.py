@@ -24,9 +24,15 @@ def free_memory():
         return free
 
 
-def pack(offset):
-    """Packs a root of `offset` bytes, with a link to an empty table and one to a table after it."""
-    description = f"""
+def pack(description):
+    command = [os.environ["PROGRAM"], "-", "packed"]
+    run = subprocess.run(command, input=description, capture_output=True, text=True)
+    return run.returncode, run.stdout, run.stderr
+
+
+def largest_font(offset):
+    """A root of `offset` bytes, with a link to an empty table and one to the rest of 4 GiB."""
+    return f"""
         table root
           offset32 empty
           fill {offset - 9} 00
@@ -34,11 +40,8 @@ def pack(offset):
           offset32 last
         table empty
         table last
-          fill {(1 << 32) - offset} bb
+          fill {4 * GIB - offset} bb
     """
-    command = [os.environ["PROGRAM"], "-", "packed"]
-    run = subprocess.run(command, input=description, capture_output=True, text=True)
-    return run.returncode, run.stdout, run.stderr
 
 
 if free_memory() < 10 * GIB or shutil.disk_usage(".").free < 5 * GIB:
@@ -46,7 +49,10 @@ if free_memory() < 10 * GIB or shutil.disk_usage(".").free < 5 * GIB:
         file.write("it needs 10 GiB of free memory and 5 GiB of free disk")
     sys.exit(0)
 
-outcome = pack(REACH + 1)
+outcome = pack(largest_font(REACH) + "bytes cc")
+assert outcome == (2, "", "fit-offsets: line 10: the tables add up to more than 4 GiB\n"), outcome
+
+outcome = pack(largest_font(REACH + 1))
 assert outcome == (
     1,
     "",
@@ -56,7 +62,7 @@ assert outcome == (
 ), outcome
 assert not os.path.exists("packed")
 
-outcome = pack(REACH)
+outcome = pack(largest_font(REACH))
 assert outcome == (0, "the first order fits\npacked 3 tables into 4294967296 bytes\n", ""), outcome
 with open("packed", "rb") as file:
     os.remove("packed")

@@ -77,18 +77,39 @@ fewest. An attempt also stops copying after 4 GiB, or ten million tables and lin
 tables (3 MB) takes about 0.2 s, and one of 790,000 (97 MB) about 4 s and 700 MB of memory.
 
 ## What's proved, and what's tested
-**Checked on every run, by a check that's proved.** Before a file is saved, it's read back. It's
-proved that no other file is ever written, and that if the check passes, a reader who starts at the
-root and follows any offsets only goes forward, finds exactly the tables that were described, and
-only goes through a stub where that was permitted. Parsing the description is only tested.
+The proofs start from the tables that the parser returns, and end at the bytes that are handed over
+to be saved. The main claims are at the top of src/main.stet.
 
-**Proved.**
-- If the search finds no overflow in the first order, it returns that layout unchanged. That the
-  first order has each table once, and that overflows are found correctly, is only tested.
-- If the search gives up, it has at least one link to name, and no file is written. The message is
-  only tested.
+**Proved, for every font.**
+- A reader who starts at the root of a saved file and follows any offsets finds exactly those tables,
+  and only goes through a stub where that was permitted. Each byte of a table is either one that the
+  reader compares or part of one offset.
+- The file is whole tables and stubs, end to end. Each offset fits its field, and points to the start
+  of a later one. No other file is written, and a font only counts as packed if the save succeeded.
+- The first order is the one described above: each table once, after its parents, nearest first.
+- If all the offsets fit in that order, the command doesn't give up, and the file is exactly the
+  tables in that order, with no copy and no stub.
+- Every layout that the search considers has each link's target after it. The overflows that it finds
+  in one are exactly the links that don't reach.
+- If it gives up, it writes no file, and its message is made from all the overflows of one layout, of
+  which there's at least one. Turning those into names and numbers is only tested.
+- A layout that the search accepts is turned into bytes and read back without a panic.
+- Tables that have a cycle, that the root doesn't lead to, or that could be taken for a stub are
+  refused. That other fonts are accepted is only tested.
 
-**Only tested.** On random fonts, a separate reader finds that the file has no spare bytes, that each
-copy and stub is needed where it stands, and that the report lists exactly the repairs in the file.
-Small fonts are compared with a search of every order. Other tests cover how often tight fonts are
-fitted, fonts of up to 200,000 tables, and that a crash or a full disk leaves no partial file.
+**Checked on every run.** The bytes are read back before they're saved, though that's proved to pass.
+
+**Not proved.** The parser, the search and the report aren't proved to end, or never to panic on an
+index or a sum. Nothing is proved about time or memory, or that the search ever finds a repair.
+
+**Only tested.**
+- The parser, against random descriptions that use every kind of line.
+- The report, the map and the message on giving up. On random fonts of up to 200 tables, with several
+  tags, empty tables and links anywhere in a table, a separate reader and a plain model work out the
+  lines that they should have. So that every copy and wide link is explained is tested, and not
+  proved, as is that each is needed where it stands.
+- The search's quality. Small fonts are compared with a search of every order, and there's a floor on
+  how often tight fonts are fitted.
+- The exit codes, and that a crash or a full disk leaves no partial file.
+- The built program, on fonts of up to 200,000 tables, and on 4 GiB with offsets of 4,294,967,295 and
+  one more. That last script is skipped unless there's 10 GiB of memory and 5 GiB of disk to spare.

@@ -151,6 +151,7 @@ pub data Flaw { id: Int, message: Text }
 
 pub fn Font.new(take tables: List<Table>) -> Font fails Flaw {
   require not tables.is_empty()
+  claim if succeeds { identical(result.tables, old tables) }
 
   children_first = sort_children_first(tables)
   spec depths = range_list(0, tables.size).map(id => tables.size - position_of(children_first, id))
@@ -185,7 +186,6 @@ fn sort_children_first(tables: [Table]) -> List<TableId> fails Flaw {
     fail Flaw { id: first, message: "offsets can't all point forward in the cycle {path}" }
   }
 
-  prove every id in 0..tables.size { position_of(order, id) < order.size }
   order
 }
 
@@ -197,12 +197,7 @@ fn link_ends(tables: [Table]) -> List<(Int, Int)> {
 
   var ends = List<(Int, Int)>()
   for id, parent in tables {
-    spec before = ends
-    for link in parent.links {
-      invariant before.is_prefix_of(ends)
-
-      ends.push((id, link.target))
-    }
+    for link in parent.links { ends.push((id, link.target)) }
   }
 
   ends

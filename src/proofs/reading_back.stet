@@ -23,6 +23,7 @@ proof fn piece_is_in_file(source: Font, shape: Shape, layout: Layout, file: [u8]
   claim shape.tables(source).get(layout.node_at(index)) is some(contents)
     and spells_at(file, layout.start_at(index), contents, offsets_of(shape, layout, index))
 
+  // The piece's slice spells its table, so all that's left is to shift the positions.
   prove has_piece(source, shape, layout, file, index)
 }
 

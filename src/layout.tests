@@ -31,3 +31,15 @@ test "a copy is dropped exactly when its link can reach the original" {
   shape = Shape.of(sample("r 4 s a; a {offset - 5} s; s 1"))
   expect Layout.of(shape, [0, 2, 1, 2]).pruned(shape).pieces.size == piece_count
 }
+
+test "a stub is dropped exactly when its link can reach the table without it" {
+  (offset, piece_count) = each((65535, 3), (65536, 4))
+  shape = Shape.of(sample("r 4 a b?; a {offset - 4}; b 1"))
+  expect Layout.of(shape, [0, 3, 1, 2]).pruned(shape).pieces.size == piece_count
+}
+
+test "a copy is dropped if its link can go through a stub that's there anyway" {
+  shape = Shape.of(sample("r 4 s? a; a 4 s? b; b 65500 c; c 40000 s; s 9"))
+  expect Layout.of(shape, [0, 4, 1, 5, 2, 3, 4]).pruned(shape)
+    == Layout.of(shape, [0, 1, 5, 2, 3, 4])
+}

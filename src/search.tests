@@ -47,6 +47,11 @@ test "what a copy links to is copied too, but only if it's out of reach" {
   expect packed_order("r 4 a s; a 40000 b; b 40000 c; c 40000 s; s 2 t; t 9") == "r a s b t c s t"
 }
 
+test "a table isn't copied if it's only the copy that puts it out of reach" {
+  expect packed_order("r 5 a s; a 49801 s u; s 32444 t= v; t 22860 u v; u 4; v 1")
+    == "r a u s t v u"
+}
+
 test "copying stops at the allowance" {
   shape = Shape.of(sample("r 12 a= b= c=; a 60000 s; b 60000 s; c 60000 s; s 9"))
   (bytes, tables_and_links, copies) = each((18, 2, 2), (17, 2, 1), (18, 1, 1), (8, 2, 0))

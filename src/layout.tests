@@ -1,4 +1,7 @@
-import ./samples { sample }
+import random
+import ./parse
+import ./samples { describe, random_font, sample }
+import ./search
 
 fn overflowing_offsets(short_form: Str, order: [NodeId]) -> List<Int> {
   shape = Shape.of(sample(short_form))
@@ -42,4 +45,51 @@ test "a copy is dropped if its link can go through a stub that's there anyway" {
   shape = Shape.of(sample("r 4 s? a; a 4 s? b; b 65500 c; c 40000 s; s 9"))
   expect Layout.of(shape, [0, 4, 1, 5, 2, 3, 4]).pruned(shape)
     == Layout.of(shape, [0, 1, 5, 2, 3, 4])
+}
+
+// Whether the root is first, and each link has its target or its stub after it and in reach.
+fn plainly_fits(shape: Shape, order: [NodeId]) -> Bool {
+  for from, parent in order {
+    for edge in shape.edges_of(parent) {
+      to = order[from + 1..].find_where(node => node == edge.target or node == edge.stub)
+        else return false
+      offset = order[from..from + 1 + to].sum(node => shape.sizes[node])
+      if offset >= 1 << (8 * edge.width.size) { return false }
+    }
+  }
+
+  order.first() == 0
+}
+
+fn expect_every_piece_is_needed(shape: Shape, layout: Layout) {
+  order = layout.pieces.map(piece => piece.node)
+  expect plainly_fits(shape, order)
+  for index in 0..order.size {
+    expect not plainly_fits(shape, order[..index] + order[index + 1..])
+  }
+}
+
+// Checks the layout that the search finds, and then what's left of it after adding copies and stubs
+// wherever there's room, and pruning. A long tag makes a stub's own size matter more often.
+fn check_pruning(seed: Int) {
+  var rng = random.new(seed)
+  tag = "ff".repeat([2, 2000, 15_000][rng.below(3)])
+  description = describe(random_font(seed, max_tables: 14)).replace("wide ffff", "wide {tag}")
+  shape = Shape.of(parse.parse(description))
+  found = search.fit(shape) catch _ { return }
+  expect_every_piece_is_needed(shape, found.layout)
+
+  var order = found.layout.pieces.map(piece => piece.node)
+  for _ in 0..60 {
+    index = 1 + rng.below(order.size)
+    order.insert(index, NodeId(rng.below(shape.node_count())))
+    if not plainly_fits(shape, order) { order.remove(index) }
+  }
+
+  expect_every_piece_is_needed(shape, Layout.of(shape, order).pruned(shape))
+}
+
+test "a pruned layout fits, and wouldn't without any one of its pieces" (seed: u32) {
+  set_time_limit(120s)
+  for next in 0..10 { check_pruning(Int(seed) + next) }
 }

@@ -67,8 +67,8 @@ It stops at the first of these that fits. The same input always gives the same f
    tries every order.
 3. **Copies and wide links.** It goes depth first again, and copies a shared table just before a
    parent would lose reach of it. It tries widening all the permitted links, then the heavier half,
-   and so on, and keeps the smallest file. A copy or a stub is then dropped if its links can reach
-   the table further on.
+   and so on, and keeps the smallest file. A copy or a stub is then dropped if the file would fit
+   without it.
 4. **Last resorts.** It nudges a layout that has copies and stubs, and for a small font it tries up
    to a million steps of an exhaustive search.
 

@@ -22,16 +22,16 @@ test "a link leads to the next piece of its target" {
 }
 
 test "pruning removes a spare copy, and then what only that copy needed" {
-  shape = Shape.of(sample("r 4 s a; a 40000 s; s 30000 t; t 1"))
+  shape = Shape.of(sample("r 4 s a; a 65532 s; s 30000 t; t 1"))
   expect Layout.of(shape, [0, 2, 3, 1, 2, 3]).pruned(shape).pieces.size == 6
 
   smaller = Shape.of(sample("r 4 s a; a 30000 s; s 30000 t; t 1"))
   expect Layout.of(smaller, [0, 2, 3, 1, 2, 3]).pruned(smaller) == Layout.of(smaller, [0, 1, 2, 3])
 }
 
-test "a copy is dropped exactly when its link can reach the original" {
+test "a copy is dropped exactly when its link can reach the original without it" {
   (offset, piece_count) = each((65535, 3), (65536, 4))
-  shape = Shape.of(sample("r 4 s a; a {offset - 5} s; s 1"))
+  shape = Shape.of(sample("r 4 s a; a {offset - 4} s; s 1"))
   expect Layout.of(shape, [0, 2, 1, 2]).pruned(shape).pieces.size == piece_count
 }
 

@@ -14,6 +14,10 @@ pub spec fn Layout.has_no_spare_piece(self, shape: Shape) -> Bool {
   every index in 1..@pieces.size { @is_linked(shape, index) }
 }
 
+// A link that may be widened can often use either a copy or a stub, and they can't both go. So each
+// pass says which kind it would rather drop.
+type Extras = stubs | copies
+
 // Removes each piece that no link needs. That only brings the others closer together, so what fit
 // still fits, and more pieces may turn out to be spare.
 pub fn Layout.pruned(take self, shape: Shape) -> Layout {
@@ -22,17 +26,19 @@ pub fn Layout.pruned(take self, shape: Shape) -> Layout {
 
   var layout = self
   loop {
-    needed = layout.needed_nodes(shape)
+    var needed = layout.needed_nodes(shape, :stubs)
+    if needed.size == layout.pieces.size { needed = layout.needed_nodes(shape, :copies) }
     if needed.size == layout.pieces.size { return layout }
     layout = Layout.of(shape, needed)
   }
 }
 
-// A piece is needed if a link is waiting for its node, and can't wait for the next piece of it.
-fn Layout.needed_nodes(self, shape: Shape) -> List<NodeId> {
+// A piece is needed if a link is waiting for its node, and couldn't reach the next piece of it even
+// with this one out of the way.
+fn Layout.needed_nodes(self, shape: Shape, unwanted: Extras) -> List<NodeId> {
   proved require @is_sound(shape)
   claim shape.points_forward(result)
-  claim if result.size == @pieces.size { @has_no_spare_piece(shape) }
+  claim if result.size == @pieces.size and unwanted is :stubs { @has_no_spare_piece(shape) }
 
   twins = @next_twins(shape)
   var deadlines = List<Size?>.filled(shape.node_count(), none), needed = List<NodeId>()
@@ -66,19 +72,19 @@ fn Layout.needed_nodes(self, shape: Shape) -> List<NodeId> {
 
     // Until a piece is dropped, each one that's kept or awaited has a link that leads to it.
     invariant needed.size <= index
-    invariant if needed.size == index {
+    invariant if needed.size == index and unwanted is :stubs {
       every done in 1..index { @is_linked(shape, done) }
     }
 
     invariant every node, deadline in deadlines {
-      if deadline is not none and needed.size == index {
+      if deadline is not none and needed.size == index and unwanted is :stubs {
         if index == 0 { node == font.root } else { @is_linked(shape, @next_index(node, index)) }
       }
     }
 
     next_starts[piece.node] = twins[index]
     deadline = deadlines[piece.node] else continue
-    if twins[index] is some(twin) and twin <= deadline { continue }
+    if twins[index] is some(twin) and twin - shape.sizes[piece.node] <= deadline { continue }
     needed.push(piece.node)
     deadlines[piece.node] = none
     spec others = deadlines
@@ -94,18 +100,63 @@ fn Layout.needed_nodes(self, shape: Shape) -> List<NodeId> {
 
       invariant every done in 0..link { is_awaited(shape, deadlines, edges[done].target) }
       invariant every node, waiting in deadlines {
-        if waiting is not none and needed.size == index + 1 {
+        if waiting is not none and needed.size == index + 1 and unwanted is :stubs {
           @is_linked(shape, @next_index(node, index + 1))
         }
       }
 
       limit = piece.start + edge.width.reach
-      node = @destination(index, edge, next_starts).node
+      node = @awaited_node(shape, index, edge, next_starts, unwanted)
       deadlines[node] = min(deadlines[node] else limit, limit)
     }
   }
 
   needed
+}
+
+// Returns the node that an edge of the piece at `index` relies on. That's the one that it leads to,
+// unless that's of the unwanted kind, and the other kind would be in reach without it.
+fn Layout.awaited_node(
+  self,
+  shape: Shape,
+  index: Size,
+  edge: Edge,
+  next_starts: [Size?],
+  unwanted: Extras,
+) -> NodeId {
+  proved require @is_sound(shape) and shape.links(@node_at(index)).has(edge)
+  proved require @has_next_starts(index + 1, next_starts) and next_starts.size == shape.sizes.size
+  claim result == edge.target or result == edge.stub
+  claim @next_index(result, index + 1) < @pieces.size
+  claim if unwanted is :stubs { @is_linked(shape, @next_index(result, index + 1)) }
+
+  proof target_is_linked(self, shape, index, edge)
+  to = @destination(index, edge, next_starts)
+  stub = edge.stub else return to.node
+  wanted = if unwanted is :stubs { edge.target } else { stub }
+  start = next_starts[wanted] else return to.node
+  freed = if to.start < start { shape.sizes[to.node] } else { 0 }
+  if start - freed <= @pieces[index].start + edge.width.reach { wanted } else { to.node }
+}
+
+// An edge leads to the next piece of its target, or else to a stub that does.
+proof fn target_is_linked(layout: Layout, shape: Shape, from: Size, edge: Edge) {
+  require layout.is_sound(shape) and shape.links(layout.node_at(from)).has(edge)
+  claim layout.is_linked(shape, layout.next_index(edge.target, from + 1))
+
+  spec direct = layout.next_index(edge.target, from + 1)
+  spec to = layout.follow(from, edge)
+  prove every j in 0..layout.pieces.size {
+    every i in 0..j { layout.start_at(i) <= layout.start_at(j) }
+  }
+
+  if to != direct {
+    prove from < to < direct
+    prove layout.next_index(edge.target, to + 1) == direct
+    prove any onward in shape.links(layout.node_at(to)) {
+      onward.target == edge.target and onward.stub is none
+    }
+  }
 }
 
 // Whether a link is waiting for the node, or for one such as a stub that leads to it.

@@ -65,6 +65,15 @@ test "a copy is explained, and shown in the map" with scenarios {
   })
 }
 
+test "the offset that a link would need doesn't count the repair's own bytes" with scenarios {
+  (short_form, line) = each(
+    ("top 8 a= s; a 65530 s; s 30000", "copied: top+6 -> s would need offset 65538,"),
+    ("top 4 a b?; a 70000; b 70000", "widened: top+2 -> b would need offset 70004,"),
+  )
+
+  with_input(describe(short_form), () => { expect run_command("in out").stdout.contains(line) })
+}
+
 test "a wide link is explained, and its stub is a tag and a long offset" with scenarios {
   with_input(describe("top 4 a b?; a 70000; b 70000"), () => {
     expect run_command("in out --map").stdout == """

@@ -61,6 +61,13 @@ fn Reading.next_twin(self, spot: Spot) -> Int? {
     .min()
 }
 
+// How far it would be from one table to another, in a file that lacked these parts.
+fn Reading.distance(self, from: Spot, to: Int, without: [(Int, Int, Text)]) -> Int {
+  @parts.keys()
+    .filter(part => from.start <= part.0 < to and not without.has(part))
+    .sum(part => part.1)
+}
+
 fn plain_first_order(tables: [Table]) -> List<Spot> {
   var left = List.filled_by(tables.size, id => id), placed = List<Spot>(), position = 0
   var distances = List.filled(tables.size, List<Int>())
@@ -98,16 +105,20 @@ fn plain_overflows(tables: [Table], placed: [Spot]) -> Map<Text, Int> {
 
 // The lines that the report should have, in the order of their links' fields in the file, given
 // only the file and the first order's overflows.
-fn expected_repairs(reading: Reading, overflows: Map<Text, Int>) -> List<Text> {
+fn expected_repairs(source: Font, reading: Reading, overflows: Map<Text, Int>) -> List<Text> {
   var lines = List<(Hop, Text)>()
   for hop in reading.hops {
-    offset = hop.to.start - hop.from.start
     if hop.stub is some(stub) {
+      // If this link went straight to its table, the stub would only stay for the sake of others.
+      is_shared = reading.hops.count(other => other.stub == stub) > 1
+      saved = reading.parts.keys().filter(part => part.0 == stub and not is_shared)
+      offset = reading.distance(hop.from, hop.to.start, without: saved)
       expect offset > 65535  // The stub is needed.
       line = "widened: {hop.name} would need offset {offset}, so it goes through a stub at {stub}"
       lines.push((hop, line))
     } else if overflows.get(hop.name) is some(before) {
       if reading.next_twin(hop.from) is none and reading.next_twin(hop.to) is none {
+        offset = hop.to.start - hop.from.start
         lines.push((hop, "reordered: {hop.name} needed offset {before}, and now has {offset}"))
       }
     }
@@ -120,7 +131,9 @@ fn expected_repairs(reading: Reading, overflows: Map<Text, Int>) -> List<Text> {
     count = users.size + stubs.size  // A stub has one link, however many lead to it.
     neediest =
       users.min_by(hop => hop.from.start + reach(hop.link)) else panic("a stub needs no copy")
-    offset = twin - neediest.from.start
+    copied = source.tables[spot.id]
+    offset =
+      reading.distance(neediest.from, twin, without: [(spot.start, copied.size, copied.name)])
     expect offset > reach(neediest.link)  // The copy is needed.
     line = "copied: {neediest.name} would need offset {offset}, so a copy at {spot.start} "
       + "serves {count} {if count == 1 { "link" } else { "links" }}"
@@ -200,7 +213,7 @@ fn checked_report(source: Font) -> Text {
   } else {
     lines = text.lines().map(line => "{line}")
     expect lines[0].starts_with("in the first order, {overflows.size} link")
-    expect lines[1..] == expected_repairs(reading, overflows)
+    expect lines[1..] == expected_repairs(source, reading, overflows)
   }
 
   text

@@ -20,6 +20,8 @@
 - Tables with the same contents aren't merged. They're shared only where links name the same table.
 - Of several pieces of one table, the last counts as the original, and the others as its copies.
 - Links with the same target and tag may share a stub.
+- The offset that a link "would need" is for the same file without that one copy or stub. A stub that
+  another link uses too is counted as staying.
 - On giving up, a link that overflows in several copies of its table is named once, with the offset
   that it needs in the first of them.
 - A table may be empty, and then an offset to it can equal the size of the file.

@@ -11,10 +11,10 @@ That prints the repairs, and with `--map` the start and size of everything in th
 `lookup+2 -> latin` is the link whose field is 2 bytes into the table `lookup`.
 
     in the first order, 3 links overflow
-    widened: lookup+2 -> latin would need offset 80034, so it goes through a stub at 18
+    widened: lookup+2 -> latin would need offset 80028, so it goes through a stub at 18
     reordered: lookup+6 -> cyrillic needed offset 70016, and now has 14
-    copied: cyrillic+2 -> coverage would need offset 80014, so a copy at 50028 serves 1 link
-    copied: greek+2 -> coverage would need offset 70014, so a copy at 80038 serves 1 link
+    copied: cyrillic+2 -> coverage would need offset 80008, so a copy at 50028 serves 1 link
+    copied: greek+2 -> coverage would need offset 70008, so a copy at 80038 serves 1 link
     reordered: latin+2 -> coverage needed offset 90008, and now has 40004
              0         10  header
             10          8  lookup

@@ -51,7 +51,7 @@ test "a copy is explained, and shown in the map" with scenarios {
   with_input(describe("top 4 a s; a 4 s b; b 40000 c; c 40000 d; d 2 s; s 6"), () => {
     expect run_command("in out --map").stdout == """
       in the first order, 2 links overflow
-      copied: top+2 -> s would need offset 80016, so a copy at 40008 serves 2 links
+      copied: top+2 -> s would need offset 80010, so a copy at 40008 serves 2 links
                0          4  top
                4          4  a
                8      40000  b
@@ -78,7 +78,7 @@ test "a wide link is explained, and its stub is a tag and a long offset" with sc
   with_input(describe("top 4 a b?; a 70000; b 70000"), () => {
     expect run_command("in out --map").stdout == """
       in the first order, 1 link overflows
-      widened: top+2 -> b would need offset 70010, so it goes through a stub at 4
+      widened: top+2 -> b would need offset 70004, so it goes through a stub at 4
                0          4  top
                4          6  stub(b)
               10      70000  a

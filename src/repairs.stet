@@ -10,10 +10,11 @@ pub type Repair = reordered(Reordered) | copied(Copied) | widened(Widened)
 pub data Reordered { route: Route, offset_before: Int }
 
 // The copy is `route.to`. Of the links that use it, `route` is the one that can wait least, and it
-// would need `offset_without` to reach the next piece of the same table.
+// would need `offset_without` to reach the next piece of the same table if the copy were gone.
 pub data Copied { route: Route, link_count: Int, offset_without: Int }
 
-// The stub is `route.to`, and `offset_without` is how far it is to the table itself.
+// The stub is `route.to`, and `offset_without` is how far it would be to the table itself. That
+// only counts the stub's own bytes if another link uses it too.
 pub data Widened { route: Route, offset_without: Int }
 
 // Returns the repairs in the order of the file, by the links that they're for.
@@ -24,15 +25,17 @@ pub fn list(shape: Shape, fit: Fit) -> List<Repair> {
   copies = find_copies(shape, fit, routes)
   offsets_before = Map.of(fit.repaired, route => ((route.from.node, route.link), route.offset()))
 
-  var stub_targets = Map<Piece, Size>()
+  var stub_targets = Map<Piece, Size>(), stub_users = Map<Piece, Int>()
   for route in routes {
+    if shape.is_stub(route.to.node) { stub_users.increment(route.to) }
     if shape.is_stub(route.from.node) { stub_targets[route.from] = route.to.start }
   }
 
   var repairs = List<Repair>()
   for route in routes {
     if stub_targets.get(route.to) is some(start) {
-      repairs.push(:widened(Widened { route, offset_without: start - route.from.start }))
+      freed = if stub_users.get(route.to) == 1 { shape.sizes[route.to.node] } else { 0 }
+      repairs.push(:widened(Widened { route, offset_without: start - freed - route.from.start }))
     } else if copies.get(route.to) is some(copied) {
       if copied.route == route { repairs.push(:copied(copied)) }
     } else if offsets_before.get((route.from.node, route.link)) is some(offset_before) {
@@ -53,7 +56,7 @@ fn find_copies(shape: Shape, fit: Fit, routes: [Route]) -> Map<Piece, Copied> {
   var copies = Map<Piece, Copied>()
   for route in routes {
     twin = twins.get(route.to) else continue
-    offset_without = twin - route.from.start
+    offset_without = twin - shape.sizes[route.to.node] - route.from.start
     edit copied = copies.get_or_insert(route.to, Copied { route, link_count: 0, offset_without })
     copied.link_count += 1
     if route.deadline(shape) < copied.route.deadline(shape) {

@@ -34,3 +34,10 @@ expect_text err 'no such file or folder'
 
 expect_exit 0 "$PROGRAM" --help
 expect_text out usage
+
+# The output can't be the input, even when that's read from standard input.
+printf 'table a\nbytes ff\n' > in
+cp in before
+expect_exit 2 "$PROGRAM" - in < in
+expect_text err 'the output would overwrite the input'
+cmp before in

@@ -28,4 +28,4 @@
 - A font of more than 2^30 tables, or more than 2^30 links, is refused as bad input.
 - A name is any word that has no `#` or control character.
 - A file that's already at the output path is replaced whole, or left alone if the search gives up.
-  The output can't be the input file.
+  The output can't be the input file, by any name, or through `-`.

@@ -71,7 +71,7 @@ fn read_font(input: cli.FileOrDash) -> Font {
 }
 
 fn refuse_to_overwrite_input(options: Options) {
-  input = options.input.path() else return
+  input: Path = options.input.path() else "/dev/stdin"
   is_input = io.is_same_file(input, options.output.path()) catch e {
     fail Failure.write_failed("{e}")
   }

@@ -41,3 +41,8 @@ cp in before
 expect_exit 2 "$PROGRAM" - in < in
 expect_text err 'the output would overwrite the input'
 cmp before in
+
+# The report would follow the packed bytes, and pass for part of them.
+expect_exit 2 "$PROGRAM" in /dev/stdout
+expect_text err "the output can't be standard output"
+test ! -s out

@@ -15,7 +15,7 @@ expect_refusal() {
   code=0
   eval "\"\$PROGRAM\" $2" 2> err || code=$?
   if [ "$code" != 2 ] || ! grep -qF "$1" err || ! cmp -s description file; then
-    echo "$2: expected a refusal, but got exit code $code: $(cat err)"
+    echo "$2: expected a refusal, but got exit code $code: $(cat err)" >&2
     exit 1
   fi
 }
@@ -25,6 +25,18 @@ for output in $names; do
     expect_refusal 'the output would overwrite the input' "$input $output"
   done
 done
+
+for output in $names /dev/stdout /dev/fd/1; do
+  for redirection in '>> file' '>> soft' '1<> file'; do
+    expect_refusal "the output can't be standard output" "description $output $redirection"
+  done
+done
+
+piped=$(expect_refusal "the output can't be standard output" 'description /dev/stdout')
+test -z "$piped"
+
+# Both may be thrown away, to ask only whether a font fits.
+"$PROGRAM" description /dev/null > /dev/null
 
 # Another file is fine, even if it has the same contents.
 cp description other

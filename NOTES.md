@@ -29,3 +29,4 @@
 - A name is any word that has no `#` or control character.
 - A file that's already at the output path is replaced whole, or left alone if the search gives up.
   The output can't be the input file, by any name, or through `-`.
+- The output can't be the file or the pipe that the report goes to.

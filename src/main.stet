@@ -70,14 +70,16 @@ fn read_font(input: cli.FileOrDash) -> Font {
   parse.parse(text) catch e { fail Failure.bad_input("line {e.line_number}: {e.message}") }
 }
 
-fn refuse_to_overwrite_input(options: Options) {
-  input: Path = options.input.path() else "/dev/stdin"
-  is_input = io.is_same_file(input, options.output.path()) catch e {
-    fail Failure.write_failed("{e}")
+// Refuses an output that's also the input, or is where the report goes.
+fn refuse_shared_output(options: Options) {
+  output = options.output.path()
+  if io.is_same_file(options.input.path() else "/dev/stdin", output) {
+    fail Failure.bad_input("the output would overwrite the input")
   }
 
-  if is_input {
-    fail Failure.bad_input("the output would overwrite the input")
+  // A device such as /dev/null can take both.
+  if io.is_same_file("/dev/stdout", output) and io.stat(output)?.kind != :char_device {
+    fail Failure.bad_input("the output can't be standard output, where the report goes")
   }
 }
 
@@ -86,7 +88,7 @@ fn run(options: Options) {
   claim if succeeds { io.save returned _ }
 
   source = read_font(options.input)
-  refuse_to_overwrite_input(options)
+  refuse_shared_output(options) catch io.Error(e) { fail Failure.write_failed("{e}") }
   shape = Shape.of(source)
   spec first = order.by_distance(shape)
   proof if unrepaired.fits(source, first) {

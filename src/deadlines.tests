@@ -1,4 +1,5 @@
 import random
+import splitmix
 
 // The plain version: a list of the queued nodes and their deadlines, which is sorted after each
 // step.
@@ -33,4 +34,16 @@ test "the queue agrees with a sorted list" (seed: u32) {
     expect queue.has(first) == plain.any(entry => entry.0 == first)
     expect queue.can_go_first(first, start) == is_in_time
   }
+}
+
+fn depth(entries: [Entry], tree: NodeId?) -> Int {
+  top = tree else return 0
+  1 + max(depth(entries, entries[top].left), depth(entries, entries[top].right))
+}
+
+test "the queue stays shallow, even if the deadlines follow a hash of the nodes" {
+  nodes = List.filled_by(1000, number => NodeId(number)).sorted_by(node => splitmix.mix(node))
+  var queue = Deadlines(List<Size>.filled(nodes.size, 1))
+  for deadline, node in nodes { queue.add(node, deadline) }
+  expect depth(queue.entries, queue.top) <= 20
 }

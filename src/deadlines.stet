@@ -13,6 +13,7 @@ type Entry {
   size: Size,
   left: NodeId? = none,
   right: NodeId? = none,
+  height: Size = 0,
   subtree: Stretch = Stretch {},
   members: ProofOnly<List<NodeId>> = proof_only([]),  // The nodes of its subtree.
 }
@@ -110,6 +111,20 @@ fn stretch(entries: [Entry], tree: NodeId?) -> Stretch {
   if tree is some(node) { entries[node].subtree } else { Stretch {} }
 }
 
+fn height(entries: [Entry], tree: NodeId?) -> Size {
+  claim result == height_of(entries, tree)
+
+  if tree is some(node) { entries[node].height } else { 0 }
+}
+
+spec fn height_of(entries: [Entry], tree: NodeId?) -> Int {
+  if tree is some(top) and top < entries.size { entries[top].height } else { 0 }
+}
+
+spec fn lean(entries: [Entry], left: NodeId?, right: NodeId?) -> Int {
+  height_of(entries, right) - height_of(entries, left)
+}
+
 spec fn members(entries: [Entry], tree: NodeId?) -> [NodeId] {
   if tree is some(top) and top < entries.size { entries[top].members } else { [] }
 }
@@ -129,7 +144,8 @@ spec fn are_disjoint(entries: [Entry], a: NodeId?, b: NodeId?) -> Bool {
   every node: NodeId { not (is_in(entries, a, node) and is_in(entries, b, node)) }
 }
 
-// Whether the links from here reach each of its members once, and nothing else.
+// Whether the links from here reach each of its members once, and nothing else. The two sides of
+// each entry differ in height by at most 1, so the whole height is logarithmic.
 spec fn is_tree(entries: [Entry], tree: NodeId?) -> Bool {
   decreases members(entries, tree).size
 
@@ -137,6 +153,8 @@ spec fn is_tree(entries: [Entry], tree: NodeId?) -> Bool {
   entry = entries.get(top) else return false
   entry.members == members(entries, entry.left) + [top] + members(entries, entry.right)
     and are_apart(entries, entry.left, top, entry.right)
+    and entry.height == 1 + max(height_of(entries, entry.left), height_of(entries, entry.right))
+    and -1 <= lean(entries, entry.left, entry.right) <= 1
     and is_tree(entries, entry.left)
     and is_tree(entries, entry.right)
 }
@@ -159,6 +177,7 @@ proof fn other_trees_stay(was: [Entry], now: [Entry], tree: NodeId?) {
 
   decreases members(was, tree).size
   claim is_tree(now, tree) and members(now, tree) == members(was, tree)
+  claim height_of(now, tree) == height_of(was, tree)
 
   if tree is some(top) {
     other_trees_stay(was, now, was[top].left)
@@ -171,13 +190,24 @@ fn join(edit entries: [Entry], left: NodeId?, node: NodeId, right: NodeId?) -> N
   proved require is_tree(entries, left)
     and is_tree(entries, right)
     and are_apart(entries, left, node, right)
+  proved require -1 <= lean(entries, left, right) <= 1
+  claim height_of(entries, node)
+    == 1 + max(height_of(old entries, left), height_of(old entries, right))
   claim result == node and is_tree(entries, node) and only_relinks(old entries, entries, [node])
   claim members(entries, node) == members(old entries, left) + [node] + members(old entries, right)
 
   subtree =
     stretch(entries, left).followed_by(entries[node].alone()).followed_by(stretch(entries, right))
   spec joined = members(entries, left) + [node] + members(entries, right)
-  entries[node] = Entry { ..entries[node], left, right, subtree, members: proof_only(joined) }
+  entries[node] = Entry {
+    ..entries[node],
+    left,
+    right,
+    height: 1 + max(height(entries, left), height(entries, right)),
+    subtree,
+    members: proof_only(joined),
+  }
+
   proof other_trees_stay(old entries, entries, left)
   proof other_trees_stay(old entries, entries, right)
   node

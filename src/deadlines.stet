@@ -1,9 +1,8 @@
 // The nodes that a short offset is waiting for, each with a deadline: the last position at which it
 // can start. They're queued by when they have to end, which meets every deadline if any order does.
 //
-// The queue is a treap. Each entry sums up its subtree, so it takes logarithmic time to say how
+// The queue is an AVL tree. Each entry sums up its subtree, so it takes logarithmic time to say how
 // much can be put ahead of the queue without making anything late.
-import splitmix
 import ./shape { NodeId }
 
 const no_deadline = Int.max_value() / 2
@@ -50,15 +49,7 @@ pub fn Deadlines.total_size(self) -> Size { stretch(@entries, @top).size }
 pub fn Deadlines.most_urgent(self) -> NodeId? {
   claim if result is some(urgent) { @is_queued(urgent) }
 
-  var node = try @top
-  while @entries[node].left is some(left) {
-    invariant is_tree(@entries, node)
-    invariant every below in members(@entries, node) { @is_queued(below) }
-
-    node = left
-  }
-
-  node
+  leftmost(@entries, try @top)
 }
 
 // Whether the nodes that are more urgent are all still in time if this one goes at `position`.
@@ -105,8 +96,6 @@ fn is_before(entries: [Entry], a: NodeId, b: NodeId) -> Bool {
   (entries[a].deadline + entries[a].size, a) < (entries[b].deadline + entries[b].size, b)
 }
 
-fn priority(node: NodeId) -> u64 { splitmix.mix(node) }
-
 fn stretch(entries: [Entry], tree: NodeId?) -> Stretch {
   if tree is some(node) { entries[node].subtree } else { Stretch {} }
 }
@@ -142,6 +131,21 @@ spec fn are_apart(entries: [Entry], left: NodeId?, node: NodeId, right: NodeId?)
 
 spec fn are_disjoint(entries: [Entry], a: NodeId?, b: NodeId?) -> Bool {
   every node: NodeId { not (is_in(entries, a, node) and is_in(entries, b, node)) }
+}
+
+// Whether a tree now has just what two trees had, and one more node.
+spec fn is_union(
+  was: [Entry],
+  now: [Entry],
+  tree: NodeId,
+  left: NodeId?,
+  node: NodeId,
+  right: NodeId?,
+) -> Bool {
+  every other: NodeId {
+    is_in(now, tree, other)
+      == (other == node or is_in(was, left, other) or is_in(was, right, other))
+  }
 }
 
 // Whether the links from here reach each of its members once, and nothing else. The two sides of
@@ -194,7 +198,7 @@ fn join(edit entries: [Entry], left: NodeId?, node: NodeId, right: NodeId?) -> N
   claim height_of(entries, node)
     == 1 + max(height_of(old entries, left), height_of(old entries, right))
   claim result == node and is_tree(entries, node) and only_relinks(old entries, entries, [node])
-  claim members(entries, node) == members(old entries, left) + [node] + members(old entries, right)
+  claim is_union(old entries, entries, result, left, node, right)
 
   subtree =
     stretch(entries, left).followed_by(entries[node].alone()).followed_by(stretch(entries, right))
@@ -213,64 +217,120 @@ fn join(edit entries: [Entry], left: NodeId?, node: NodeId, right: NodeId?) -> N
   node
 }
 
+// Like `join`, but one side may be two higher than the other. It rotates them level, and returns
+// the node that ends up on top.
+fn join_level(edit entries: [Entry], left: NodeId?, node: NodeId, right: NodeId?) -> NodeId {
+  proved require is_tree(entries, left)
+    and is_tree(entries, right)
+    and are_apart(entries, left, node, right)
+  proved require -2 <= lean(entries, left, right) <= 2
+  claim is_tree(entries, result) and only_relinks(old entries, entries, members(entries, result))
+  claim is_union(old entries, entries, result, left, node, right)
+  spec higher = max(height_of(old entries, left), height_of(old entries, right))
+  claim height_of(entries, result) == higher + 1
+    or (height_of(entries, result) == higher and lean(old entries, left, right).abs() == 2)
+
+  if left is some(child) and height(entries, left) > height(entries, right) + 1 {
+    Entry { left: outer, right: inner, .. } = entries[child]
+    if inner is some(middle) and height(entries, inner) > height(entries, outer) {
+      return raise(edit entries, outer, child, middle, node, right)
+    }
+
+    lowered = join(edit entries, inner, node, right)
+    proof other_trees_stay(old entries, entries, outer)
+    return join(edit entries, outer, child, lowered)
+  }
+
+  if right is some(child) and height(entries, right) > height(entries, left) + 1 {
+    Entry { left: inner, right: outer, .. } = entries[child]
+    if inner is some(middle) and height(entries, inner) > height(entries, outer) {
+      return raise(edit entries, left, node, middle, child, outer)
+    }
+
+    lowered = join(edit entries, left, node, inner)
+    proof other_trees_stay(old entries, entries, outer)
+    return join(edit entries, lowered, child, outer)
+  }
+
+  join(edit entries, left, node, right)
+}
+
+// Joins three trees and the two nodes between them, with the middle tree's top above them all.
+fn raise(
+  edit entries: [Entry],
+  first: NodeId?,
+  before: NodeId,
+  middle: NodeId,
+  after: NodeId,
+  last: NodeId?,
+) -> NodeId {
+  proved require is_tree(entries, first) and is_tree(entries, middle) and is_tree(entries, last)
+  proved require are_apart(entries, first, before, middle)
+    and are_apart(entries, middle, after, last)
+  proved require are_apart(entries, first, before, last) and are_apart(entries, first, after, last)
+  proved require before != after
+  proved require lean(entries, first, middle) == 1 and lean(entries, last, middle) == 1
+  claim is_tree(entries, result) and only_relinks(old entries, entries, [before, middle, after])
+  claim height_of(entries, result) == height_of(old entries, middle) + 1
+  claim every other: NodeId {
+    is_in(entries, result, other)
+      == (other == before
+        or other == after
+        or is_in(old entries, first, other)
+        or is_in(old entries, middle, other)
+        or is_in(old entries, last, other))
+  }
+
+  Entry { left, right, .. } = entries[middle]
+  front = join(edit entries, first, before, left)
+  proof other_trees_stay(old entries, entries, right)
+  proof other_trees_stay(old entries, entries, last)
+  spec halfway = entries
+  back = join(edit entries, right, after, last)
+  proof other_trees_stay(halfway, entries, front)
+  join(edit entries, front, middle, back)
+}
+
+fn leftmost(entries: [Entry], tree: NodeId) -> NodeId {
+  proved require is_tree(entries, tree)
+  claim is_in(entries, tree, result)
+
+  var node = tree
+  while entries[node].left is some(left) {
+    invariant is_tree(entries, node)
+    invariant every below in members(entries, node) { is_in(entries, tree, below) }
+
+    node = left
+  }
+
+  node
+}
+
 fn insert(edit entries: [Entry], tree: NodeId?, node: NodeId) -> NodeId {
   proved require is_tree(entries, tree) and not is_in(entries, tree, node)
   claim is_tree(entries, result) and only_relinks(old entries, entries, members(entries, result))
+  claim 0 <= height_of(entries, result) - height_of(old entries, tree) <= 1
   claim every other: NodeId {
     is_in(entries, result, other) == (other == node or is_in(old entries, tree, other))
   }
 
-  if tree is some(at) and priority(at) > priority(node) {
-    Entry { left, right, .. } = entries[at]
-    if is_before(entries, node, at) {
-      grown = insert(edit entries, left, node)
-      proof other_trees_stay(old entries, entries, right)
-      return join(edit entries, grown, at, right)
-    }
-
+  at = tree else return join(edit entries, none, node, none)
+  Entry { left, right, .. } = entries[at]
+  if is_before(entries, node, at) {
+    grown = insert(edit entries, left, node)
+    proof other_trees_stay(old entries, entries, right)
+    join_level(edit entries, grown, at, right)
+  } else {
     grown = insert(edit entries, right, node)
     proof other_trees_stay(old entries, entries, left)
-    return join(edit entries, left, at, grown)
-  }
-
-  (before, after) = split(edit entries, tree, node)
-  join(edit entries, before, node, after)
-}
-
-// Splits a tree into what's before the node and what's after it.
-fn split(edit entries: [Entry], tree: NodeId?, node: NodeId) -> (NodeId?, NodeId?) {
-  proved require is_tree(entries, tree)
-  claim is_tree(entries, result.0)
-    and is_tree(entries, result.1)
-    and are_disjoint(entries, result.0, result.1)
-  claim only_relinks(old entries, entries, members(old entries, tree))
-  claim every other: NodeId {
-    is_in(old entries, tree, other)
-      == (is_in(entries, result.0, other) or is_in(entries, result.1, other))
-  }
-
-  at = tree else return (none, none)
-  Entry { left, right, .. } = entries[at]
-  if is_before(entries, at, node) {
-    (before, after) = split(edit entries, right, node)
-    proof other_trees_stay(old entries, entries, left)
-    spec halves = entries
-    joined = join(edit entries, left, at, before)
-    proof other_trees_stay(halves, entries, after)
-    (joined, after)
-  } else {
-    (before, after) = split(edit entries, left, node)
-    proof other_trees_stay(old entries, entries, right)
-    spec halves = entries
-    joined = join(edit entries, after, at, right)
-    proof other_trees_stay(halves, entries, before)
-    (before, joined)
+    join_level(edit entries, left, at, grown)
   }
 }
 
 fn without(edit entries: [Entry], tree: NodeId?, node: NodeId) -> NodeId? {
   proved require is_tree(entries, tree)
   claim is_tree(entries, result) and only_relinks(old entries, entries, members(old entries, tree))
+  claim 0 <= height_of(old entries, tree) - height_of(entries, result) <= 1
   claim is_in(old entries, tree, node)
   claim every other: NodeId {
     is_in(entries, result, other) == (other != node and is_in(old entries, tree, other))
@@ -278,39 +338,19 @@ fn without(edit entries: [Entry], tree: NodeId?, node: NodeId) -> NodeId? {
 
   at = tree else panic("a queued node is in the tree")
   Entry { left, right, .. } = entries[at]
-  if at == node { return merge(edit entries, left, right) }
-  if is_before(entries, node, at) {
+  if at == node {
+    // The next node takes its place.
+    next = leftmost(entries, right else return left)
+    rest = without(edit entries, right, next)
+    proof other_trees_stay(old entries, entries, left)
+    join_level(edit entries, left, next, rest)
+  } else if is_before(entries, node, at) {
     rest = without(edit entries, left, node)
     proof other_trees_stay(old entries, entries, right)
-    join(edit entries, rest, at, right)
+    join_level(edit entries, rest, at, right)
   } else {
     rest = without(edit entries, right, node)
     proof other_trees_stay(old entries, entries, left)
-    join(edit entries, left, at, rest)
-  }
-}
-
-fn merge(edit entries: [Entry], before: NodeId?, after: NodeId?) -> NodeId? {
-  proved require is_tree(entries, before)
-    and is_tree(entries, after)
-    and are_disjoint(entries, before, after)
-  claim is_tree(entries, result) and only_relinks(old entries, entries, members(entries, result))
-  claim every node: NodeId {
-    is_in(entries, result, node)
-      == (is_in(old entries, before, node) or is_in(old entries, after, node))
-  }
-
-  a = before else return after
-  b = after else return before
-  if priority(a) > priority(b) {
-    Entry { left, right, .. } = entries[a]
-    rest = merge(edit entries, right, b)
-    proof other_trees_stay(old entries, entries, left)
-    join(edit entries, left, a, rest)
-  } else {
-    Entry { left, right, .. } = entries[b]
-    rest = merge(edit entries, a, left)
-    proof other_trees_stay(old entries, entries, right)
-    join(edit entries, rest, b, right)
+    join_level(edit entries, left, at, rest)
   }
 }

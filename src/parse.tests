@@ -87,6 +87,10 @@ test "a mistake in a line is reported with its number" {
   expect refusal(concat(["table a\n", [0xff]])) == "2: the line isn't UTF-8"
 }
 
+test "a comment doesn't swallow the lines after a bare carriage return" {
+  expect refusal("table a # the root\rbytes 01\r") == "1: a line has to end with LF or CR LF"
+}
+
 test "the tables before a fill count toward the limit" {
   expect refusal("table a\nbytes 00\ntable b\nfill 4294967296 00")
     == "4: the tables add up to more than 4 GiB"

@@ -1,3 +1,4 @@
+import random
 import ./font { Link, Run }
 import ./sketches { description, random_sketches }
 
@@ -61,6 +62,24 @@ test "a random font is read as it was written" (seed: u32) {
 
 test "a byte-order mark and Windows line endings make no difference" {
   expect parse("\u{feff}" + every_field.replace("\n", "\r\n")).tables == parse(every_field).tables
+}
+
+test "comments and line endings never change a font, though a bare CR may be refused" (seed: u32) {
+  var rng = random.new(seed), varied = "", has_bare_cr = false
+  plain = description(random_sketches(seed, max_tables: 6))
+  for line in plain.lines() {
+    comment = ["", " ", "#", " # bytes 00", "\t# # é "][rng.below(5)]
+    ending = if rng.chance(0.05) { "\r" } else { ["\n", "\r\n", "\r\r\n"][rng.below(3)] }
+    if ending == "\r" { has_bare_cr = true }
+    varied.add("{line}{comment}{ending}")
+  }
+
+  found = parse(varied) catch _ {
+    expect has_bare_cr
+    return
+  }
+
+  expect found.tables == parse(plain).tables
 }
 
 fn refusal(input: [u8]) -> Text {

@@ -26,6 +26,7 @@
   that it needs in the first of them.
 - A table may be empty, and then an offset to it can equal the size of the file.
 - A font of more than 2^30 tables, or more than 2^30 links, is refused as bad input.
+- A line ends with LF or CR LF. A CR in the middle of one is refused, even in a comment.
 - A name is any word that has no `#` or control character.
 - A file that's already at the output path is replaced whole, or left alone if the search gives up.
   The output can't be the input file, by any name, or through `-`.

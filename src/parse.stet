@@ -52,6 +52,12 @@ fn for_each_line(input: [u8], visit: fn(Int, [Str]) fails Mistake) fails Invalid
   var line_number = 0, words = List<Str>()
   for line in (input.strip_prefix("\u{feff}") else input).split('\n') {
     line_number += 1
+
+    // An editor may show a bare CR as a new line, which a comment before it would swallow.
+    if line.trim().has('\r') {
+      fail InvalidInput { line_number, message: "a line has to end with LF or CR LF" }
+    }
+
     (content, _) = line.cut('#')
     text = content.utf8() else fail InvalidInput { line_number, message: "the line isn't UTF-8" }
     words.clear()

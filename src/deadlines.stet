@@ -297,7 +297,6 @@ fn leftmost(entries: [Entry], tree: NodeId) -> NodeId {
 
   var node = tree
   while entries[node].left is some(left) {
-    invariant is_tree(entries, node)
     invariant every below in members(entries, node) { is_in(entries, tree, below) }
 
     node = left

@@ -99,11 +99,6 @@ fn Layout.needed_nodes(self, shape: Shape, unwanted: Extras) -> List<NodeId> {
       }
 
       invariant every done in 0..link { is_awaited(shape, deadlines, edges[done].target) }
-      invariant every node, waiting in deadlines {
-        if waiting is not none and needed.size == index + 1 and unwanted is :stubs {
-          @is_linked(shape, @next_index(node, index + 1))
-        }
-      }
 
       limit = piece.start + edge.width.reach
       node = @awaited_node(shape, index, edge, next_starts, unwanted)
@@ -151,8 +146,6 @@ proof fn target_is_linked(layout: Layout, shape: Shape, from: Size, edge: Edge) 
   }
 
   if to != direct {
-    prove from < to < direct
-    prove layout.next_index(edge.target, to + 1) == direct
     prove any onward in shape.links(layout.node_at(to)) {
       onward.target == edge.target and onward.stub is none
     }

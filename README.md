@@ -35,7 +35,7 @@ An input of `-` is standard input. With no link permitted to widen, the same fon
       lookup+6 -> cyrillic needs offset 70028, which is 4493 too far
 
 It exits with 0 if it wrote the file, 1 if it gave up, 2 for bad input or arguments, and 3 if it
-couldn't write its output.
+couldn't write its output. 102 means that it ran out of memory.
 
 ## The input
 Each line starts a table or adds a field to the end of it, and `#` begins a comment.
@@ -73,8 +73,12 @@ It stops at the first of these that fits. The same input always gives the same f
    to a million steps of an exhaustive search.
 
 The problem is NP-hard, so it can give up on a font that has a packing, or make more repairs than the
-fewest. An attempt also stops copying after 4 GiB, or ten million tables and links. A font of 28,000
-tables (3 MB) takes about 0.2 s, and one of 790,000 (97 MB) about 4 s and 700 MB of memory.
+fewest. Copies are judged one at a time, so a table's copy and its child's can both stay though the
+file would fit with neither. An attempt stops copying after 4 GiB, or ten million tables and links.
+
+A font of 28,000 tables (3 MB) takes about 0.2 s, and one of 790,000 (97 MB) about 4 s and 700 MB of
+memory. Giving up can take longer: up to half a minute on 30,000 tables that are heavily shared. The
+tables and the file are both held in memory, so 4 GiB of `fill` needs 8 GiB.
 
 ## What's proved, and what's tested
 The proofs start from the tables that the parser returns, and end at the bytes that are handed over
@@ -96,6 +100,7 @@ to be saved. The main claims are at the top of src/main.stet.
 - A layout that the search accepts is turned into bytes and read back without a panic.
 - Tables that have a cycle, that the root doesn't lead to, or that could be taken for a stub are
   refused. That other fonts are accepted is only tested.
+- The tree that holds the search's deadlines stays balanced, whatever their order.
 
 **Checked on every run.** The bytes are read back before they're saved, though that's proved to pass.
 
@@ -103,13 +108,15 @@ to be saved. The main claims are at the top of src/main.stet.
 index or a sum. Nothing is proved about time or memory, or that the search ever finds a repair.
 
 **Only tested.**
-- The parser, against random descriptions that use every kind of line.
+- The parser, against random descriptions that use every kind of line, comment and line ending.
 - The report, the map and the message on giving up. On random fonts of up to 200 tables, with several
   tags, empty tables and links anywhere in a table, a separate reader and a plain model work out the
   lines that they should have. So that every copy and wide link is explained is tested, and not
-  proved, as is that each is needed where it stands.
+  proved.
+- That a file wouldn't fit without any one of its copies or stubs.
 - The search's quality. Small fonts are compared with a search of every order, and there's a floor on
   how often tight fonts are fitted.
-- The exit codes, and that a crash or a full disk leaves no partial file.
+- The exit codes, that a crash or a full disk leaves no partial file, and that an output is
+  refused if it's the input's file or the report's.
 - The built program, on fonts of up to 200,000 tables, and on 4 GiB with offsets of 4,294,967,295 and
   one more. That last script is skipped unless there's 10 GiB of memory and 5 GiB of disk to spare.

@@ -1,33 +1,37 @@
 # Notes
 
 ## Open questions
-- **What does a wide link look like in the file?** SPEC.md doesn't say. Here the 16-bit field stays,
-  and points to a stub: a tag that the input chooses, and then a 32-bit offset. A reader knows a stub
-  by its tag, so each link is widened by itself. OpenType's extension lookups differ: they change a
-  type in the parent, and widen all of its links together. That isn't supported.
-- **Where is an offset measured from?** Here, always from the start of the table that holds it. It's
-  unsigned and big-endian, and tables aren't aligned or padded.
-- **How hard should it try to avoid a repair?** SPEC.md says "when needed". Here that means that the
-  file wouldn't fit without any one copy or stub. A copy and the copies of its children aren't tried
-  together, and about 1 in 160 small random fonts that were repaired could lose such a group.
+None.
 
 ## Rules that must always hold
 1. Every offset in the file points forward and fits its field.
-2. A reader who starts at the root and follows any offsets finds exactly the tables that I described.
-3. If the first order fits, that's the file I get: nothing is copied or widened.
+2. A reader who starts at the root and follows any offsets, going by each lookup's field, finds
+   exactly the tables and lookup types that I described. No lookup is ever partly promoted.
+3. If the first order fits, that's the file I get: nothing is copied, widened or promoted.
 4. A link is only widened where I permitted it.
 5. If the search gives up, it names the links that overflow, and writes no file.
-6. Every copy and every wide link in the file is explained.
-7. The file has no copy or stub that could be left out by itself.
+6. Every copy, wide link and promotion in the file is explained.
+7. The file has no copy, stub or extension record that could be left out by itself.
+8. No lookup is promoted if the same file would fit with it plain, and without the records that only
+   it uses.
 
 ## Other rules
+- An offset counts from the start of the table that holds it. It's unsigned and big-endian, and
+  tables aren't aligned or padded.
+- A wide link keeps its 16-bit field, which points to a stub: the link's tag, and then a 32-bit
+  offset. Each is widened by itself, while a lookup's links go through records all together.
+- Repairs are judged one at a time. Two that could only be left out together may both stay.
 - Tables with the same contents aren't merged. They're shared only where links name the same table.
 - Of several pieces of one table, the last counts as the original, and the others as its copies.
-- Links with the same target and tag may share a stub.
+- Links with the same target and tag may share a stub, and lookups' links with the same target and
+  TYPE may share a record. A stub never serves as a record, or a record as a stub, even if their
+  bytes would be the same.
 - The offset that a link "would need" is for the same file without that one copy or stub. A stub that
-  another link uses too is counted as staying.
+  another link uses too is counted as staying, and so are the records of a lookup's copy.
+- Among the links that a copy serves, a stub or a record counts as one, however many lead to it.
 - On giving up, a link that overflows in several copies of its table is named once, with the offset
-  that it needs in the first of them.
+  that it needs in the first of them. A lookup that can't reach all of its records counts as plain.
+- A `wide` or `offset32` link in a lookup is refused with the number of the lookup's `table` line.
 - A table may be empty, and then an offset to it can equal the size of the file.
 - A font of more than 2^30 tables, or more than 2^30 links, is refused as bad input.
 - A line ends with LF or CR LF. A CR in the middle of one is refused, even in a comment.

@@ -25,6 +25,10 @@ pub data Run { at: Size, bytes: List<u8> }
 // its field then points to a stub, which is the tag followed by a long offset to the target.
 pub data Link { at: Size, width: Width, target: TableId, tag: List<u8>? = none }
 
+// The two-byte field that makes a table a lookup, `at` bytes from its start. It holds the lookup's
+// type if that's plain, and `extension` if it's promoted.
+pub data TypeField { at: Size, lookup_type: u16, extension: u16 } where lookup_type != extension
+
 pub spec fn Run.end(self) -> Int { @at + @bytes.size }
 
 pub spec fn Link.end(self) -> Int {
@@ -36,15 +40,19 @@ pub type Table {
   pub readonly size: Size = 0,
   pub readonly runs: List<Run> = [],
   pub readonly links: List<Link> = [],
+  pub readonly type_field: TypeField? = none,
 }
-  // Between them, the runs and the links cover each of the table's bytes once.
-  claim has_no_gap(@runs, @links, @size)
+  // Between them, the runs, the links and the type field cover each of the table's bytes once.
+  claim has_no_gap(@runs, @links, @type_field, @size)
   claim has_no_overlap(@runs, @links, @size)
+  claim if @type_field is some(field) { stands_apart(field, @runs, @links, @size) }
 
-pub spec fn has_no_gap(runs: [Run], links: [Link], size: Int) -> Bool {
+pub spec fn has_no_gap(runs: [Run], links: [Link], type_field: TypeField?, size: Int) -> Bool {
   opaque
 
-  every at in 0..size { is_in_run(runs, at) or is_in_link(links, at) }
+  every at in 0..size {
+    is_in_run(runs, at) or is_in_link(links, at) or is_in_type_field(type_field, at)
+  }
 }
 
 pub spec fn is_in_run(runs: [Run], at: Int) -> Bool {
@@ -53,6 +61,10 @@ pub spec fn is_in_run(runs: [Run], at: Int) -> Bool {
 
 pub spec fn is_in_link(links: [Link], at: Int) -> Bool {
   any link in links { link.at <= at < link.end() }
+}
+
+pub spec fn is_in_type_field(type_field: TypeField?, at: Int) -> Bool {
+  type_field is some(field) and field.at <= at < field.at + 2
 }
 
 // No two share a byte, and none goes past `size`.
@@ -70,6 +82,15 @@ pub spec fn has_no_overlap(runs: [Run], links: [Link], size: Int) -> Bool {
     and every run in runs {
       every link in links { run.end() <= link.at or link.end() <= run.at }
     }
+}
+
+pub spec fn stands_apart(field: TypeField, runs: [Run], links: [Link], size: Int) -> Bool {
+  opaque
+
+  end = field.at + 2
+  end <= size
+    and every run in runs { run.end() <= field.at or end <= run.at }
+    and every link in links { link.end() <= field.at or end <= link.at }
 }
 
 pub fn Table.new(take name: Text) -> Table { Table { name } }
@@ -90,26 +111,55 @@ pub fn Table.add_link(edit self, width: Width, target: TableId, take tag: List<u
   @size += width.size
 }
 
-// Whether a reader can tell this table from a stub with this tag, wherever things are placed.
+pub fn Table.add_type_field(edit self, lookup_type: u16, extension: u16) {
+  require not @is_lookup() and lookup_type != extension
+
+  @type_field = TypeField { at: @size, lookup_type, extension }
+  @size += 2
+}
+
+pub fn Table.is_lookup(self) -> Bool { @type_field is not none }
+
+// Whether a reader can tell this table from a stub with this tag, by the bytes before its first
+// offset, and whether it's promoted or not.
 fn Table.differs_from(self, tag: [u8]) -> Bool {
   claim result == @opens_unlike(tag)
 
-  opening = @runs.first() else return false
-  opening.at == 0 and not opening.bytes.starts_with(tag) and not tag.starts_with(opening.bytes)
+  opening = tag.first_items(@links.first()?.at else @size)
+
+  // There's at most one run on each side of the type field.
+  @runs.first_items(2).any(run => differs_at(opening, run.at, run.bytes))
+    or (@type_field is some(field)
+      and differs_at(opening, field.at, field.lookup_type.be_bytes())
+      and differs_at(opening, field.at, field.extension.be_bytes()))
+}
+
+fn differs_at(tag: [u8], at: Size, bytes: [u8]) -> Bool {
+  claim result == is_unlike_at(tag, at, bytes)
+
+  at < tag.size and not bytes.starts_with(tag[at..]) and not tag[at..].starts_with(bytes)
 }
 
 pub spec fn Table.opens_unlike(self, tag: [u8]) -> Bool {
   opaque
 
-  @runs.first() is some(opening)
-    and opening.at == 0
-    and any i in 0..min(tag.size, opening.bytes.size) { opening.bytes[i] != tag[i] }
+  opening = tag[..min(tag.size, @links.first()?.at else @size)]
+  any i in 0..min(2, @runs.size) { is_unlike_at(opening, @runs[i].at, @runs[i].bytes) }
+    or (@type_field is some(field)
+      and is_unlike_at(opening, field.at, field.lookup_type.be_bytes())
+      and is_unlike_at(opening, field.at, field.extension.be_bytes()))
+}
+
+// Whether these bytes differ from the tag's from `at` on, at some place where both have one.
+pub spec fn is_unlike_at(tag: [u8], at: Size, bytes: [u8]) -> Bool {
+  any i in 0..min(tag.size - at, bytes.size) { bytes[i] != tag[at + i] }
 }
 
 // The first table is the root.
 pub type Font { pub readonly tables: List<Table>, pub readonly depths: ProofOnly<List<Int>> }
   claim 0 < @tables.size <= 1 << 30
   claim has_sound_links(@tables)
+  claim has_sound_lookups(@tables)
   // No table leads to itself, and only the root lacks a parent. So it leads to all the others.
   claim links_go_deeper(@tables, @depths)
   claim every id in 1..@tables.size { has_parent(@tables, id) }
@@ -122,6 +172,17 @@ pub spec fn has_sound_links(tables: [Table]) -> Bool {
     every link in parent.links {
       link.target < tables.size
         and if link.tag is some(tag) { tables[link.target].opens_unlike(tag) }
+    }
+  }
+}
+
+// A lookup's links are all short, and none can be widened by itself.
+pub spec fn has_sound_lookups(tables: [Table]) -> Bool {
+  opaque
+
+  every parent in tables {
+    every link in parent.links {
+      parent.type_field is none or (link.width is :short and link.tag is none)
     }
   }
 }
@@ -156,6 +217,7 @@ pub fn Font.new(take tables: List<Table>) -> Font fails Flaw {
   children_first = sort_children_first(tables)
   spec depths = range_list(0, tables.size).map(id => tables.size - position_of(children_first, id))
   refuse_strays(tables, children_first)
+  refuse_wide_lookups(tables)
   refuse_ambiguous_tags(tables)
   Font { tables, depths: proof_only(depths) }
 }
@@ -221,6 +283,22 @@ fn refuse_strays(tables: [Table], children_first: [TableId]) fails Flaw {
 
   if is_reached.find(false) is some(id) {
     fail Flaw { id, message: "the root, {tables[root].name}, doesn't lead to {tables[id].name}" }
+  }
+}
+
+fn refuse_wide_lookups(tables: [Table]) fails Flaw {
+  claim succeeds == has_sound_lookups(tables)
+
+  for id, parent in tables {
+    if not parent.is_lookup() { continue }
+    for link in parent.links {
+      if link.width is :long or link.tag is not none {
+        fail Flaw {
+          id,
+          message: "{parent.name}+{link.at} is in a lookup, so it can't be `wide` or `offset32`",
+        }
+      }
+    }
   }
 }
 

@@ -91,6 +91,53 @@ test "a wide link is explained, and its stub is a tag and a long offset" with sc
   })
 }
 
+// The start of a lookup that links to `a` and `b`.
+const kern = "table kern\ntype16 0002 extension 0009\nbytes 0000 0002\noffset16 a\noffset16 b\n"
+
+// A font whose first order has `b` at this offset from `kern`.
+fn kern_reaching(offset: Int) -> Text {
+  "{kern}table a\nbytes 0001\noffset32 b\nfill {offset - 16} 41\n"
+    + "table b\nbytes 0001 0002\nfill 69996 42\n"
+}
+
+fn output() -> List<u8> { read_file_bytes("out") else panic("the file was written") }
+
+test "a lookup that only just reaches stays plain" with scenarios {
+  with_input(kern_reaching(65535), () => {
+    expect run_command("in out --map") == CommandResult {
+      stdout: """
+        the first order fits
+                 0         10  kern
+                10      65525  a
+             65535      70000  b
+        packed 3 tables into 135535 bytes
+
+        """,
+    }
+
+    expect output()[..10] == [0, 2, 0, 0, 0, 2, 0, 10, 0xff, 0xff]
+  })
+}
+
+test "a lookup's target may be empty, or look like an extension record" with scenarios {
+  input = "table head\noffset16 kern wide ffff\n{kern}table a\nbytes 0001 0002 00000008\ntable b"
+  with_input(input, () => {
+    expect run_command("in out --map") == CommandResult {
+      stdout: """
+        the first order fits
+                 0          2  head
+                 2         10  kern
+                12          0  b
+                12          8  a
+        packed 4 tables into 20 bytes
+
+        """,
+    }
+
+    expect output() == [0, 2, 0, 2, 0, 0, 0, 2, 0, 10, 0, 10, 0, 1, 0, 2, 0, 0, 0, 8]
+  })
+}
+
 test "giving up names the links, writes no file and leaves an old one alone" with scenarios {
   with_input(describe("top 8 a b c d; a 70000; b 70001; c 70002; d 1"), () => {
     gave_up = CommandResult {

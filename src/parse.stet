@@ -84,10 +84,21 @@ fn add_field(edit current: Table, words: [Str], declared: Map<Text, Declaration>
     ["offset16", name, "wide", tag] =>
       current.add_link(:short, find(declared, name), parse_hex(tag))
     ["offset32", name] => current.add_link(:long, find(declared, name))
+    ["type16", lookup_type, "extension", extension] =>
+      add_type_field(edit current, parse_type(lookup_type), parse_type(extension))
     else => fail Mistake { message: "expected {usage(words[0])}" }
   }
 
   require_room(current.size - size_before, room)
+}
+
+fn add_type_field(edit current: Table, lookup_type: u16, extension: u16) {
+  if lookup_type == extension { fail Mistake { message: "TYPE and EXT have to differ" } }
+  if current.is_lookup() {
+    fail Mistake { message: "{current.name} already has a `type16` line" }
+  }
+
+  current.add_type_field(lookup_type, extension)
 }
 
 table usage(keyword: Str) -> Str {
@@ -95,7 +106,8 @@ table usage(keyword: Str) -> Str {
   "fill"     => "`fill COUNT BYTE`"
   "offset16" => "`offset16 NAME` or `offset16 NAME wide TAG`"
   "offset32" => "`offset32 NAME`"
-  else       => "table, bytes, fill, offset16 or offset32"
+  "type16"   => "`type16 TYPE extension EXT`"
+  else       => "table, bytes, fill, type16, offset16 or offset32"
 }
 
 fn require_room(size: Int, room: Int) {
@@ -106,6 +118,11 @@ fn require_room(size: Int, room: Int) {
 
 fn parse_hex(word: Str) -> List<u8> {
   codec.from_hex(word) else fail Mistake { message: "{word} isn't pairs of hex digits" }
+}
+
+fn parse_type(word: Str) -> u16 {
+  if codec.from_hex(word) is some([high, low]) { return u16(high) * 0x100 + low }
+  fail Mistake { message: "{word} isn't four hex digits" }
 }
 
 fn find(declared: Map<Text, Declaration>, name: Str) -> TableId {

@@ -1,5 +1,5 @@
 import random
-import ./font { Link, Run }
+import ./font { Link, Run, TypeField }
 import ./sketches { description, random_sketches }
 
 const every_field = """
@@ -93,7 +93,8 @@ test "a mistake in a line is reported with its number" {
   expect refusal("table a b") == "1: expected `table NAME`"
   expect refusal("table a\u{1b}[2J") == "1: a table's name can't have control characters"
   expect refusal("table a\ntable a") == "2: table a is already on line 1"
-  expect refusal("table a\nbyte 00") == "2: expected table, bytes, fill, offset16 or offset32"
+  expect refusal("table a\nbyte 00")
+    == "2: expected table, bytes, fill, type16, offset16 or offset32"
   expect refusal("table a\nbytes") == "2: expected `bytes HEX...`"
   expect refusal("table a\nbytes 00 123") == "2: 123 isn't pairs of hex digits"
   expect refusal("table a\nfill 1") == "2: expected `fill COUNT BYTE`"
@@ -130,8 +131,61 @@ test "a table that could be taken for a stub is refused" {
       + "or a reader could take it for a stub"
 }
 
+test "a type field takes two bytes, anywhere in its table" {
+  lookup = parse("table a\nbytes 01\ntype16 01aB extension ff09\nbytes 02").tables[0]
+  expect lookup.type_field == TypeField { at: 1, lookup_type: 0x1ab, extension: 0xff09 }
+  expect lookup.size == 4 and lookup.runs == [Run { at: 0, bytes: [1] }, Run { at: 3, bytes: [2] }]
+}
+
+const type_line = "type16 0002 extension 0009\n"
+
+test "any other form of a type field is refused, and so is a second one" {
+  rest = each("", "0002", "0002 extension", "0002 wide 0009", "0002 extension 0009 00")
+  expect refusal("table a\ntype16 {rest}") == "2: expected `type16 TYPE extension EXT`"
+
+  word = each("02", "002", "000002", "00g2", "+002")
+  expect refusal("table a\ntype16 {word} extension 0009") == "2: {word} isn't four hex digits"
+  expect refusal("table a\ntype16 0009 extension {word}") == "2: {word} isn't four hex digits"
+  expect refusal("table a\ntype16 000a extension 000A") == "2: TYPE and EXT have to differ"
+  expect refusal("table a\n{type_line}{type_line}") == "3: a already has a `type16` line"
+}
+
+test "a lookup can't have a wide or a long link, before its type field or after" {
+  link = each("offset16 b wide ffff\n", "offset32 b\n")
+  (body, at) = each(("{link}{type_line}", 0), ("{type_line}{link}", 2))
+  expect refusal("table a\n{body}table b\nbytes 00")
+    == "1: a+{at} is in a lookup, so it can't be `wide` or `offset32`"
+}
+
+test "a lookup has to differ from a stub with either value in its field" {
+  before = each("", "aa")
+  (tag, is_accepted) = each(
+    ("00", false),
+    ("0002", false),
+    ("0009", false),
+    ("000277", false),
+    ("000977", false),
+    ("000977000000", false),
+    ("01", true),
+    ("0003", true),
+    ("000278", true),
+    ("00097800", true),
+  )
+
+  opening = if before.is_empty() { "" } else { "bytes {before}\n" }
+  lookup = "table b\n{opening}{type_line}bytes 77\noffset16 c\nbytes 55\ntable c"
+  expect refusal("table a\noffset16 b wide bb\n{lookup}") == "accepted"
+  expect refusal("table a\noffset16 b wide {before}{tag}\n{lookup}")
+    == if is_accepted {
+      "accepted"
+    } else {
+      "1: b must begin with bytes that differ from the tag {before}{tag} of a+0, "
+        + "or a reader could take it for a stub"
+    }
+}
+
 test "damaged input is read or refused, and never causes a panic" (position: u16, new_byte: u8?) {
-  var input = copy every_field.bytes
+  var input = concat([every_field, each("", "\n{type_line}")])
   index = Int(position) % input.size
   if new_byte is some(byte) { input[index] = byte } else { input.truncate(index) }
   _ = refusal(input)

@@ -14,6 +14,9 @@ pub spec fn spells(bytes: [u8], contents: Table, offsets: [Int]) -> Bool {
     and offsets.size == contents.links.size
     and every run in contents.runs { has_bytes(bytes, run.at, run.bytes) }
     and every i, link in contents.links { field(bytes, link) == offsets[i] }
+    and if contents.type_field is some(type_field) {
+      number_at(bytes, type_field.at, 2) == Int(type_field.lookup_type)
+    }
 }
 
 spec fn field(bytes: [u8], link: Link) -> Int? { number_at(bytes, link.at, link.end() - link.at) }
@@ -130,6 +133,10 @@ fn write_table(edit bytes: [u8], contents: Table, offsets: [Int]) {
     }
 
     bytes[run.at..run.at + run.bytes.size].copy_from(run.bytes)
+  }
+
+  if contents.type_field is some(type_field) {
+    bytes.store_be16(type_field.at, type_field.lookup_type)
   }
 
   for done, link in contents.links {

@@ -1,6 +1,6 @@
 // Reads a packed file back, and says whether it's the font that was described. This shares nothing
 // with the search or the writer, so they can change freely.
-import ./font { Font, Link, Table, TableId }
+import ./font { Font, Link, Table, TableId, TypeField }
 
 // Whether a reader who looks for this table at `start` finds it there, and by following its offsets
 // forward finds each table that it links to, all the way down.
@@ -12,15 +12,17 @@ pub spec fn holds(source: Font, file: [u8], id: Int, start: Int) -> Bool {
   0 <= start
     and start + wanted.size <= file.size
     and every run in wanted.runs { has_bytes(file, start + run.at, run.bytes) }
+    and has_type(file, start, wanted.type_field)
     and every link in wanted.links {
-      destination(file, start, link) is some(next)
+      destination(file, start, wanted.type_field, link) is some(next)
         and start < next <= file.size
         and start + wanted.size <= next
         and holds(source, file, link.target, next)
     }
 }
 
-// No byte goes unchecked: two files that both hold a table agree on all of it but its offsets.
+// No byte goes unchecked: two files that both hold a table agree on all of it but its offsets, and
+// which of its two values a lookup's field has.
 pub proof fn every_byte_counts(
   source: Font,
   id: TableId,
@@ -31,7 +33,9 @@ pub proof fn every_byte_counts(
 ) {
   require holds(source, a, id, in_a) and holds(source, b, id, in_b)
   claim every at in 0..source.tables[id].size {
-    font.is_in_link(source.tables[id].links, at) or a[in_a + at] == b[in_b + at]
+    font.is_in_link(source.tables[id].links, at)
+      or font.is_in_type_field(source.tables[id].type_field, at)
+      or a[in_a + at] == b[in_b + at]
   }
 }
 
@@ -47,11 +51,25 @@ pub spec fn number_at(file: [u8], at: Int, size: Int) -> Int? {
   file[at] * 0x100_0000 + file[at + 1] * 0x1_0000 + file[at + 2] * 0x100 + file[at + 3]
 }
 
-// Where a link of the table at `start` takes a reader. Only a link with a tag can go through a
+// If the table at `start` is a lookup, its field has to hold one of its two values.
+pub spec fn has_type(file: [u8], start: Int, type_field: TypeField?) -> Bool {
+  field = type_field else return true
+  number_at(file, start + field.at, 2) is some(value)
+    and (value == field.lookup_type or value == field.extension)
+}
+
+// Where a link of the table at `start` takes a reader. Each link of a promoted lookup has to go
+// through an extension record of the lookup's type, and only a link with a tag can go through a
 // stub.
-pub spec fn destination(file: [u8], start: Int, link: Link) -> Int? {
+pub spec fn destination(file: [u8], start: Int, type_field: TypeField?, link: Link) -> Int? {
   near = start + try number_at(file, start + link.at, if link.width is :short { 2 } else { 4 })
-  if link.tag is some(tag) and has_bytes(file, near, tag) {
+  if type_field is some(field) and number_at(file, start + field.at, 2) == Int(field.extension) {
+    if number_at(file, near, 2) != 1 or number_at(file, near + 2, 2) != Int(field.lookup_type) {
+      return none
+    }
+
+    near + try number_at(file, near + 4, 4)
+  } else if link.tag is some(tag) and has_bytes(file, near, tag) {
     near + try number_at(file, near + tag.size, 4)
   } else {
     near
@@ -74,8 +92,9 @@ pub spec fn is_placed(
   start = placement.start
   start + wanted.size <= file.size
     and every run in wanted.runs { has_bytes(file, start + run.at, run.bytes) }
+    and has_type(file, start, wanted.type_field)
     and every link in wanted.links {
-      destination(file, start, link) is some(next)
+      destination(file, start, wanted.type_field, link) is some(next)
         and start < next <= file.size
         and start + wanted.size <= next
         and is_listed(placements, link.target, next)
@@ -138,8 +157,9 @@ fn is_in_place(
   end = start + wanted.size
   end <= file.size
     and wanted.runs.all(run => matches(file, start + run.at, run.bytes))
+    and matches_type(file, start, wanted.type_field)
     and wanted.links.all(link => {
-      next = follow(file, start, link) else return false
+      next = follow(file, start, wanted.type_field, link) else return false
       start < next and end <= next and checked.has(Placement { id: link.target, start: next })
     })
 }
@@ -150,15 +170,34 @@ fn matches(file: [u8], at: Int, bytes: [u8]) -> Bool {
   file.slice(at, at + bytes.size) is some(found) and found == bytes
 }
 
-fn follow(file: [u8], start: Size, link: Link) -> Size? {
-  claim if result is some(next) { destination(file, start, link) == next and next <= file.size }
-  claim if destination(file, start, link) is some(next) and next <= file.size { result is not none }
+fn matches_type(file: [u8], start: Size, type_field: TypeField?) -> Bool {
+  claim result == has_type(file, start, type_field)
+
+  field = type_field else return true
+  value = file.be16(start + field.at)
+  value == field.lookup_type or value == field.extension
+}
+
+fn follow(file: [u8], start: Size, type_field: TypeField?, link: Link) -> Size? {
+  claim if result is some(next) {
+    destination(file, start, type_field, link) == next and next <= file.size
+  }
+
+  claim if destination(file, start, type_field, link) is some(next) and next <= file.size {
+    result is not none
+  }
 
   var next: Int = start + match link.width {
     :short => Int(try file.be16(start + link.at))
     :long => Int(try file.be32(start + link.at))
   }
 
-  if link.tag is some(tag) and matches(file, next, tag) { next += try file.be32(next + tag.size) }
+  if type_field is some(field) and file.be16(start + field.at) == field.extension {
+    if file.be16(next) != 1 or file.be16(next + 2) != field.lookup_type { return none }
+    next += try file.be32(next + 4)
+  } else if link.tag is some(tag) and matches(file, next, tag) {
+    next += try file.be32(next + tag.size)
+  }
+
   if next <= file.size { next } else { none }
 }

@@ -54,3 +54,39 @@ test "leaving out a placement hides nothing" {
   expect not is_faithful(source, packed, [at(0, 0), at(1, 9)])
   expect not is_faithful(source, packed, [at(1, 9), at(2, 16)])
 }
+
+const lookup = """
+  table kern
+    type16 0002 extension 0009
+    offset16 a
+    offset16 b
+  table a
+    bytes 0a
+  table b
+    bytes 0b
+  """
+
+const plain: List<u8> = [0, 2, 0, 6, 0, 7, 10, 11]
+
+// The records are at 6 and 14.
+const promoted: List<u8> = [
+  0, 9, 0, 6, 0, 14, 0, 1, 0, 2, 0, 0, 0, 16, 0, 1, 0, 2, 0, 0, 0, 9, 10, 11,
+]
+
+fn accepts_lookup(file: [u8]) -> Bool {
+  is_faithful(parse.parse(lookup), file, [at(0, 0), at(1, file.size - 2), at(2, file.size - 1)])
+}
+
+test "a lookup is accepted plain or promoted, but not with a change to any byte" {
+  var file = copy each(plain, promoted)
+  expect accepts_lookup(file)
+  file[each(0..file.size)] ^= each(1, 0x80, 2 ^ 9)
+  expect not accepts_lookup(file)
+}
+
+test "a lookup that's partly promoted is refused, whatever its field says" {
+  var file = copy promoted
+  file[1] = each(2, 9)
+  file[3] = 22
+  expect not accepts_lookup(file)
+}

@@ -71,7 +71,12 @@ proof fn link_reads_back(
     and parent.links.get(position) == link
   claim any to in from + 1..layout.pieces.size {
     layout.node_at(to) == link.target
-      and verify.destination(file, layout.start_at(from), link) == layout.start_at(to)
+      and verify.destination(
+        file,
+        layout.start_at(from),
+        source.tables[layout.node_at(from)].type_field,
+        link,
+      ) == layout.start_at(to)
   }
 
   spec edge = shape.links(layout.node_at(from))[position]
@@ -109,7 +114,7 @@ proof fn table_reads_back(
   }
 
   prove every position, link in wanted.links {
-    verify.destination(file, piece.start, link) is some(next)
+    verify.destination(file, piece.start, wanted.type_field, link) is some(next)
       and piece.start < piece.start + wanted.size <= next <= file.size
       and is_listed(placements, link.target, next)
   } by {

@@ -29,6 +29,15 @@ pub data Link { at: Size, width: Width, target: TableId, tag: List<u8>? = none }
 // type if that's plain, and `extension` if it's promoted.
 pub data TypeField { at: Size, lookup_type: u16, extension: u16 } where lookup_type != extension
 
+pub fn TypeField.value(self, is_promoted: Bool) -> u16 {
+  if is_promoted { @extension } else { @lookup_type }
+}
+
+// What the lookup's extension records have before their long offset: 0001, and then its type.
+pub fn TypeField.record_tag(self) -> List<u8> {
+  [0, 1, u8(@lookup_type / 0x100), u8(@lookup_type % 0x100)]
+}
+
 pub spec fn Run.end(self) -> Int { @at + @bytes.size }
 
 pub spec fn Link.end(self) -> Int {

@@ -1,5 +1,5 @@
 // Where each node goes in the file, and so where each link leads.
-part movable, pruning
+part movable, promotion, pruning
 
 import ./font
 import ./shape { Edge, NodeId, Shape, comes_after, has_edge }
@@ -8,8 +8,13 @@ pub data Piece { node: NodeId, start: Size }
 
 // The pieces lie end to end. A node may have several, and a link leads to the first piece of its
 // target that comes after it. If that's out of reach, and the next piece of the link's stub isn't,
-// the link leads there.
-pub type Layout { pub readonly pieces: List<Piece>, pub readonly size: Size }
+// the link leads there. A lookup's links only do that all together, which makes its piece promoted.
+pub type Layout {
+  pub readonly pieces: List<Piece>,
+  pub readonly size: Size,
+  pub readonly promoted: List<Bool>,  // For each piece.
+}
+  claim @promoted.size == @pieces.size
 
 // The node of the piece at this index, or -1 if there's none.
 pub spec fn Layout.node_at(self, index: Int) -> Int {
@@ -20,6 +25,8 @@ pub spec fn Layout.node_at(self, index: Int) -> Int {
 pub spec fn Layout.start_at(self, index: Int) -> Int {
   if 0 <= index < @pieces.size { @pieces[index].start } else { @size }
 }
+
+pub spec fn Layout.is_promoted(self, index: Int) -> Bool { @promoted.get(index) == true }
 
 pub spec fn Layout.has_order(self, order: [NodeId]) -> Bool {
   @pieces.size == order.size and every index in 0..order.size { @node_at(index) == order[index] }
@@ -33,13 +40,19 @@ pub spec fn Layout.is_end_to_end(self, shape: Shape) -> Bool {
   }
 }
 
-// Whether the root comes first, and each link has a piece of its target after it, however far.
+// Whether the root comes first, each link has a piece of its target after it, however far, and the
+// right pieces are promoted.
 pub spec fn Layout.is_sound(self, shape: Shape) -> Bool {
   opaque
 
-  @is_end_to_end(shape) and @node_at(0) == font.root and every from in 0..@pieces.size {
-    every edge in shape.links(@node_at(from)) { @next_index(edge.target, from + 1) < @pieces.size }
-  }
+  @is_end_to_end(shape)
+    and @has_right_promotions(shape)
+    and @node_at(0) == font.root
+    and every from in 0..@pieces.size {
+      every edge in shape.links(@node_at(from)) {
+        @next_index(edge.target, from + 1) < @pieces.size
+      }
+    }
 }
 
 pub fn Layout.of(shape: Shape, order: [NodeId]) -> Layout {
@@ -60,7 +73,10 @@ pub fn Layout.of(shape: Shape, order: [NodeId]) -> Layout {
     size += shape.sizes[node]
   }
 
-  Layout { pieces, size }
+  all_plain = Layout { promoted: List.filled(pieces.size, false), pieces, size }
+  if not shape.has_lookups() { return all_plain }
+  promoted = all_plain.find_promoted(shape)
+  Layout { ..all_plain, promoted }
 }
 
 // The index of the node's first piece from `from` on, or the number of pieces if it has none.
@@ -77,7 +93,13 @@ pub spec fn Layout.next_index(self, node: Int, from: Int) -> Int {
 // The index of the piece that an edge of the piece at `from` leads to.
 pub spec fn Layout.follow(self, from: Int, edge: Edge) -> Int {
   direct = @next_index(edge.target, from + 1)
-  if not @is_in_reach(from, edge, direct) and edge.stub is some(node) {
+  wants_stub = if edge.is_in_lookup {
+    @is_promoted(from)
+  } else {
+    not @is_in_reach(from, edge, direct)
+  }
+
+  if wants_stub and edge.stub is some(node) {
     stub = @next_index(node, from + 1)
     if @is_in_reach(from, edge, stub) { return stub }
   }
@@ -163,7 +185,8 @@ pub fn Layout.destination(self, index: Size, edge: Edge, next_starts: [Size?]) -
   from = @pieces[index]
   direct = next_starts[edge.target] else panic("a link's target is placed after it")
   deadline = from.start + edge.width.reach
-  if direct > deadline and edge.stub is some(node) and next_starts[node] is some(start) {
+  wants_stub = if edge.is_in_lookup { @promoted[index] } else { direct > deadline }
+  if wants_stub and edge.stub is some(node) and next_starts[node] is some(start) {
     if start <= deadline { return Piece { node, start } }
   }
 

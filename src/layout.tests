@@ -1,6 +1,7 @@
 import random
+import ./font { Font }
 import ./parse
-import ./samples { describe, random_font, sample }
+import ./samples { describe, marked_names, random_font, sample }
 import ./search
 
 fn overflowing_offsets(short_form: Str, order: [NodeId]) -> List<Int> {
@@ -92,4 +93,43 @@ fn check_pruning(seed: Int) {
 test "a pruned layout fits, and wouldn't without any one of its pieces" (seed: u32) {
   set_time_limit(120s)
   for next in 0..10 { check_pruning(Int(seed) + next) }
+}
+
+// Lays out the pieces that have these names. Of two nodes with one name, it takes the first.
+fn laid_out(source: Font, shape: Shape, names: Str) -> Layout {
+  nodes = List.filled_by(shape.node_count(), node => NodeId(node))
+  order = names.words().map(name => {
+    nodes.first_where(node => shape.contents(source, node).name == name) else panic("it's a node")
+  })
+
+  Layout.of(shape, order)
+}
+
+fn promoting(short_form: Str, names: Str) -> Text {
+  source = sample(short_form)
+  shape = Shape.of(source)
+  marked_names(source, shape, laid_out(source, shape, names))
+}
+
+test "a lookup is promoted exactly when a target is out of reach, and no record is" {
+  order = "k extension(a) extension(b) a b"
+  expect promoting("k:2 6 a b; a 65513; b 0", order) == order
+  expect promoting("k:2 6 a b; a 65514; b 0", order) == "k! extension(a) extension(b) a b"
+  expect promoting("k:2 65527 a b; a 1; b 0", order) == "k! extension(a) extension(b) a b"
+  expect promoting("k:2 65528 a b; a 1; b 0", order) == "overflows"
+}
+
+test "a lookup can't use a record for just its far link" {
+  expect promoting("k:2 6 a b; a 70000; b 1", "k extension(b) a b") == "overflows"
+}
+
+test "each copy of a lookup is plain or promoted by itself" {
+  expect promoting("r 6 k a=; a 70000 k=; k:2 4 s; s 9", "r k extension(s) a k s")
+    == "r k! extension(s) a k s"
+}
+
+test "lookups share a record only if they have the same type" {
+  (lookup_type, expected) = each((2, "r k! l! extension(s) a s"), (3, "overflows"))
+  short_form = "r 6 k l a; k:2 4 s; l:{lookup_type} 4 s; a 70000; s 9"
+  expect promoting(short_form, "r k l extension(s) a s") == expected
 }

@@ -19,8 +19,8 @@ claim before io.save(_, bytes, _) {
   any read_font(_) returned source { verify.holds(source, bytes, font.root, 0) }
 }
 
-// That file is whole tables and stubs, end to end, and each offset in it fits its field and points
-// to the start of a later one.
+// That file is whole tables, stubs and extension records, end to end, and each offset in it fits
+// its field and points to the start of a later one.
 claim before io.save(_, bytes, _) {
   any read_font(_) returned source {
     shape = Shape.of(source)
@@ -30,7 +30,7 @@ claim before io.save(_, bytes, _) {
   }
 }
 
-// If the first order fits, that's the file: nothing in it is copied or widened.
+// If the first order fits, that's the file: nothing in it is copied, widened or promoted.
 claim before io.save(_, bytes, _) {
   any read_font(_) returned source {
     first = order.by_distance(Shape.of(source))

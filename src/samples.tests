@@ -1,12 +1,15 @@
 // Fonts for the tests of other modules.
 import random
 import ./font { Font }
+import ./layout { Layout }
 import ./parse
-import ./shape { NodeId }
+import ./shape { NodeId, Shape }
+import ./write
 
 // Makes a description from a short form, such as "root 10 a b=; a 300 b?; b 4". Each table has a
 // name, a size and its links. `=` marks a long offset, and `?` a link that may be widened. A table
-// is padded to its size with its own number, which comes before its links.
+// is padded to its size with its own number, which comes before its links. A name such as `kern:2`
+// makes the table a lookup of that type, which begins with its type field.
 pub fn describe(short_form: Str) -> Text {
   var text = ""
   for number, entry in short_form.split(';').list() {
@@ -19,7 +22,14 @@ pub fn describe(short_form: Str) -> Text {
       padding -= if word.ends_with("=") { 4 } else { 2 }
     }
 
-    text.add("table {words[0]}\nfill {padding} {(number % 255).hex(2)}\n{links}")
+    (table_name, lookup_type) = words[0].cut(':')
+    text.add("table {table_name}\n")
+    if lookup_type is some(digit) {
+      text.add("type16 000{digit} extension 0009\n")
+      padding -= 2
+    }
+
+    text.add("fill {padding} {(number % 255).hex(2)}\n{links}")
   }
 
   text
@@ -29,6 +39,19 @@ pub fn sample(short_form: Str) -> Font { parse.parse(describe(short_form)) }
 
 pub fn names(source: Font, order: [NodeId]) -> Text {
   order.map(node => source.tables[node].name).join(" ")
+}
+
+// The names of the pieces, with `!` after each one that's promoted. Writing checks that they read
+// back.
+pub fn marked_names(source: Font, shape: Shape, layout: Layout) -> Text {
+  if not layout.overflows(shape).is_empty() { return "overflows" }
+  _ = write.packed_bytes(source, shape, layout)
+  List
+    .filled_by(layout.pieces.size, index => {
+      mark = if layout.promoted[index] { "!" } else { "" }
+      "{shape.contents(source, layout.pieces[index].node).name}{mark}"
+    })
+    .join(" ")
 }
 
 // Returns the short form of a font with shared tables and all kinds of link. Its tables are large

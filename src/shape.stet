@@ -1,13 +1,15 @@
 // A font as the search sees it: sizes and links, in flat lists.
 part parents
 
-import ./font { Font, Link, Table, TableId, Width }
+import ./font { Font, Link, Table, TableId, TypeField, Width }
 
 // The first nodes are the font's tables, under the same numbers. The rest are the stubs that a
-// layout may use, one for each target and tag.
+// layout may use, one for each target and tag. An extension record is a kind of stub, whose tag
+// comes from its lookup's type.
 pub type NodeId = u32
 
-pub data Edge { target: NodeId, width: Width, stub: NodeId? = none }
+// A lookup's edges go through their stubs all together or not at all.
+pub data Edge { target: NodeId, width: Width, stub: NodeId? = none, is_in_lookup: Bool = false }
 
 pub type Shape {
   pub readonly sizes: List<Size>,
@@ -94,7 +96,8 @@ pub spec fn Shape.depth(self, node: Int) -> Int { @depths.get(node) else 0 }
 // What each node stands for: the font's tables, and then the stubs.
 pub spec fn Shape.tables(self, source: Font) -> [Table] { source.tables + @stubs }
 
-// The shape has the font's sizes and links, and a stub for just the links that may be widened.
+// The shape has the font's sizes and links, and a stub for just the links that may be widened or
+// are in a lookup.
 pub spec fn Shape.describes(self, source: Font) -> Bool {
   opaque
 
@@ -105,22 +108,40 @@ pub spec fn Shape.describes(self, source: Font) -> Bool {
       @sizes[node] == tables[node].size
         and @links(node).size == tables[node].links.size
         and every i in 0..tables[node].links.size {
-          stands_for(@links(node)[i], tables[node].links[i], tables, @table_count)
+          stands_for(
+            @links(node)[i],
+            tables[node].links[i],
+            tables[node].type_field,
+            tables,
+            @table_count,
+          )
         }
     }
 }
 
-pub spec fn stands_for(edge: Edge, link: Link, tables: [Table], table_count: Int) -> Bool {
+pub spec fn stands_for(
+  edge: Edge,
+  link: Link,
+  type_field: TypeField?,
+  tables: [Table],
+  table_count: Int,
+) -> Bool {
   edge.target == link.target
     and link.target < table_count
     and edge.width == link.width
-    and if link.tag is some(tag) {
+    and edge.is_in_lookup == (type_field is not none)
+    and if stub_tag(link, type_field) is some(tag) {
       edge.stub is some(stub)
         and table_count <= stub < tables.size
         and is_stub_for(tables[stub], link.target, tag)
     } else {
       edge.stub is none
     }
+}
+
+// The tag of the stub that a link may go through, given its table's type field.
+fn stub_tag(link: Link, type_field: TypeField?) -> List<u8>? {
+  if type_field is some(field) { field.record_tag() } else { link.tag }
 }
 
 // A stub is its tag, and then a long offset to its target.
@@ -136,7 +157,7 @@ pub spec fn is_stub_for(stub: Table, target: Int, tag: [u8]) -> Bool {
     and link.tag is none
 }
 
-data StubKey { target: TableId, tag: List<u8> }
+data StubKey { target: TableId, tag: List<u8>, is_record: Bool }
 
 // The stubs that a font needs, numbered from 0 as they're met.
 type StubKeys { keys: List<StubKey> = [], numbers: Map<StubKey, Size> = Map() }
@@ -153,11 +174,13 @@ fn StubKeys.number(edit self, key: StubKey) -> Size {
 }
 
 // Like `stands_for`, while the stubs are only keys.
-spec fn are_keyed(edges: [Edge], links: [Link], keys: [StubKey], table_count: Int) -> Bool {
+spec fn are_keyed(edges: [Edge], parent: Table, keys: [StubKey], table_count: Int) -> Bool {
+  links = parent.links
   edges.size == links.size and every i in 0..links.size {
     edges[i].target == links[i].target
       and edges[i].width == links[i].width
-      and if links[i].tag is some(tag) {
+      and edges[i].is_in_lookup == parent.is_lookup()
+      and if stub_tag(links[i], parent.type_field) is some(tag) {
         edges[i].stub is some(stub)
           and keys.get(stub - table_count) is some(key)
           and key.target == links[i].target
@@ -169,18 +192,19 @@ spec fn are_keyed(edges: [Edge], links: [Link], keys: [StubKey], table_count: In
 }
 
 // Fills `edges` with one for each link.
-fn find_edges(edit edges: List<Edge>, links: [Link], edit stubs: StubKeys, table_count: Size) {
-  proved require every link in links { link.target < table_count }
+fn find_edges(edit edges: List<Edge>, parent: Table, edit stubs: StubKeys, table_count: Size) {
+  proved require every link in parent.links { link.target < table_count }
   proved require every key in stubs.keys { key.target < table_count }
   claim every key in stubs.keys { key.target < table_count }
   claim (old stubs.keys).is_prefix_of(stubs.keys)
-  claim are_keyed(edges, links, stubs.keys, table_count)
+  claim are_keyed(edges, parent, stubs.keys, table_count)
 
   edges.clear()
-  for link in links {
-    var edge = Edge { target: link.target, width: link.width }
-    if link.tag is some(tag) {
-      edge.stub = NodeId(table_count + stubs.number(StubKey { target: link.target, tag }))
+  for link in parent.links {
+    var edge = Edge { target: link.target, width: link.width, is_in_lookup: parent.is_lookup() }
+    if stub_tag(link, parent.type_field) is some(tag) {
+      key = StubKey { target: link.target, tag, is_record: parent.is_lookup() }
+      edge.stub = NodeId(table_count + stubs.number(key))
     }
 
     edges.push(edge)
@@ -190,7 +214,8 @@ fn find_edges(edit edges: List<Edge>, links: [Link], edit stubs: StubKeys, table
 fn make_stub(source: Font, key: StubKey) -> Table {
   claim is_stub_for(result, key.target, key.tag)
 
-  var stub = Table("stub({source.tables[key.target].name})")
+  kind = if key.is_record { "extension" } else { "stub" }
+  var stub = Table("{kind}({source.tables[key.target].name})")
   stub.add_bytes(key.tag)
   stub.add_link(:long, key.target)
   stub
@@ -243,10 +268,10 @@ pub fn Shape.of(source: Font) -> Shape {
     invariant nodes.sizes.size == id and every key in needed.keys { key.target < tables.size }
     invariant every node in 0..id {
       nodes.sizes[node] == tables[node].size
-        and are_keyed(nodes.edge_lists[node], tables[node].links, needed.keys, tables.size)
+        and are_keyed(nodes.edge_lists[node], tables[node], needed.keys, tables.size)
     }
 
-    find_edges(edit edges, parent.links, edit needed, tables.size)
+    find_edges(edit edges, parent, edit needed, tables.size)
     nodes.add(parent.size, edges)
   }
 
@@ -309,6 +334,8 @@ pub fn Shape.edges_of(self, node: NodeId) -> [Edge] {
 }
 
 pub fn Shape.is_stub(self, node: NodeId) -> Bool { node >= @table_count }
+
+pub fn Shape.has_lookups(self) -> Bool { @edges.any(edge => edge.is_in_lookup) }
 
 pub fn Shape.contents(self, source: Font, node: NodeId) -> read Table {
   claim if @table_count == source.tables.size { identical(result, @tables(source)[node]) }

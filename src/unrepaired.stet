@@ -30,8 +30,8 @@ pub spec fn fits(source: Font, order: [TableId]) -> Bool {
   }
 }
 
-// Whether the file is the tables end to end in this order, each offset leads straight to its table,
-// and there's not a byte more than the tables add up to.
+// Whether the file is the tables end to end in this order, each lookup is plain, each offset leads
+// straight to its table, and there's not a byte more than the tables add up to.
 pub spec fn is_file(source: Font, order: [TableId], file: [u8]) -> Bool {
   opaque
 
@@ -44,7 +44,7 @@ spec fn has_table(source: Font, order: [TableId], file: [u8], index: Int) -> Boo
   contents = source.tables.get(id) else return false
   (start, end) = (start_of(source, order, index), start_of(source, order, index + 1))
   offsets = contents.links.map(link => offset_of(source, order, index, link))
-  start <= end <= file.size and spells(file[start..end], contents, offsets)
+  start <= end <= file.size and spells(file[start..end], contents, offsets, is_promoted: false)
 }
 
 // If such an order fits, so does its layout, and writing that makes no copy and no stub.

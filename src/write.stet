@@ -6,8 +6,8 @@ import ./layout { Layout, Piece }
 import ./shape { Shape, is_stub_for, stands_for }
 import ./verify { Placement, has_bytes, is_listed, number_at }
 
-// Whether these bytes are the table, with these offsets in its links' fields.
-pub spec fn spells(bytes: [u8], contents: Table, offsets: [Int]) -> Bool {
+// Whether these bytes are the table, plain or promoted, with these offsets in its links' fields.
+pub spec fn spells(bytes: [u8], contents: Table, offsets: [Int], is_promoted: Bool) -> Bool {
   opaque
 
   bytes.size == contents.size
@@ -15,7 +15,7 @@ pub spec fn spells(bytes: [u8], contents: Table, offsets: [Int]) -> Bool {
     and every run in contents.runs { has_bytes(bytes, run.at, run.bytes) }
     and every i, link in contents.links { field(bytes, link) == offsets[i] }
     and if contents.type_field is some(type_field) {
-      number_at(bytes, type_field.at, 2) == Int(type_field.lookup_type)
+      number_at(bytes, type_field.at, 2) == Int(type_field.value(is_promoted))
     }
 }
 
@@ -30,7 +30,12 @@ pub spec fn has_piece(source: Font, shape: Shape, layout: Layout, file: [u8], in
   (start, end) = (layout.start_at(index), layout.start_at(index + 1))
   start <= end <= file.size
     and shape.tables(source).get(layout.node_at(index)) is some(contents)
-    and spells(file[start..end], contents, offsets_of(shape, layout, index))
+    and spells(
+      file[start..end],
+      contents,
+      offsets_of(shape, layout, index),
+      layout.is_promoted(index),
+    )
 }
 
 // Whether the file is the layout's pieces, and nothing more.
@@ -111,21 +116,22 @@ fn assemble(source: Font, shape: Shape, layout: Layout) -> List<u8> {
     }
 
     contents = shape.contents(source, piece.node)
-    write_table(edit file[piece.start..piece.start + contents.size], contents, offsets)
+    end = piece.start + contents.size
+    write_table(edit file[piece.start..end], contents, offsets, layout.promoted[index])
     next_starts[piece.node] = piece.start
   }
 
   file
 }
 
-fn write_table(edit bytes: [u8], contents: Table, offsets: [Int]) {
+fn write_table(edit bytes: [u8], contents: Table, offsets: [Int], is_promoted: Bool) {
   proved require bytes.size == contents.size and offsets.size == contents.links.size
   proved require every i, link in contents.links {
     offsets[i] >= 0 and link.width.can_hold(offsets[i])
   }
 
   claim never panics
-  claim spells(bytes, contents, offsets)
+  claim spells(bytes, contents, offsets, is_promoted)
 
   for done, run in contents.runs {
     invariant every i in 0..done {
@@ -136,7 +142,7 @@ fn write_table(edit bytes: [u8], contents: Table, offsets: [Int]) {
   }
 
   if contents.type_field is some(type_field) {
-    bytes.store_be16(type_field.at, type_field.lookup_type)
+    bytes.store_be16(type_field.at, type_field.value(is_promoted))
   }
 
   for done, link in contents.links {

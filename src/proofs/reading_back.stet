@@ -81,7 +81,13 @@ proof fn link_reads_back(
 
   spec edge = shape.links(layout.node_at(from))[position]
   spec near = layout.follow(from, edge)
-  prove stands_for(edge, link, shape.tables(source), shape.table_count)
+  prove stands_for(
+    edge,
+    link,
+    source.tables[layout.node_at(from)].type_field,
+    shape.tables(source),
+    shape.table_count,
+  )
   piece_is_in_file(source, shape, layout, file, from)
   if link.tag is some(tag) {
     if layout.node_at(near) == link.target {

@@ -1,0 +1,48 @@
+// Which of a layout's lookups are promoted. That follows from the order of the pieces, so the
+// search only has to place the extension records.
+part of layout
+
+// Whether the piece at this index is a lookup that can't reach all of its targets, but can reach
+// all of its records.
+pub spec fn Layout.calls_for_promotion(self, shape: Shape, index: Int) -> Bool {
+  edges = shape.links(@node_at(index))
+  any edge in edges { not @reaches_next(index, edge, edge.target) } and every edge in edges {
+    edge.is_in_lookup and edge.stub is some(record) and @reaches_next(index, edge, record)
+  }
+}
+
+pub spec fn Layout.reaches_next(self, from: Int, edge: Edge, node: Int) -> Bool {
+  @is_in_reach(from, edge, @next_index(node, from + 1))
+}
+
+pub spec fn Layout.has_right_promotions(self, shape: Shape) -> Bool {
+  opaque
+
+  every index in 0..@pieces.size { @is_promoted(index) == @calls_for_promotion(shape, index) }
+}
+
+fn Layout.find_promoted(self, shape: Shape) -> List<Bool> {
+  claim result.size == @pieces.size
+  claim every index in 0..@pieces.size { result[index] == @calls_for_promotion(shape, index) }
+
+  var promoted = List.filled(@pieces.size, false)
+  var next_starts = List<Size?>.filled(shape.node_count(), none)
+  for index, piece in reverse @pieces {
+    invariant @has_next_starts(index, next_starts)
+
+    edges = shape.edges_of(piece.node)
+    has_records = edges.all(edge => {
+      edge.is_in_lookup and edge.stub is some(record) and piece.can_reach(edge, next_starts[record])
+    })
+
+    promoted[index] =
+      has_records and edges.any(edge => not piece.can_reach(edge, next_starts[edge.target]))
+    next_starts[piece.node] = piece.start
+  }
+
+  promoted
+}
+
+fn Piece.can_reach(self, edge: Edge, position: Size?) -> Bool {
+  position is some(start) and start <= @start + edge.width.reach
+}

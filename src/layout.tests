@@ -133,3 +133,28 @@ test "lookups share a record only if they have the same type" {
   short_form = "r 6 k l a; k:2 4 s; l:{lookup_type} 4 s; a 70000; s 9"
   expect promoting(short_form, "r k l extension(s) a s") == expected
 }
+
+fn pruning(short_form: Str, names: Str) -> Text {
+  source = sample(short_form)
+  shape = Shape.of(source)
+  marked_names(source, shape, laid_out(source, shape, names).pruned(shape))
+}
+
+test "a lookup is made plain exactly when it would reach without its records" {
+  (offset, expected) = each((65535, "k a b"), (65536, "k! extension(a) extension(b) a b"))
+  expect pruning("k:2 8 a b b; a {offset - 8}; b 0", "k extension(a) extension(b) a b") == expected
+}
+
+test "a record that another lookup needs is counted as staying" {
+  (offset, second) = each((65535, "l"), (65536, "l! extension(t)"))
+  short_form = "r 8 k l a=; k:2 100 s; l:2 6 s t; a {offset - 15}; s 1; t 1"
+  expect pruning(short_form, "r k l extension(t) extension(s) a s t")
+    == "r k! {second} extension(s) a s t"
+}
+
+test "a record is dropped exactly when its lookup can reach the next one without it" {
+  (offset, first) = each((65535, "k!"), (65536, "k! extension(s)"))
+  short_form = "r 6 k a=; k:2 4 s; a {offset - 8} l b=; l:2 4 s; b 70000; s 1"
+  expect pruning(short_form, "r k extension(s) a l extension(s) b s")
+    == "r {first} a l! extension(s) b s"
+}

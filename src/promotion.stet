@@ -2,6 +2,8 @@
 // search only has to place the extension records.
 part of layout
 
+const record_size = 8
+
 // Whether the piece at this index is a lookup that can't reach all of its targets, but can reach
 // all of its records.
 pub spec fn Layout.calls_for_promotion(self, shape: Shape, index: Int) -> Bool {
@@ -45,4 +47,67 @@ fn Layout.find_promoted(self, shape: Shape) -> List<Bool> {
 
 fn Piece.can_reach(self, edge: Edge, position: Size?) -> Bool {
   position is some(start) and start <= @start + edge.width.reach
+}
+
+// For the index of each promoted piece, returns the offsets that its links would need if it were
+// plain, and the file lacked the records that only it uses.
+pub fn Layout.offsets_if_plain(self, shape: Shape) -> Map<Size, List<Int>> {
+  proved require @is_sound(shape)
+
+  var offsets = Map<Size, List<Int>>()
+  if not @promoted.has(true) { return offsets }
+
+  own_records = @owned_pieces(shape)
+  var next_indexes = List<Size>.filled(shape.node_count(), @pieces.size)
+  for index, piece in reverse @pieces {
+    if @promoted[index] {
+      offsets[index] = shape.edges_of(piece.node).map(edge => {
+        to = next_indexes[edge.target]
+        freed = record_size * own_records[index].partition_point(record => record < to)
+        @pieces[to].start - freed - piece.start
+      })
+    }
+
+    next_indexes[piece.node] = index
+  }
+
+  offsets
+}
+
+// For each piece, returns the indexes of those that only it leads to, in order.
+fn Layout.owned_pieces(self, shape: Shape) -> List<List<Int>> {
+  proved require @is_sound(shape)
+
+  var owned = List.filled(@pieces.size, List<Int>())
+  for index, users in @users(shape) {
+    if users is :only(from) { owned[from].push(index) }
+  }
+
+  owned
+}
+
+// The pieces whose links lead to a piece.
+type Users = nobody | only(index: Size) | several
+
+fn Layout.users(self, shape: Shape) -> List<Users> {
+  proved require @is_sound(shape)
+
+  var users = List.filled(@pieces.size, Users.nobody)
+  var next_starts = List<Size?>.filled(shape.node_count(), none)
+  var next_indexes = List<Size>.filled(shape.node_count(), @pieces.size)
+  for index, piece in reverse @pieces {
+    for edge in shape.edges_of(piece.node) {
+      to = next_indexes[@destination(index, edge, next_starts).node]
+      users[to] = if users[to] is :nobody or users[to] == :only(index) {
+        :only(index)
+      } else {
+        :several
+      }
+    }
+
+    next_starts[piece.node] = piece.start
+    next_indexes[piece.node] = index
+  }
+
+  users
 }

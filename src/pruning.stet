@@ -1,4 +1,4 @@
-// Drops the copies and stubs that a layout can do without.
+// Drops the copies, stubs and promotions that a layout can do without.
 part of layout
 
 // Whether some link leads to the piece at this index.
@@ -15,8 +15,10 @@ pub spec fn Layout.has_no_spare_piece(self, shape: Shape) -> Bool {
 }
 
 // A link that may be widened can often use either a copy or a stub, and they can't both go. So each
-// pass says which kind it would rather drop.
-type Extras = stubs | copies
+// pass says which kind it would rather drop. A third kind of pass makes the lookups at some indexes
+// plain. That moves no other link, which could start to use a record whose bytes they count on
+// losing.
+type Extras = stubs | copies | promotions(indexes: Set<Size>)
 
 // Removes each piece that no link needs. That only brings the others closer together, so what fit
 // still fits, and more pieces may turn out to be spare.
@@ -28,9 +30,26 @@ pub fn Layout.pruned(take self, shape: Shape) -> Layout {
   loop {
     var needed = layout.needed_nodes(shape, :stubs)
     if needed.size == layout.pieces.size { needed = layout.needed_nodes(shape, :copies) }
-    if needed.size == layout.pieces.size { return layout }
+    if needed.size == layout.pieces.size {
+      spare = layout.spare_promotions(shape)
+      if spare.is_empty() { return layout }
+      needed = layout.needed_nodes(shape, :promotions(spare))
+    }
+
     layout = Layout.of(shape, needed)
   }
+}
+
+// Returns the index of each promoted piece that could be left plain by itself.
+fn Layout.spare_promotions(self, shape: Shape) -> Set<Size> {
+  proved require @is_sound(shape)
+
+  var spare = Set<Size>()
+  for index, offsets in @offsets_if_plain(shape) {
+    if offsets.all(offset => offset <= font.Width.short.reach) { spare.add(index) }
+  }
+
+  spare
 }
 
 // A piece is needed if a link is waiting for its node, and couldn't reach the next piece of it even
@@ -84,7 +103,12 @@ fn Layout.needed_nodes(self, shape: Shape, unwanted: Extras) -> List<NodeId> {
 
     next_starts[piece.node] = twins[index]
     deadline = deadlines[piece.node] else continue
-    if twins[index] is some(twin) and twin - shape.sizes[piece.node] <= deadline { continue }
+    if unwanted is not :promotions(_)
+        and twins[index] is some(twin)
+        and twin - shape.sizes[piece.node] <= deadline {
+      continue
+    }
+
     needed.push(piece.node)
     deadlines[piece.node] = none
     spec others = deadlines
@@ -125,8 +149,14 @@ fn Layout.awaited_node(
   claim @next_index(result, index + 1) < @pieces.size
   claim if unwanted is :stubs { @is_linked(shape, @next_index(result, index + 1)) }
 
-  proof target_is_linked(self, shape, index, edge)
   to = @destination(index, edge, next_starts)
+  if unwanted is :promotions(spare) {
+    return if spare.has(index) { edge.target } else { to.node }
+  }
+
+  if edge.is_in_lookup { return to.node }
+
+  proof target_is_linked(self, shape, index, edge)
   stub = edge.stub else return to.node
   wanted = if unwanted is :stubs { edge.target } else { stub }
   start = next_starts[wanted] else return to.node
@@ -134,9 +164,10 @@ fn Layout.awaited_node(
   if start - freed <= @pieces[index].start + edge.width.reach { wanted } else { to.node }
 }
 
-// An edge leads to the next piece of its target, or else to a stub that does.
+// Outside a lookup, an edge leads to the next piece of its target, or else to a stub that does.
 proof fn target_is_linked(layout: Layout, shape: Shape, from: Size, edge: Edge) {
   require layout.is_sound(shape) and shape.links(layout.node_at(from)).has(edge)
+  require not edge.is_in_lookup
   claim layout.is_linked(shape, layout.next_index(edge.target, from + 1))
 
   spec direct = layout.next_index(edge.target, from + 1)

@@ -1,4 +1,5 @@
 // These tests run the real main on a simulated machine.
+import codec
 import server/scenarios { CommandResult, check_all_or_nothing, check_concurrent, read_file }
 import server/scenarios { read_file_bytes, run_command, write_file }
 import ./samples { describe }
@@ -116,6 +117,92 @@ test "a lookup that only just reaches stays plain" with scenarios {
     }
 
     expect output()[..10] == [0, 2, 0, 0, 0, 2, 0, 10, 0xff, 0xff]
+  })
+}
+
+test "one byte further, it's promoted, and even its near link has a record" with scenarios {
+  with_input(kern_reaching(65536), () => {
+    expect run_command("in out") == CommandResult {
+      stdout: """
+        in the first order, 1 link overflows
+        promoted: kern+8 -> b would need offset 65536, so the lookup at 0 is an extension with 2 links
+        packed 3 tables into 135552 bytes
+
+        """,
+    }
+
+    expect codec.hex(output()[..26])
+      == "000900000002000a0012" + "0001000200000010" + "000100020000fffe"
+  })
+}
+
+test "two links share a record, which is shown in the map" with scenarios {
+  input = "table head\noffset16 liga\noffset16 big\n"
+    + "table liga\ntype16 0004 extension 0007\nbytes 0000 0002\noffset16 sub\noffset16 sub\n"
+    + "table big\noffset32 sub\nfill 69996 41\ntable sub\nbytes 0001 0004\nfill 79996 42\n"
+  with_input(input, () => {
+    expect run_command("in out --map") == CommandResult {
+      stdout: """
+        in the first order, 2 links overflow
+        promoted: liga+6 -> sub would need offset 70010, so the lookup at 4 is an extension with 2 links
+                 0          4  head
+                 4         10  liga
+                14          8  extension(sub)
+                22      70000  big
+             70022      80000  sub
+        packed 4 tables into 150022 bytes
+
+        """,
+    }
+  })
+}
+
+test "a plain lookup and a promoted one share a target" with scenarios {
+  input = "{kern}table a\noffset32 near\nfill 69996 41\n"
+    + "table near\ntype16 0002 extension 0009\nbytes 0008 0001\noffset16 b\ntable b\nfill 70000 42\n"
+  with_input(input, () => {
+    expect run_command("in out") == CommandResult {
+      stdout: """
+        in the first order, 1 link overflows
+        promoted: kern+8 -> b would need offset 70018, so the lookup at 0 is an extension with 2 links
+        packed 4 tables into 140034 bytes
+
+        """,
+    }
+  })
+}
+
+test "promotion can't help a link that's below the lookup" with scenarios {
+  input = "table kern\ntype16 0002 extension 0009\nbytes 0000 0001\noffset16 a\n"
+    + "table a\nbytes 0001\noffset16 coverage\nfill 70000 41\ntable coverage\nbytes 0001 0000\n"
+  with_input(input, () => {
+    expect run_command("in out") == CommandResult {
+      exit_code: 1,
+      stderr: "fit-offsets: gave up, and wrote no file. In the best layout found, 1 link overflows:\n"
+        + "  a+2 -> coverage needs offset 70004, which is 4469 too far\n",
+    }
+
+    expect read_file("out") is none
+  })
+}
+
+test "a lookup that has a wide link, or looks like a stub, is bad input" with scenarios {
+  (input, message) = each(
+    (
+      "table kern\noffset16 a wide ffff\ntype16 0002 extension 0009\n",
+      "kern+0 is in a lookup, so it can't be `wide` or `offset32`",
+    ),
+    (
+      "table head\noffset16 kern wide 0009\n"
+        + "table kern\ntype16 0002 extension 0009\nbytes 0000 0001\noffset16 a\n",
+      "kern must begin with bytes that differ from the tag 0009 of head+0, "
+        + "or a reader could take it for a stub",
+    ),
+  )
+
+  with_input("{input}table a\nbytes 0001\n", () => {
+    expect run_command("in out")
+      == CommandResult { exit_code: 2, stderr: "fit-offsets: line 1: {message}\n" }
   })
 }
 

@@ -4,7 +4,7 @@ import ./layout { Piece, Route }
 import ./search { Fit }
 import ./shape { Shape }
 
-pub type Repair = reordered(Reordered) | copied(Copied) | widened(Widened)
+pub type Repair = reordered(Reordered) | copied(Copied) | widened(Widened) | promoted(Promoted)
 
 // A link that overflowed in the first order, and now reaches with no other help.
 pub data Reordered { route: Route, offset_before: Int }
@@ -17,12 +17,17 @@ pub data Copied { route: Route, link_count: Int, offset_without: Int }
 // only counts the stub's own bytes if another link uses it too.
 pub data Widened { route: Route, offset_without: Int }
 
+// The lookup is `route.from`. If it were plain, `route` is the first of its links that would need
+// the most, which is `offset_without`.
+pub data Promoted { route: Route, link_count: Int, offset_without: Int }
+
 // Returns the repairs in the order of the file, by the links that they're for.
 pub fn list(shape: Shape, fit: Fit) -> List<Repair> {
   proved require fit.layout.is_sound(shape)
 
   routes = fit.layout.routes(shape)
   copies = find_copies(shape, fit, routes)
+  promotions = find_promotions(shape, fit, routes)
   offsets_before = Map.of(fit.repaired, route => ((route.from.node, route.link), route.offset()))
 
   var stub_targets = Map<Piece, Size>(), stub_users = Map<Piece, Int>()
@@ -33,7 +38,9 @@ pub fn list(shape: Shape, fit: Fit) -> List<Repair> {
 
   var repairs = List<Repair>()
   for route in routes {
-    if stub_targets.get(route.to) is some(start) {
+    if promotions.get(route.from) is some(promoted) {
+      if promoted.route == route { repairs.push(:promoted(promoted)) }
+    } else if stub_targets.get(route.to) is some(start) {
       freed = if stub_users.get(route.to) == 1 { shape.sizes[route.to.node] } else { 0 }
       repairs.push(:widened(Widened { route, offset_without: start - freed - route.from.start }))
     } else if copies.get(route.to) is some(copied) {
@@ -65,4 +72,23 @@ fn find_copies(shape: Shape, fit: Fit, routes: [Route]) -> Map<Piece, Copied> {
   }
 
   copies
+}
+
+fn find_promotions(shape: Shape, fit: Fit, routes: [Route]) -> Map<Piece, Promoted> {
+  proved require fit.layout.is_sound(shape)
+
+  var offsets_if_plain = Map<Piece, List<Int>>()
+  for index, offsets in fit.layout.offsets_if_plain(shape) {
+    offsets_if_plain[fit.layout.pieces[index]] = offsets
+  }
+
+  var promotions = Map<Piece, Promoted>()
+  for route in routes {
+    offsets = offsets_if_plain.get(route.from) else continue
+    promoted = Promoted { route, link_count: offsets.size, offset_without: offsets[route.link] }
+    edit neediest = promotions.get_or_insert(route.from, promoted)
+    if promoted.offset_without > neediest.offset_without { neediest = promoted }
+  }
+
+  promotions
 }

@@ -2,7 +2,7 @@
 // there, as in `lookup+6 -> coverage`.
 import ./font { Font }
 import ./layout { Layout, Route }
-import ./repairs { Copied, Reordered, Repair, Widened }
+import ./repairs { Copied, Promoted, Reordered, Repair, Widened }
 import ./search { Fit }
 import ./shape { NodeId, Shape }
 
@@ -34,6 +34,10 @@ fn explain(source: Font, shape: Shape, repair: Repair) -> Text {
     :widened(Widened { route, offset_without }) =>
       "widened: {link_name(source, shape, route)} would need offset {offset_without}, "
         + "so it goes through a stub at {route.to.start}"
+    :promoted(Promoted { route, link_count, offset_without }) =>
+      "promoted: {link_name(source, shape, route)} would need offset {offset_without}, "
+        + "so the lookup at {route.from.start} is an extension with "
+        + counted(link_count, "link", "links")
   }
 }
 

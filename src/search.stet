@@ -3,7 +3,7 @@ import ./exhaustive
 import ./layout { Layout, Route }
 import ./order
 import ./schedule { Allowance }
-import ./shape { NodeId, Shape }
+import ./shape { Edge, NodeId, Shape }
 
 // An attempt stops copying here, long before it would fill a machine's memory.
 const max_copies = Allowance { bytes: 1 << 32, tables_and_links: 10_000_000 }
@@ -71,7 +71,7 @@ fn Attempt.keep_better(edit self, shape: Shape, order: [NodeId]) -> ignorable Bo
   fits
 }
 
-// Tries new orders first, and only copies or widens if none of those fits.
+// Tries new orders first, and only copies, widens or promotes if none of those fits.
 fn repair(shape: Shape, first: Attempt) -> Layout {
   proved require first.layout.is_sound(shape)
   claim result.is_sound(shape)
@@ -115,14 +115,14 @@ fn Attempt.try_copying_and_widening(
   edit self,
   shape: Shape,
   parents_first: [NodeId],
-  candidates: [Int],
+  candidates: [Candidate],
 ) {
   proved require @layout.is_sound(shape)
   claim @layout.is_sound(shape)
 
   var count = candidates.size
   loop {
-    widened = shape.widened(candidates[..count])
+    widened = widen(shape, candidates[..count])
     placed = schedule.depth_first(widened, widened.weights(parents_first), max_copies)
     is_enough = @keep_better(shape, placed)
     if count == 0 or (@fits() and not is_enough) { return }
@@ -135,12 +135,12 @@ fn Attempt.try_nudging_repairs(
   edit self,
   shape: Shape,
   parents_first: [NodeId],
-  candidates: [Int],
+  candidates: [Candidate],
 ) {
   proved require @layout.is_sound(shape)
   claim @layout.is_sound(shape)
 
-  widened = shape.widened(candidates)
+  widened = widen(shape, candidates)
   if not candidates.is_empty() { @keep_better(shape, nudged_order(widened)) }
 
   placed = schedule.depth_first(widened, widened.weights(parents_first), max_copies)
@@ -177,16 +177,49 @@ fn nudged_order(shape: Shape) -> List<NodeId> {
   best
 }
 
-// Returns the positions of the edges that may be widened, with the most behind them first. Where
-// there's no more behind a link than its stub would take, a copy does as well.
-fn worth_widening(shape: Shape, weights: [Size]) -> List<Int> {
-  var positions = List<Int>()
-  for position, edge in shape.edges {
-    if edge.stub is some(stub) and shape.sizes[stub] < weights[edge.target] {
-      positions.push(position)
+// Edges that go through their stubs together: one that may be widened, or all of a lookup's.
+// `first` is a position among the shape's edges, and `weight` is how much is behind them.
+data Candidate { first: Int, count: Size, weight: Int }
+
+// Returns the candidates with the most behind them first. Where there's no more behind one than its
+// stubs would take, copies do as well.
+fn worth_widening(shape: Shape, weights: [Size]) -> List<Candidate> {
+  var candidates = List<Candidate>(), first = 0
+  for node in 0..shape.table_count {
+    edges = shape.edges_of(NodeId(node))
+    for group in edges.chunks(if edges.first()?.is_in_lookup == true { edges.size } else { 1 }) {
+      if weight_to_move(shape, weights, group) is some(weight) {
+        candidates.push(Candidate { first, count: group.size, weight })
+      }
+
+      first += group.size
     }
   }
 
-  positions.sort_by_int(position => -weights[shape.edges[position].target])
-  positions
+  candidates.sort_by_int(candidate => -candidate.weight)
+  candidates
+}
+
+// How much is behind these edges' stubs, if that's more than the stubs would take.
+fn weight_to_move(shape: Shape, weights: [Size], edges: [Edge]) -> Int? {
+  var counted = Set<NodeId>(), weight = 0, cost = 0
+  for edge in edges {
+    if edge.stub is some(stub) and counted.add(stub) {
+      weight += weights[edge.target]
+      cost += shape.sizes[stub]
+    }
+  }
+
+  if cost < weight { weight } else { none }
+}
+
+fn widen(shape: Shape, candidates: [Candidate]) -> Shape {
+  claim result.widens(shape)
+
+  var positions = List<Int>()
+  for candidate in candidates {
+    for i in 0..candidate.count { positions.push(candidate.first + i) }
+  }
+
+  shape.widened(positions)
 }

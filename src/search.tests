@@ -161,3 +161,12 @@ test "a small font gets no copy or stub exactly when some order fits" (seed: u32
   expect is_only_reordered
     == has_fitting_order(source.tables, List.filled(source.tables.size, none), 0)
 }
+
+test "a lookup isn't promoted if a new order is enough" {
+  expect packed_order("k:2 6 big a; big 70000; a 10 b; b 10") == "k a b big"
+}
+
+test "promotion works together with a copy and a stub" {
+  expect packed_order("r 6 k v w?; k:2 6 a b; a 65530 s; b 65530 s; s 4; v 70000; w 70000")
+    == "r stub(w) k extension(a) extension(b) v b s a s w"
+}

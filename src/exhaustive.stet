@@ -32,7 +32,13 @@ pub fn find_order(shape: Shape, parents_first: [NodeId], max_extras: Size) -> Li
 fn bit(table_id: NodeId) -> u32 { u32(1) << table_id }
 
 // A link whose table is placed, but whose target isn't yet.
-data Waiting { edge: Edge, deadline: Size }
+data Waiting { edge: Edge, deadline: Size, is_promoted: Bool }
+
+fn Waiting.may_use_stub(self) -> Bool { @is_promoted or not @edge.is_in_lookup }
+
+fn Waiting.is_met_by(self, node: NodeId) -> Bool {
+  (@edge.target == node and not @is_promoted) or (@edge.stub == node and @may_use_stub())
+}
 
 type Search {
   shape: read Shape,
@@ -59,8 +65,27 @@ spec fn waits_for(waiting: [Waiting], node: Int) -> Bool {
   any link in waiting { link.edge.target == node }
 }
 
-// Puts the node at `start`, and returns whether the layout can be finished from there.
+// Puts the node at `start`, and returns whether the layout can be finished from there. A lookup is
+// tried plain, and then promoted.
 fn Search.place(edit self, node: NodeId, start: Size, waiting: [Waiting], extras: Size) -> Bool {
+  proved require accounts_for(@shape, @order, waiting) and (@order.first() else node) == font.root
+  claim identical(@shape, old @shape)
+  claim if result { @shape.points_forward(@order) } else { @order == old @order }
+
+  if @place_as(node, start, waiting, extras, is_promoted: false) { return true }
+  extras > 0
+    and @shape.can_promote(node)
+    and @place_as(node, start, waiting, extras, is_promoted: true)
+}
+
+fn Search.place_as(
+  edit self,
+  node: NodeId,
+  start: Size,
+  waiting: [Waiting],
+  extras: Size,
+  is_promoted: Bool,
+) -> Bool {
   proved require accounts_for(@shape, @order, waiting) and (@order.first() else node) == font.root
   claim identical(@shape, old @shape)
   claim if result { @shape.points_forward(@order) } else { @order == old @order }
@@ -68,9 +93,9 @@ fn Search.place(edit self, node: NodeId, start: Size, waiting: [Waiting], extras
   if @steps_left == 0 { return false }
   @steps_left -= 1
 
-  var left = waiting.filter(link => link.edge.target != node and link.edge.stub != node)
+  var left = waiting.filter(link => not link.is_met_by(node))
   for edge in @shape.edges_of(node) {
-    left.push(Waiting { edge, deadline: start + edge.width.reach })
+    left.push(Waiting { edge, deadline: start + edge.width.reach, is_promoted })
   }
 
   prove every edge in @shape.links(node) { waits_for(left, edge.target) }
@@ -94,9 +119,13 @@ fn Search.place_any(edit self, start: Size, waiting: [Waiting], extras: Size) ->
 
   var choices = List<NodeId>(), needed_later = u32(0)
   for link in waiting {
-    choices.push_unique(link.edge.target)
-    if extras > 0 and link.edge.stub is some(stub) { choices.push_unique(stub) }
+    if not link.is_promoted { choices.push_unique(link.edge.target) }
+    if extras > 0 and link.may_use_stub() and link.edge.stub is some(stub) {
+      choices.push_unique(stub)
+    }
+
     needed_later |= @below[link.edge.target]
+    if link.is_promoted { needed_later |= bit(link.edge.target) }
   }
 
   for node in choices {

@@ -24,3 +24,9 @@ test "it finds the one order of ten tables that fits" {
     0,
   ) == "r z h g f e d c b a"
 }
+
+test "a promoted lookup needs a record for each of its targets" {
+  lookup = "k:2 8 near a b; near 1; a 70000; b 70000"
+  expect found_order(lookup, 2) is none
+  expect found_order(lookup, 3) == "k extension(near) extension(a) extension(b) near a b"
+}

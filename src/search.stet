@@ -187,7 +187,7 @@ fn worth_widening(shape: Shape, weights: [Size]) -> List<Candidate> {
   var candidates = List<Candidate>(), first = 0
   for node in 0..shape.table_count {
     edges = shape.edges_of(NodeId(node))
-    for group in edges.chunks(if edges.first()?.is_in_lookup == true { edges.size } else { 1 }) {
+    for group in edges.chunks(if shape.can_promote(NodeId(node)) { edges.size } else { 1 }) {
       if weight_to_move(shape, weights, group) is some(weight) {
         candidates.push(Candidate { first, count: group.size, weight })
       }

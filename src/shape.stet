@@ -335,6 +335,11 @@ pub fn Shape.edges_of(self, node: NodeId) -> [Edge] {
 
 pub fn Shape.is_stub(self, node: NodeId) -> Bool { node >= @table_count }
 
+// Whether the node is a lookup that has links.
+pub fn Shape.can_promote(self, node: NodeId) -> Bool {
+  @edges_of(node).first()?.is_in_lookup == true
+}
+
 pub fn Shape.has_lookups(self) -> Bool { @edges.any(edge => edge.is_in_lookup) }
 
 pub fn Shape.contents(self, source: Font, node: NodeId) -> read Table {

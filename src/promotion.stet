@@ -2,7 +2,7 @@
 // search only has to place the extension records.
 part of layout
 
-const record_size = 8
+pub const record_size = 8
 
 // Whether the piece at this index is a lookup that can't reach all of its targets, but can reach
 // all of its records.

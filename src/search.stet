@@ -1,5 +1,6 @@
 // Looks for a layout in which every link reaches.
 import ./exhaustive
+import ./font { Width }
 import ./layout { Layout, Route }
 import ./order
 import ./schedule { Allowance }
@@ -185,10 +186,10 @@ data Candidate { first: Int, count: Size, weight: Int }
 // stubs would take, copies do as well.
 fn worth_widening(shape: Shape, weights: [Size]) -> List<Candidate> {
   var candidates = List<Candidate>(), first = 0
-  for node in 0..shape.table_count {
-    edges = shape.edges_of(NodeId(node))
-    for group in edges.chunks(if shape.can_promote(NodeId(node)) { edges.size } else { 1 }) {
-      if weight_to_move(shape, weights, group) is some(weight) {
+  for node in 0..NodeId(shape.table_count) {
+    edges = shape.edges_of(node)
+    for group in edges.chunks(if shape.can_promote(node) { edges.size } else { 1 }) {
+      if weight_to_move(shape, weights, node, group) is some(weight) {
         candidates.push(Candidate { first, count: group.size, weight })
       }
 
@@ -200,8 +201,9 @@ fn worth_widening(shape: Shape, weights: [Size]) -> List<Candidate> {
   candidates
 }
 
-// How much is behind these edges' stubs, if that's more than the stubs would take.
-fn weight_to_move(shape: Shape, weights: [Size], edges: [Edge]) -> Int? {
+// How much is behind these edges of a node. That's none if it's no more than their stubs would
+// take, or if they're a lookup's and it could never reach the last of its records.
+fn weight_to_move(shape: Shape, weights: [Size], node: NodeId, edges: [Edge]) -> Int? {
   var counted = Set<NodeId>(), weight = 0, cost = 0
   for edge in edges {
     if edge.stub is some(stub) and counted.add(stub) {
@@ -210,6 +212,8 @@ fn weight_to_move(shape: Shape, weights: [Size], edges: [Edge]) -> Int? {
     }
   }
 
+  last_record = shape.sizes[node] + cost - layout.record_size
+  if shape.can_promote(node) and last_record > Width.short.reach { return none }
   if cost < weight { weight } else { none }
 }
 

@@ -170,3 +170,15 @@ test "promotion works together with a copy and a stub" {
   expect packed_order("r 6 k v w?; k:2 6 a b; a 65530 s; b 65530 s; s 4; v 70000; w 70000")
     == "r stub(w) k extension(a) extension(b) v b s a s w"
 }
+
+test "a lookup that has no room for its records stays plain, while a lighter one is promoted" {
+  // These make the font too large for the exhaustive search.
+  small = List.filled_by(40, i => "s{i}")
+  packed = packed_order(
+    "r 8 k= full=; k:2 6 a b; a 70000; b 70000; full:2 65400 big {small.join(" ")}; "
+      + "big 200000; {small.join(" 1; ")} 1"
+  )
+
+  expect packed.words().filter(name => name.starts_with("extension"))
+    == ["extension(a)", "extension(b)"]
+}

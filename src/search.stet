@@ -96,6 +96,9 @@ fn repair(shape: Shape, first: Attempt) -> Layout {
   best.try_nudging_repairs(shape, parents_first, candidates)
   if best.fits() { return best.layout }
 
+  best.try_lookups_apart(shape, parents_first, candidates)
+  if best.fits() { return best.layout }
+
   best.try_exhaustively(shape, parents_first, max_extras: shape.edges.size)
   best.layout
 }
@@ -112,18 +115,20 @@ fn Attempt.try_exhaustively(edit self, shape: Shape, parents_first: [NodeId], ma
 // Widening too little leaves overflows or costs copies, and widening too much crowds the tables
 // with stubs. So this widens all the candidates, then the heavier half, and so on down to none, and
 // keeps the smallest file. Once too few are widened, fewer seldom help, so it stops there.
+// Those in `always` are widened every time.
 fn Attempt.try_copying_and_widening(
   edit self,
   shape: Shape,
   parents_first: [NodeId],
   candidates: [Candidate],
+  always: [Candidate] = [],
 ) {
   proved require @layout.is_sound(shape)
   claim @layout.is_sound(shape)
 
   var count = candidates.size
   loop {
-    widened = widen(shape, candidates[..count])
+    widened = widen(shape, always + candidates[..count])
     placed = schedule.depth_first(widened, widened.weights(parents_first), max_copies)
     is_enough = @keep_better(shape, placed)
     if count == 0 or (@fits() and not is_enough) { return }
@@ -151,6 +156,29 @@ fn Attempt.try_nudging_repairs(
   nodes = nudged.map(index => with_copies.pieces[index].node)
   proof layout.moved_pieces_point_forward(with_copies, widened, movable, nudged, nodes)
   @keep_better(shape, nodes)
+}
+
+// Going by weight mixes lookups with wide links. Some fonts only fit if all the lookups are
+// promoted, or none, whichever links are widened.
+fn Attempt.try_lookups_apart(
+  edit self,
+  shape: Shape,
+  parents_first: [NodeId],
+  candidates: [Candidate],
+) {
+  proved require @layout.is_sound(shape)
+  claim @layout.is_sound(shape)
+
+  lookups = candidates.filter(each => shape.edges[each.first].is_in_lookup)
+  if lookups.is_empty() { return }
+
+  links = candidates.filter(each => not shape.edges[each.first].is_in_lookup)
+  @try_copying_and_widening(shape, parents_first, links)
+  if not @fits() {
+    @try_copying_and_widening(shape, parents_first, links, always: lookups)
+  }
+
+  if not @fits() { @try_nudging_repairs(shape, parents_first, links) }
 }
 
 // Orders the tables by deadline, over and over. After each round, the two ends of every link that

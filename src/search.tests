@@ -171,9 +171,10 @@ test "promotion works together with a copy and a stub" {
     == "r stub(w) k extension(a) extension(b) v b s a s w"
 }
 
+// The names of enough tables to make a font too large for the exhaustive search.
+const small = List.filled_by(40, i => "s{i}")
+
 test "a lookup that has no room for its records stays plain, while a lighter one is promoted" {
-  // These make the font too large for the exhaustive search.
-  small = List.filled_by(40, i => "s{i}")
   packed = packed_order(
     "r 8 k= full=; k:2 6 a b; a 70000; b 70000; full:2 65400 big {small.join(" ")}; "
       + "big 200000; {small.join(" 1; ")} 1"
@@ -181,4 +182,17 @@ test "a lookup that has no room for its records stays plain, while a lighter one
 
   expect packed.words().filter(name => name.starts_with("extension"))
     == ["extension(a)", "extension(b)"]
+}
+
+// These were shrunk from random fonts that the rest of the search gave up on.
+test "it tries all the lookups promoted, and none, whichever links are widened" {
+  short_form = each(
+    "r 11 a? b c d g; a 7 d= j?; b 15001; c:2 6 m i; d 26005 f e; e 18003 h; f 19005 g j; "
+      + "g:2 4 k; h 3 l; i 18003 k; j 24001; k 24001; l 3 n; m 25001; n:1 2",
+    "r:1 4 a; a 13 b= h? c= f; b 3 e; c:2 6 d g; d:1 4 e; e 5 f? k; f 25005 i=; "
+      + "g 19007 h? j i; h:1 29002; i 20001; j:2 31002; k 29001",
+  )
+
+  expect packed_order("top 164 r= {small.join("= ")}=; {short_form}; {small.join(" 1; ")} 1")
+    != "gave up"
 }

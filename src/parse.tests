@@ -1,6 +1,6 @@
 import random
 import ./font { Link, Run, TypeField }
-import ./sketches { description, random_sketches }
+import ./sketches { description, random_sketches, random_sketches_with_lookups }
 
 const every_field = """
   table head  # the root
@@ -33,12 +33,13 @@ test "each kind of field" {
 }
 
 test "a random font is read as it was written" (seed: u32) {
-  written = random_sketches(seed, max_tables: 30)
+  written =
+    each(random_sketches(seed, max_tables: 30), random_sketches_with_lookups(seed, max_tables: 30))
   tables = parse(description(written)).tables
   expect tables.size == written.size
   for id, sketch in written {
-    // The table's bytes, with zeros in its offset fields.
-    var expected = List<u8>(), links = List<Link>()
+    // The table's bytes, with zeros in its offset and type fields.
+    var expected = List<u8>(), links = List<Link>(), type_field: TypeField? = none
     for field in sketch.fields {
       match field {
         :bytes(bytes) => expected.extend(bytes)
@@ -51,12 +52,17 @@ test "a random font is read as it was written" (seed: u32) {
           links.push(Link { at: expected.size, width: :long, target: TableId(target) })
           expected.grow_by(4, 0)
         }
+        :type16(lookup_type, extension) => {
+          type_field = TypeField { at: expected.size, lookup_type, extension }
+          expected.grow_by(2, 0)
+        }
       }
     }
 
     var found = List.filled(tables[id].size, u8(0))
     for run in tables[id].runs { found[run.at..][..run.bytes.size].copy_from(run.bytes) }
     expect tables[id].name == "t{id}" and tables[id].links == links and found == expected
+    expect tables[id].type_field == type_field
   }
 }
 

@@ -3,7 +3,7 @@
 import ./font { Link, Table }
 import ./parse
 import ./samples { random_font, sample }
-import ./sketches { description, random_sketches }
+import ./sketches { description, random_sketches, random_sketches_with_lookups }
 import ./write
 
 fn field_size(link: Link) -> Int {
@@ -21,12 +21,13 @@ fn number(bytes: [u8]) -> Int {
 // A table in the file. A start isn't enough to name one, since an empty table shares its start.
 data Spot { id: Int, start: Int }
 
-// A link that the reader followed, and where its stub starts if it has one.
+// A link that the reader followed, and where its stub or record starts if it has one.
 data Hop { name: Text, link: Link, from: Spot, stub: Int?, to: Spot }
 
-// `parts` has the start, the size and the name of each table and stub that was found.
+// `parts` has the start, the size and the name of each table, stub and record that was found.
 data Reading {
   tables: Set<Spot> = Set(),
+  promoted: Map<Spot, u16> = Map(),  // With each one's type.
   hops: List<Hop> = [],
   parts: Set<(Int, Int, Text)> = Set(),
 }
@@ -36,12 +37,26 @@ fn Reading.visit(edit self, source: Font, file: [u8], from: Spot) {
   wanted = source.tables[from.id]
   @parts.add((from.start, wanted.size, wanted.name))
   for run in wanted.runs { expect file[from.start + run.at..].starts_with(run.bytes) }
+  if wanted.type_field is some(field) {
+    value = number(file[from.start + field.at..][..2])
+    if value == field.extension {
+      @promoted[from] = field.lookup_type
+    } else {
+      expect value == field.lookup_type
+    }
+  }
+
   for link in wanted.links {
     target = source.tables[link.target].name
     var start = from.start + number(file[from.start + link.at..][..field_size(link)])
     var stub: Int? = none
     expect start >= from.start + wanted.size
-    if link.tag is some(tag) and file[start..].starts_with(tag) {
+    if @promoted.get(from) is some(lookup_type) {
+      stub = start
+      @parts.add((start, 8, "extension({target})"))
+      expect number(file[start..][..2]) == 1 and number(file[start + 2..][..2]) == lookup_type
+      start += number(file[start + 4..][..4])
+    } else if link.tag is some(tag) and file[start..].starts_with(tag) {
       stub = start
       @parts.add((start, tag.size + 4, "stub({target})"))
       start += number(file[start + tag.size..][..4])
@@ -103,11 +118,48 @@ fn plain_overflows(tables: [Table], placed: [Spot]) -> Map<Text, Int> {
   overflows
 }
 
+// The line for a promoted lookup, and the link that it names.
+fn expected_promotion(reading: Reading, lookup: Spot) -> (Hop, Text) {
+  hops = reading.hops.filter(hop => hop.from == lookup)
+  shared = Set.of(reading.hops.filter(hop => hop.from != lookup).filter_map(hop => hop.stub))
+  saved = reading.parts.keys()
+    .filter(part => hops.any(hop => hop.stub == part.0) and not shared.has(part.0))
+  offsets = hops.map(hop => {
+    nearest = reading.next_twin(Spot { ..lookup, id: hop.to.id }) else panic("a target comes later")
+    reading.distance(lookup, nearest, without: saved)
+  })
+
+  most = offsets.max() else panic("a lookup with no links stays plain")
+  expect most > 65535  // The promotion is needed.
+  named = hops[offsets.find(most) else panic("it's one of them")]
+  line = "promoted: {named.name} would need offset {most}, so the lookup at {lookup.start} "
+    + "is an extension with {hops.size} {if hops.size == 1 { "link" } else { "links" }}"
+  (named, line)
+}
+
+// Expects that each record has a link that no other record could serve if it were left out.
+fn check_records(reading: Reading) {
+  hops = reading.hops.filter(hop => reading.promoted.has(hop.from))
+  for record in reading.parts.keys().filter(part => part.2.starts_with("extension(")) {
+    expect hops.any(
+      user => user.stub == record.0 and not hops.any(other => {
+        other.to.id == user.to.id
+          and reading.promoted.get(other.from) == reading.promoted.get(user.from)
+          and other.stub is some(start)
+          and start != record.0
+          and start > user.from.start
+          and reading.distance(user.from, start, without: [record]) <= 65535
+      })
+    )
+  }
+}
+
 // The lines that the report should have, in the order of their links' fields in the file, given
 // only the file and the first order's overflows.
 fn expected_repairs(source: Font, reading: Reading, overflows: Map<Text, Int>) -> List<Text> {
-  var lines = List<(Hop, Text)>()
+  var lines = reading.promoted.keys().map(lookup => expected_promotion(reading, lookup))
   for hop in reading.hops {
+    if reading.promoted.has(hop.from) { continue }
     if hop.stub is some(stub) {
       // If this link went straight to its table, the stub would only stay for the sake of others.
       is_shared = reading.hops.count(other => other.stub == stub) > 1
@@ -150,7 +202,7 @@ fn check_map(reading: Reading, file: [u8], text: Str) {
   for index, (start, size, name) in parts {
     expect start == end
     end += size
-    is_copy = not name.starts_with("stub(") and parts[index + 1..].any(later => later.2 == name)
+    is_copy = not name.ends_with(")") and parts[index + 1..].any(later => later.2 == name)
     expected.push("{start} {size} {name}{if is_copy { " (copy)" } else { "" }}")
   }
 
@@ -167,6 +219,16 @@ fn expected_giving_up(source: Font, pieces: [Table]) -> Text {
   for from, parent in pieces {
     later = pieces[from + 1..]
     offsets = starts[from + 1..].map(start => start - starts[from])
+    has_records = parent.type_field is some(field) and parent.links.all(link => {
+      record = later.find_where(piece => {
+        piece.name == "extension({source.tables[link.target].name})"
+          and number(piece.runs[0].bytes[2..]) == field.lookup_type
+      })
+
+      record is some(index) and offsets[index] <= 65535
+    })
+
+    if has_records { continue }
     for link in parent.links {
       target = source.tables[link.target].name
       offset = offsets[later.find_where(piece => piece.name == target) else panic("it's later")]
@@ -233,6 +295,16 @@ test "so it does with several tags, empty tables, and links anywhere" (seed: u32
   _ = checked_report(varied_font(seed, max_tables: 200))
 }
 
+fn font_with_lookups(seed: Int, max_tables: Int) -> Font {
+  parse.parse(description(random_sketches_with_lookups(seed, max_tables)))
+}
+
+test "so it does with lookups, and each promotion and record is needed" (seed: u32) {
+  set_time_limit(120s)
+  _ = checked_report(font_with_lookups(seed, max_tables: 14))
+  _ = checked_report(font_with_lookups(seed, max_tables: 100))
+}
+
 fn expect_every_end(reports: [Text]) {
   for words in ["first order fits", "reordered", "copied", "widened", "gave up"] {
     expect reports.count(text => text.contains(words)) >= 6
@@ -250,6 +322,14 @@ test "the varied fonts come to every kind of end, small or large" {
   set_time_limit(120s)
   max_tables = each(14, 200)
   expect_every_end(List.filled_by(200, seed => checked_report(varied_font(seed, max_tables))))
+}
+
+test "so do the fonts with lookups, and some are promoted beside copies and stubs" {
+  set_time_limit(120s)
+  reports = List.filled_by(120, seed => checked_report(font_with_lookups(seed, max_tables: 60)))
+  expect_every_end(reports)
+  expect reports.count(text => ["promoted", "copied", "widened"].all(word => text.contains(word)))
+    >= 6
 }
 
 test "a link that overflows in several copies of its table is named once, with its first offset" {

@@ -8,6 +8,7 @@ pub type Field =
   | fill(count: Int, byte: u8)
   | offset16(target: Int, tag: List<u8>?)
   | offset32(target: Int)
+  | type16(lookup_type: u16, extension: u16)
 
 pub data Sketch { fields: List<Field> = [] }
 
@@ -50,6 +51,32 @@ pub fn random_sketches(seed: Int, max_tables: Int) -> List<Sketch> {
   sketches
 }
 
+// The same font, with some of its tables turned into lookups.
+pub fn random_sketches_with_lookups(seed: Int, max_tables: Int) -> List<Sketch> {
+  var rng = random.new(seed), sketches = random_sketches(seed, max_tables)
+  share = [0.2, 0.5, 0.8][rng.below(3)]
+  for edit sketch in sketches {
+    is_lookup = rng.chance(share)
+    for edit field in sketch.fields {
+      if field is :offset16(target, some(_)) | :offset32(target) and is_lookup {
+        field = :offset16(target, none)
+      } else if field is :offset16(target, some(_)) and rng.chance(0.3) {
+        field = :offset16(target, [0, 1, 0, 2])  // Its stub looks just like a record.
+      }
+    }
+
+    if not is_lookup { continue }
+
+    // One lookup's type may be another's extension. An opening has to stay first.
+    has_opening = sketch.fields.first() is some(:bytes(bytes)) and openings.has(bytes)
+    at = rng.between(Int(has_opening), sketch.fields.size)
+    (lookup_type, extension) = [(2, 9), (2, 7), (9, 2), (0xff02, 1)][rng.below(4)]
+    sketch.fields.insert(at, :type16(u16(lookup_type), u16(extension)))
+  }
+
+  sketches
+}
+
 fn random_link(edit rng: Rng, target: Int, may_widen: Bool) -> Field {
   match rng.below(7) {
     0 => :offset32(target)
@@ -76,6 +103,8 @@ pub fn description(sketches: [Sketch]) -> Text {
         :offset16(target, none) => "offset16 t{target}\n"
         :offset16(target, some(tag)) => "offset16 t{target} wide {codec.hex(tag)}\n"
         :offset32(target) => "offset32 t{target}\n"
+        :type16(lookup_type, extension) =>
+          "type16 {lookup_type.hex(4)} extension {extension.hex(4)}\n"
       })
     }
   }

@@ -49,41 +49,44 @@ fn Piece.can_reach(self, edge: Edge, position: Size?) -> Bool {
   position is some(start) and start <= @start + edge.width.reach
 }
 
-// For the index of each promoted piece, returns the offsets that its links would need if it were
-// plain, and the file lacked the records that only it uses.
-pub fn Layout.offsets_if_plain(self, shape: Shape) -> Map<Size, List<Int>> {
+// A promoted piece, and the first of its links that have the furthest target. That link would need
+// `offset_if_plain` if the piece were plain, and the file lacked the records that only it uses.
+pub data Promotion { index: Size, link: Size, offset_if_plain: Int }
+
+pub fn Layout.promotions(self, shape: Shape) -> List<Promotion> {
   proved require @is_sound(shape)
 
-  var offsets = Map<Size, List<Int>>()
-  if not @promoted.has(true) { return offsets }
+  if not @promoted.has(true) { return [] }
 
-  own_records = @owned_pieces(shape)
-  var next_indexes = List<Size>.filled(shape.node_count(), @pieces.size)
+  own_records = @count_owned(shape)
+  var found = List<Promotion>(), next_starts = List<Size?>.filled(shape.node_count(), none)
   for index, piece in reverse @pieces {
     if @promoted[index] {
-      offsets[index] = shape.edges_of(piece.node).map(edge => {
-        to = next_indexes[edge.target]
-        freed = record_size * own_records[index].partition_point(record => record < to)
-        @pieces[to].start - freed - piece.start
-      })
+      starts = shape.edges_of(piece.node)
+        .map(edge => next_starts[edge.target] else panic("a link's target is placed after it"))
+      link = starts.find_max_by(start => start) else panic("a promoted lookup has a link")
+
+      // That target is out of reach and the records aren't, so they all come before it.
+      freed = record_size * own_records[index]
+      found.push(Promotion { index, link, offset_if_plain: starts[link] - freed - piece.start })
     }
 
-    next_indexes[piece.node] = index
+    next_starts[piece.node] = piece.start
   }
 
-  offsets
+  found
 }
 
-// For each piece, returns the indexes of those that only it leads to, in order.
-fn Layout.owned_pieces(self, shape: Shape) -> List<List<Int>> {
+// For each piece, counts those that only it leads to.
+fn Layout.count_owned(self, shape: Shape) -> List<Int> {
   proved require @is_sound(shape)
 
-  var owned = List.filled(@pieces.size, List<Int>())
-  for index, users in @users(shape) {
-    if users is :only(from) { owned[from].push(index) }
+  var counts = List.filled(@pieces.size, 0)
+  for users in @users(shape) {
+    if users is :only(from) { counts[from] += 1 }
   }
 
-  owned
+  counts
 }
 
 // The pieces whose links lead to a piece.

@@ -45,8 +45,8 @@ fn Layout.spare_promotions(self, shape: Shape) -> Set<Size> {
   proved require @is_sound(shape)
 
   var spare = Set<Size>()
-  for index, offsets in @offsets_if_plain(shape) {
-    if offsets.all(offset => offset <= font.Width.short.reach) { spare.add(index) }
+  for promotion in @promotions(shape) {
+    if promotion.offset_if_plain <= font.Width.short.reach { spare.add(promotion.index) }
   }
 
   spare

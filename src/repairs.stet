@@ -27,7 +27,7 @@ pub fn list(shape: Shape, fit: Fit) -> List<Repair> {
 
   routes = fit.layout.routes(shape)
   copies = find_copies(shape, fit, routes)
-  promotions = find_promotions(shape, fit, routes)
+  promotions = Map.of(fit.layout.promotions(shape), each => (fit.layout.pieces[each.index], each))
   offsets_before = Map.of(fit.repaired, route => ((route.from.node, route.link), route.offset()))
 
   var stub_targets = Map<Piece, Size>(), stub_users = Map<Piece, Int>()
@@ -38,8 +38,14 @@ pub fn list(shape: Shape, fit: Fit) -> List<Repair> {
 
   var repairs = List<Repair>()
   for route in routes {
-    if promotions.get(route.from) is some(promoted) {
-      if promoted.route == route { repairs.push(:promoted(promoted)) }
+    if promotions.get(route.from) is some(promotion) {
+      if route.link != promotion.link { continue }
+      link_count = shape.edges_of(route.from.node).size
+      repairs.push(:promoted(Promoted {
+        route,
+        link_count,
+        offset_without: promotion.offset_if_plain,
+      }))
     } else if stub_targets.get(route.to) is some(start) {
       freed = if stub_users.get(route.to) == 1 { shape.sizes[route.to.node] } else { 0 }
       repairs.push(:widened(Widened { route, offset_without: start - freed - route.from.start }))
@@ -72,23 +78,4 @@ fn find_copies(shape: Shape, fit: Fit, routes: [Route]) -> Map<Piece, Copied> {
   }
 
   copies
-}
-
-fn find_promotions(shape: Shape, fit: Fit, routes: [Route]) -> Map<Piece, Promoted> {
-  proved require fit.layout.is_sound(shape)
-
-  var offsets_if_plain = Map<Piece, List<Int>>()
-  for index, offsets in fit.layout.offsets_if_plain(shape) {
-    offsets_if_plain[fit.layout.pieces[index]] = offsets
-  }
-
-  var promotions = Map<Piece, Promoted>()
-  for route in routes {
-    offsets = offsets_if_plain.get(route.from) else continue
-    promoted = Promoted { route, link_count: offsets.size, offset_without: offsets[route.link] }
-    edit neediest = promotions.get_or_insert(route.from, promoted)
-    if promoted.offset_without > neediest.offset_without { neediest = promoted }
-  }
-
-  promotions
 }

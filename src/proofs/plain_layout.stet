@@ -47,6 +47,7 @@ proof fn links_go_straight(
     and fits(source, order)
     and 0 <= from < order.size
   claim every edge in shape.links(layout.node_at(from)) { layout.reaches(from, edge) }
+  claim not layout.is_promoted(from)
   claim offsets_of(shape, layout, from)
     == source.tables[order[from]].links.map(link => offset_of(source, order, from, link))
 
@@ -58,7 +59,11 @@ proof fn links_go_straight(
 
   prove every i, link in source.tables[order[from]].links {
     layout.is_in_reach(from, edges[i], position_of(order, link.target))
-      and layout.follow(from, edges[i]) == position_of(order, link.target)
+  }
+
+  prove not layout.calls_for_promotion(shape, from)
+  prove every i, link in source.tables[order[from]].links {
+    layout.follow(from, edges[i]) == position_of(order, link.target)
   }
 }
 

@@ -9,27 +9,45 @@ spec fn is_packed(source: Font, shape: Shape, layout: Layout, file: [u8]) -> Boo
 }
 
 // What `spells` says of a slice of the file, by positions in the whole file.
-spec fn spells_at(file: [u8], start: Int, contents: Table, offsets: [Int]) -> Bool {
+spec fn spells_at(
+  file: [u8],
+  start: Int,
+  contents: Table,
+  offsets: [Int],
+  is_promoted: Bool,
+) -> Bool {
   start + contents.size <= file.size
     and offsets.size == contents.links.size
     and every run in contents.runs { has_bytes(file, start + run.at, run.bytes) }
     and every i, link in contents.links {
       number_at(file, start + link.at, link.end() - link.at) == offsets[i]
     }
+    and spells_type_at(file, start, contents, is_promoted)
+}
+
+spec fn spells_type_at(file: [u8], start: Int, contents: Table, is_promoted: Bool) -> Bool {
+  type_field = contents.type_field else return true
+  number_at(file, start + type_field.at, 2) == Int(type_field.value(is_promoted))
 }
 
 proof fn piece_is_in_file(source: Font, shape: Shape, layout: Layout, file: [u8], index: Int) {
   require is_written(source, shape, layout, file) and 0 <= index < layout.pieces.size
   claim shape.tables(source).get(layout.node_at(index)) is some(contents)
-    and spells_at(file, layout.start_at(index), contents, offsets_of(shape, layout, index))
+    and spells_at(
+      file,
+      layout.start_at(index),
+      contents,
+      offsets_of(shape, layout, index),
+      layout.is_promoted(index),
+    )
 
   // The piece's slice spells its table, so all that's left is to shift the positions.
   prove has_piece(source, shape, layout, file, index)
 }
 
 // A reader doesn't take a table for a stub.
-proof fn table_lacks_tag(file: [u8], start: Int, contents: Table, tag: [u8]) {
-  require contents.opens_unlike(tag)
+proof fn table_lacks_tag(file: [u8], start: Int, contents: Table, is_promoted: Bool, tag: [u8]) {
+  require contents.opens_unlike(tag) and spells_type_at(file, start, contents, is_promoted)
   require every run in contents.runs { has_bytes(file, start + run.at, run.bytes) }
   claim not has_bytes(file, start, tag)
 }
@@ -56,7 +74,8 @@ proof fn stub_reads_back(
   piece_is_in_file(source, shape, layout, file, index)
 }
 
-// A reader who follows a link, through a stub or not, comes to a later piece of its target.
+// A reader who follows a link, through a stub, a record or neither, comes to a later piece of its
+// target.
 proof fn link_reads_back(
   source: Font,
   shape: Shape,
@@ -89,9 +108,21 @@ proof fn link_reads_back(
     shape.table_count,
   )
   piece_is_in_file(source, shape, layout, file, from)
-  if link.tag is some(tag) {
+  if source.tables[layout.node_at(from)].type_field is some(type_field) {
+    prove layout.is_promoted(from) == layout.calls_for_promotion(shape, from)
+    if layout.is_promoted(from) {
+      stub_reads_back(source, shape, layout, file, near, link.target, type_field.record_tag())
+    }
+  } else if link.tag is some(tag) {
     if layout.node_at(near) == link.target {
-      table_lacks_tag(file, layout.start_at(near), source.tables[link.target], tag)
+      piece_is_in_file(source, shape, layout, file, near)
+      table_lacks_tag(
+        file,
+        layout.start_at(near),
+        source.tables[link.target],
+        layout.is_promoted(near),
+        tag,
+      )
     } else {
       stub_reads_back(source, shape, layout, file, near, link.target, tag)
     }

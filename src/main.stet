@@ -20,12 +20,16 @@ claim before io.save(_, bytes, _) {
 }
 
 // That file is whole tables, stubs and extension records, end to end, and each offset in it fits
-// its field and points to the start of a later one.
+// its field and points to the start of a later one. No lookup in it is promoted that could be left
+// plain by itself.
 claim before io.save(_, bytes, _) {
   any read_font(_) returned source {
     shape = Shape.of(source)
     any found: Layout {
-      found.is_sound(shape) and found.fits(shape) and write.is_written(source, shape, found, bytes)
+      found.is_sound(shape)
+        and found.fits(shape)
+        and found.needs_its_promotions(shape)
+        and write.is_written(source, shape, found, bytes)
     }
   }
 }
@@ -91,6 +95,7 @@ fn run(options: Options) {
   refuse_shared_output(options) catch io.Error(e) { fail Failure.write_failed("{e}") }
   shape = Shape.of(source)
   spec first = order.by_distance(shape)
+  proof unrepaired.nothing_is_promoted(source, shape, first, search.first_layout(shape))
   proof if unrepaired.fits(source, first) {
     unrepaired.layout_is_plain(source, shape, first, search.first_layout(shape))
   }

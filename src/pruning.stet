@@ -25,6 +25,7 @@ type Extras = stubs | copies | promotions(indexes: Set<Size>)
 pub fn Layout.pruned(take self, shape: Shape) -> Layout {
   proved require @is_sound(shape)
   claim result.is_sound(shape) and result.has_no_spare_piece(shape)
+  claim result.needs_its_promotions(shape)
 
   var layout = self
   loop {
@@ -43,9 +44,17 @@ pub fn Layout.pruned(take self, shape: Shape) -> Layout {
 // Returns the index of each promoted piece that could be left plain by itself.
 fn Layout.spare_promotions(self, shape: Shape) -> Set<Size> {
   proved require @is_sound(shape)
+  claim if result.is_empty() { @needs_its_promotions(shape) }
 
   var spare = Set<Size>()
-  for promotion in @promotions(shape) {
+  promotions = @promotions(shape)
+  for done, promotion in promotions {
+    invariant if spare.is_empty() {
+      every i in 0..done { @needs_promotion(shape, promotions[i].index) }
+    }
+
+    prove @bears_out(shape, promotion)
+    prove if promotion.offset_if_plain > 0xffff { @needs_promotion(shape, promotion.index) }
     if promotion.offset_if_plain <= font.Width.short.reach { spare.add(promotion.index) }
   }
 

@@ -35,6 +35,11 @@ pub fn fit(shape: Shape) -> Fit fails GaveUp {
   // In an answer, each link points forward and fits its field.
   claim if succeeds { result.layout.is_sound(shape) and result.layout.fits(shape) }
 
+  // A repair never promotes a lookup that could be left plain by itself.
+  claim if succeeds {
+    result.layout == first_layout(shape) or result.layout.needs_its_promotions(shape)
+  }
+
   // Giving up names every link that overflows and no other, and there's at least one.
   claim if fails GaveUp { layout, overflows } {
     layout.is_sound(shape) and layout.has_overflows(shape, overflows) and not overflows.is_empty()
@@ -51,6 +56,11 @@ pub fn fit(shape: Shape) -> Fit fails GaveUp {
   Fit { layout: best.layout, repaired: first.overflows }
 }
 
+// Whether the search may keep this as its best layout so far.
+spec fn is_acceptable(shape: Shape, layout: Layout) -> Bool {
+  layout.is_sound(shape) and if layout.fits(shape) { layout.needs_its_promotions(shape) }
+}
+
 data Attempt { layout: Layout, overflows: List<Route> }
 
 fn Attempt.new(shape: Shape, take layout: Layout) -> Attempt {
@@ -63,8 +73,8 @@ fn Attempt.fits(self) -> Bool { @overflows.is_empty() }
 
 // Returns whether the order fits, even if it's no better.
 fn Attempt.keep_better(edit self, shape: Shape, order: [NodeId]) -> ignorable Bool {
-  proved require @layout.is_sound(shape) and shape.points_forward(order)
-  claim @layout.is_sound(shape)
+  proved require is_acceptable(shape, @layout) and shape.points_forward(order)
+  claim is_acceptable(shape, @layout)
 
   other = Attempt(shape, Layout.of(shape, order).pruned(shape))
   fits = other.fits()
@@ -74,8 +84,8 @@ fn Attempt.keep_better(edit self, shape: Shape, order: [NodeId]) -> ignorable Bo
 
 // Tries new orders first, and only copies, widens or promotes if none of those fits.
 fn repair(shape: Shape, first: Attempt) -> Layout {
-  proved require first.layout.is_sound(shape)
-  claim result.is_sound(shape)
+  proved require is_acceptable(shape, first.layout)
+  claim is_acceptable(shape, result)
 
   var best = first
   best.keep_better(shape, nudged_order(shape))
@@ -104,8 +114,8 @@ fn repair(shape: Shape, first: Attempt) -> Layout {
 }
 
 fn Attempt.try_exhaustively(edit self, shape: Shape, parents_first: [NodeId], max_extras: Size) {
-  proved require @layout.is_sound(shape)
-  claim @layout.is_sound(shape)
+  proved require is_acceptable(shape, @layout)
+  claim is_acceptable(shape, @layout)
 
   if exhaustive.find_order(shape, parents_first, max_extras) is some(placed) {
     @keep_better(shape, placed)
@@ -123,8 +133,8 @@ fn Attempt.try_copying_and_widening(
   candidates: [Candidate],
   always: [Candidate] = [],
 ) {
-  proved require @layout.is_sound(shape)
-  claim @layout.is_sound(shape)
+  proved require is_acceptable(shape, @layout)
+  claim is_acceptable(shape, @layout)
 
   var count = candidates.size
   loop {
@@ -143,8 +153,8 @@ fn Attempt.try_nudging_repairs(
   parents_first: [NodeId],
   candidates: [Candidate],
 ) {
-  proved require @layout.is_sound(shape)
-  claim @layout.is_sound(shape)
+  proved require is_acceptable(shape, @layout)
+  claim is_acceptable(shape, @layout)
 
   widened = widen(shape, candidates)
   if not candidates.is_empty() { @keep_better(shape, nudged_order(widened)) }
@@ -166,8 +176,8 @@ fn Attempt.try_lookups_apart(
   parents_first: [NodeId],
   candidates: [Candidate],
 ) {
-  proved require @layout.is_sound(shape)
-  claim @layout.is_sound(shape)
+  proved require is_acceptable(shape, @layout)
+  claim is_acceptable(shape, @layout)
 
   lookups = candidates.filter(each => shape.edges[each.first].is_in_lookup)
   if lookups.is_empty() { return }

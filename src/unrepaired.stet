@@ -64,6 +64,24 @@ pub proof fn layout_is_plain(source: Font, shape: Shape, order: [TableId], layou
   }
 }
 
+// Such an order has no extension record, so whether it fits or not, every lookup is plain.
+pub proof fn nothing_is_promoted(source: Font, shape: Shape, order: [TableId], layout: Layout) {
+  require is_layout_of(source, shape, order, layout)
+  claim every index in 0..layout.pieces.size { not layout.is_promoted(index) }
+
+  has_just_the_tables(source, shape, order)
+  prove every index in 0..layout.pieces.size { layout.node_at(index) < shape.table_count }
+  prove every index in 0..layout.pieces.size {
+    every edge in shape.links(layout.node_at(index)) {
+      if edge.stub is some(record) {
+        record >= shape.table_count and not layout.reaches_next(index, edge, record)
+      }
+    }
+  }
+
+  prove every index in 0..layout.pieces.size { not layout.calls_for_promotion(shape, index) }
+}
+
 pub spec fn is_layout_of(source: Font, shape: Shape, order: [TableId], layout: Layout) -> Bool {
   shape.describes(source)
     and has_each_once(shape, order)

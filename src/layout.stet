@@ -219,7 +219,6 @@ pub fn Layout.overflows(self, shape: Shape) -> List<Route> {
 
   var found = List<Route>(), next_starts = List<Size?>.filled(shape.node_count(), none)
   for index, from in reverse @pieces {
-    invariant @has_next_starts(index, next_starts)
     invariant every route in found {
       any done in 0..@pieces.size { @is_overflow(shape, done, route) }
     }
@@ -230,14 +229,8 @@ pub fn Layout.overflows(self, shape: Shape) -> List<Route> {
       }
     }
 
-    spec before = found
     edges = shape.edges_of(from.node)
     for link, edge in reverse edges {
-      invariant before.is_prefix_of(found)
-      invariant every route in found {
-        any done in 0..@pieces.size { @is_overflow(shape, done, route) }
-      }
-
       invariant every done in link..edges.size {
         @reaches(index, edges[done]) or @lists_overflow(shape, found, index, done)
       }

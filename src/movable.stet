@@ -9,16 +9,10 @@ pub fn Layout.as_shape(self, shape: Shape) -> Shape {
 
   proof pieces_differ(self, shape)
   var ids = Map<Piece, NodeId>(), edges = List.filled(@pieces.size, List<Edge>())
-  for index, piece in @pieces {
-    invariant every done in 0..index { ids.get(@pieces[done]) is some(id) and id == done }
-
-    ids[piece] = NodeId(index)
-  }
+  for index, piece in @pieces { ids[piece] = NodeId(index) }
 
   var next_starts = List<Size?>.filled(shape.node_count(), none)
   for index, from in reverse @pieces {
-    invariant @has_next_starts(index, next_starts)
-    invariant edges.size == @pieces.size
     invariant every done in index..@pieces.size { @are_followed(shape, done, edges[done]) }
 
     edges[index] = @piece_edges(shape, index, next_starts, ids)

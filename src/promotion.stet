@@ -108,11 +108,6 @@ pub fn Layout.promotions(self, shape: Shape) -> List<Promotion> {
   for index, piece in reverse @pieces {
     invariant @has_next_starts(index, next_starts)
     invariant every each in found { @is_promoted(each.index) and @bears_out(shape, each) }
-    invariant every done in index..@pieces.size {
-      if @is_promoted(done) {
-        any each in found { each.index == done }
-      }
-    }
 
     if @promoted[index] {
       starts = shape.edges_of(piece.node)
@@ -179,7 +174,6 @@ fn Layout.users(self, shape: Shape) -> List<Users> {
   var next_starts = List<Size?>.filled(shape.node_count(), none)
   var next_indexes = List<Size>.filled(shape.node_count(), @pieces.size)
   for index, piece in reverse @pieces {
-    invariant @has_next_starts(index, next_starts)
     invariant every node, next in next_indexes { next == @next_index(node, index) }
     invariant every to in 0..users.size { @are_users(shape, index, to, users[to]) }
 

@@ -54,7 +54,6 @@ fn Layout.spare_promotions(self, shape: Shape) -> Set<Size> {
     }
 
     prove @bears_out(shape, promotion)
-    prove if promotion.offset_if_plain > 0xffff { @needs_promotion(shape, promotion.index) }
     if promotion.offset_if_plain <= font.Width.short.reach { spare.add(promotion.index) }
   }
 

@@ -70,7 +70,6 @@ pub proof fn nothing_is_promoted(source: Font, shape: Shape, order: [TableId], l
   claim every index in 0..layout.pieces.size { not layout.is_promoted(index) }
 
   has_just_the_tables(source, shape, order)
-  prove every index in 0..layout.pieces.size { layout.node_at(index) < shape.table_count }
   prove every index in 0..layout.pieces.size {
     every edge in shape.links(layout.node_at(index)) {
       if edge.stub is some(record) {
@@ -78,8 +77,6 @@ pub proof fn nothing_is_promoted(source: Font, shape: Shape, order: [TableId], l
       }
     }
   }
-
-  prove every index in 0..layout.pieces.size { not layout.calls_for_promotion(shape, index) }
 }
 
 pub spec fn is_layout_of(source: Font, shape: Shape, order: [TableId], layout: Layout) -> Bool {

@@ -46,3 +46,14 @@ test "a stub's offset has the same reach" {
       == "{gave_up}stub(b)+2 -> b needs offset 4294967296, which is 1 too far"
   }
 }
+
+test "so does an extension record's" {
+  lookup = "k:2 6 a b; a 4 b=; b 70000"
+
+  // Only the record's own eight bytes and `a` lie between it and `b`.
+  expect outcome(lookup, 4_294_967_295 - 8)
+    == "{one_overflow}promoted: k+4 -> b would need offset 4294967293, "
+      + "so the lookup at 0 is an extension with 2 links\n"
+  expect outcome(lookup, 4_294_967_296 - 8)
+    .contains("copied: extension(b)+4 -> b would need offset 4294967296,")
+}

@@ -2,7 +2,8 @@
 
 Packs a graph of binary tables into one file, so that all their 16-bit forward offsets reach. It
 tries a distance-guided order first. If links overflow, it reorders the tables, copies shared ones,
-or sends the links that permit it through a long offset, and it explains each repair.
+sends the links that permit it through a long offset, or promotes OpenType lookups to extensions, and
+it explains each repair.
 
     stet build -o tmp/fit-offsets
     tmp/fit-offsets examples/kerning.txt tmp/kerning.bin --map
@@ -48,6 +49,7 @@ Each line starts a table or adds a field to the end of it, and `#` begins a comm
 | `offset16 NAME` | A 16-bit offset to a table. |
 | `offset16 NAME wide TAG` | The same, but it may be widened. TAG is bytes in hex. |
 | `offset32 NAME` | A 32-bit offset to a table. |
+| `type16 TYPE extension EXT` | A two-byte field that makes the table a lookup. TYPE and EXT are four hex digits each, and have to differ. |
 
 An offset is unsigned and big-endian, and counts from the start of the table that holds it. The root
 has to lead to every table, there can be no cycle, and the tables may add up to 4 GiB.
@@ -56,29 +58,46 @@ A widened link keeps its 16-bit field, which points to a *stub*: the tag, and th
 from the stub to the table. A reader knows a stub by its tag, so the table has to begin with fixed
 bytes that differ from the tag.
 
+## Lookups
+A lookup has one `type16` line, and no `wide` or `offset32` link. If a `wide` link leads to it, it has
+to differ from the tag with either value in its field. In the file, each lookup, and each copy of one,
+is either of these:
+- **Plain.** The field holds TYPE, and every link points straight to its target.
+- **Promoted.** The field holds EXT, and every link points to an eight-byte *extension record*:
+  `0001`, TYPE, and a 32-bit offset from the record to the target.
+
+The map shows a record as `extension(b)`, after its target. Each promoted lookup gets one line:
+
+    promoted: kern+8 -> b would need offset 65536, so the lookup at 0 is an extension with 2 links
+
+That names the link that would need the most, or the first in a tie, if the lookup were plain and the
+file lacked the records that only it uses.
+
 ## The search
 It stops at the first of these that fits. The same input always gives the same file.
 
 1. **The first order.** Of the tables whose parents are all placed, the one nearest the root goes
    next, or in a tie the one that's first in the input. A link's length is the largest offset that
-   its field holds, plus its target's size.
+   its field holds, plus its target's size. Every lookup is plain.
 2. **Other orders.** It orders by deadline, and nudges the ends of each overflowing link together.
    Then it goes depth first, as far as the deadlines allow. With up to 10 tables and 100 links, it
    tries every order.
-3. **Copies and wide links.** It goes depth first again, and copies a shared table just before a
-   parent would lose reach of it. It tries widening all the permitted links, then the heavier half,
-   and so on, and keeps the smallest file. A copy or a stub is then dropped if the file would fit
-   without it.
-4. **Last resorts.** It nudges a layout that has copies and stubs, and for a small font it tries up
-   to a million steps of an exhaustive search.
+3. **Copies, wide links and promotions.** It goes depth first again, and copies a shared table just
+   before a parent would lose reach of it. It tries widening all the permitted links and promoting
+   all the lookups, then the heavier half, and so on, and keeps the smallest file. A copy, a stub, a
+   record or a promotion is then dropped if the file would fit without it.
+4. **Last resorts.** It nudges a layout that has those repairs. It tries step 3 again with none of the
+   lookups promoted, and with all. For a small font, it tries up to a million steps of an exhaustive
+   search.
 
 The problem is NP-hard, so it can give up on a font that has a packing, or make more repairs than the
-fewest. Copies are judged one at a time, so a table's copy and its child's can both stay though the
+fewest. Repairs are judged one at a time, so a table's copy and its child's can both stay though the
 file would fit with neither. An attempt stops copying after 4 GiB, or ten million tables and links.
 
 A font of 28,000 tables (3 MB) takes about 0.2 s, and one of 790,000 (97 MB) about 4 s and 700 MB of
 memory. Giving up can take longer: up to half a minute on 30,000 tables that are heavily shared. The
-tables and the file are both held in memory, so 4 GiB of `fill` needs 8 GiB.
+tables and the file are both held in memory, so 4 GiB of `fill` needs 8 GiB. A list of 1,600 lookups
+above 100,000 tables takes about a second.
 
 ## What's proved, and what's tested
 The proofs start from the tables that the parser returns, and end at the bytes that are handed over
@@ -88,18 +107,24 @@ to be saved. The main claims are at the top of src/main.stet.
 - A reader who starts at the root of a saved file and follows any offsets finds exactly those tables,
   and only goes through a stub where that was permitted. Each byte of a table is either one that the
   reader compares or part of one offset.
-- The file is whole tables and stubs, end to end. Each offset fits its field, and points to the start
-  of a later one. No other file is written, and a font only counts as packed if the save succeeded.
+- Each lookup that the reader finds holds TYPE and has no record, or holds EXT and has a record of its
+  TYPE for every link.
+- The file is whole tables, stubs and records, end to end. Each offset fits its field, and points to
+  the start of a later one. No other file is written, and a font only counts as packed if the save
+  succeeded.
+- Each promoted lookup has a link that would overflow if it were plain, and the file lacked the records
+  that only it uses.
 - The first order is the one described above: each table once, after its parents, nearest first.
 - If all the offsets fit in that order, the command doesn't give up, and the file is exactly the
-  tables in that order, with no copy and no stub.
+  tables in that order, with no copy, stub or promotion.
 - Every layout that the search considers has each link's target after it. The overflows that it finds
   in one are exactly the links that don't reach.
 - If it gives up, it writes no file, and its message is made from all the overflows of one layout, of
   which there's at least one. Turning those into names and numbers is only tested.
 - A layout that the search accepts is turned into bytes and read back without a panic.
 - Tables that have a cycle, that the root doesn't lead to, or that could be taken for a stub are
-  refused. That other fonts are accepted is only tested.
+  refused, and so is a lookup with a `wide` or `offset32` link. That other fonts are accepted is only
+  tested.
 - The tree that holds the search's deadlines stays balanced, whatever their order.
 
 **Checked on every run.** The bytes are read back before they're saved, though that's proved to pass.
@@ -110,13 +135,14 @@ index or a sum. Nothing is proved about time or memory, or that the search ever 
 **Only tested.**
 - The parser, against random descriptions that use every kind of line, comment and line ending.
 - The report, the map and the message on giving up. On random fonts of up to 200 tables, with several
-  tags, empty tables and links anywhere in a table, a separate reader and a plain model work out the
-  lines that they should have. So that every copy and wide link is explained is tested, and not
-  proved.
-- That a file wouldn't fit without any one of its copies or stubs.
+  tags, lookups, empty tables and links anywhere in a table, a separate reader and a plain model work
+  out the lines that they should have. So that every copy, wide link and promotion is explained is
+  tested, and not proved.
+- That a file wouldn't fit without any one of its copies, stubs or records.
 - The search's quality. Small fonts are compared with a search of every order, and there's a floor on
   how often tight fonts are fitted.
 - The exit codes, that a crash or a full disk leaves no partial file, and that an output is
   refused if it's the input's file or the report's.
-- The built program, on fonts of up to 200,000 tables, and on 4 GiB with offsets of 4,294,967,295 and
-  one more. That last script is skipped unless there's 10 GiB of memory and 5 GiB of disk to spare.
+- The built program, on fonts of up to 200,000 tables, on 1,600 lookups, and on 4 GiB with offsets of
+  4,294,967,295 and one more. That last script is skipped unless there's 10 GiB of memory and 5 GiB of
+  disk to spare.

@@ -1,7 +1,7 @@
 // Where each node goes in the file, and so where each link leads.
 part movable, promotion, pruning
 
-import ./font
+import ./font { Width }
 import ./shape { Edge, NodeId, Shape, comes_after, has_edge }
 
 pub data Piece { node: NodeId, start: Size }

@@ -158,3 +158,18 @@ test "a record is dropped exactly when its lookup can reach the next one without
   expect pruning(short_form, "r k extension(s) a l extension(s) b s")
     == "r {first} a l! extension(s) b s"
 }
+
+test "one pass finds a whole chain of lookups that each free just enough for the next" {
+  // `m` is nearest to `s`, and `l` and `k` are each eight bytes further.
+  (offset, count) = each((65535, 3), (65536, 0))
+  shape = Shape.of(sample("r 8 k l m a; k:1 8 s; l:2 8 s; m:3 8 s; a {offset - 24}; s 1"))
+  expect Layout.of(shape, [0, 1, 2, 3, 6, 7, 8, 4, 5]).spare_promotions(shape).size == count
+}
+
+test "that includes one that's left as a record's only user" {
+  (size, count) = each((8, 2), (9, 1))
+  source = sample("r 6 k l a; k:2 {size} s; l:2 6 s t; a 65521; s 1; t 0")
+  shape = Shape.of(source)
+  layout = laid_out(source, shape, "r k l extension(s) extension(t) t a s")
+  expect layout.spare_promotions(shape).size == count
+}

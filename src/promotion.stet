@@ -83,7 +83,8 @@ pub spec fn Layout.needs_its_promotions(self, shape: Shape) -> Bool {
 
 // A promoted piece, and the first of its links that have the furthest target. That link would need
 // `offset_if_plain` if the piece were plain, and the file lacked the records that only it uses.
-pub data Promotion { index: Size, link: Size, offset_if_plain: Int }
+// `records` has the start of each link's record.
+pub data Promotion { index: Size, link: Size, offset_if_plain: Int, records: List<Size> }
 
 // Whether the promotion's link would need at least the offset that it says.
 pub spec fn Layout.bears_out(self, shape: Shape, promotion: Promotion) -> Bool {
@@ -93,6 +94,7 @@ pub spec fn Layout.bears_out(self, shape: Shape, promotion: Promotion) -> Bool {
     and promotion.offset_if_plain <= @offset_if_plain(shape, promotion.index, edge)
 }
 
+// Returns them in the order of the file.
 pub fn Layout.promotions(self, shape: Shape) -> List<Promotion> {
   proved require @is_sound(shape)
   claim every index in 0..@pieces.size {
@@ -110,20 +112,28 @@ pub fn Layout.promotions(self, shape: Shape) -> List<Promotion> {
     invariant every each in found { @is_promoted(each.index) and @bears_out(shape, each) }
 
     if @promoted[index] {
-      starts = shape.edges_of(piece.node)
-        .map(edge => next_starts[edge.target] else panic("a link's target is placed after it"))
+      edges = shape.edges_of(piece.node)
+      starts =
+        edges.map(edge => next_starts[edge.target] else panic("a link's target is placed after it"))
       link = starts.find_max_by(start => start) else panic("a promoted lookup has a link")
 
       // That target is out of reach and the records aren't, so they all come before it.
       freed = record_size * own_records[index]
-      spec to = @next_index(shape.links(piece.node)[link].target, index + 1)
+      spec to = @next_index(edges[link].target, index + 1)
       prove range_list(0, to).count(each => @is_only_user(shape, index, each)) <= own_records[index]
-      found.push(Promotion { index, link, offset_if_plain: starts[link] - freed - piece.start })
+      records = edges.map(edge => @destination(index, edge, next_starts).start)
+      found.push(Promotion {
+        index,
+        link,
+        offset_if_plain: starts[link] - freed - piece.start,
+        records,
+      })
     }
 
     next_starts[piece.node] = piece.start
   }
 
+  found.reverse()
   found
 }
 

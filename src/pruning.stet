@@ -41,23 +41,67 @@ pub fn Layout.pruned(take self, shape: Shape) -> Layout {
   }
 }
 
-// Returns the index of each promoted piece that could be left plain by itself.
+// Returns the indexes of promoted pieces that can be made plain, one after another. Each may free
+// just enough for the next, and a pass over the whole layout for each would take quadratic time.
 fn Layout.spare_promotions(self, shape: Shape) -> Set<Size> {
   proved require @is_sound(shape)
   claim if result.is_empty() { @needs_its_promotions(shape) }
 
-  var spare = Set<Size>()
   promotions = @promotions(shape)
+  var spare = Set<Size>()
   for done, promotion in promotions {
     invariant if spare.is_empty() {
       every i in 0..done { @needs_promotion(shape, promotions[i].index) }
     }
 
     prove @bears_out(shape, promotion)
-    if promotion.offset_if_plain <= font.Width.short.reach { spare.add(promotion.index) }
+    if promotion.offset_if_plain <= Width.short.reach { spare.add(promotion.index) }
   }
 
+  if not spare.is_empty() { spare.extend(@spare_in_turn(promotions)) }
   spare
+}
+
+// Returns the indexes of the promoted pieces that only become spare as others are made plain.
+fn Layout.spare_in_turn(self, promotions: [Promotion]) -> List<Size> {
+  // These go by positions in `promotions`. `users` has those that use the record at each start.
+  var excesses = promotions.map(each => each.offset_if_plain - Width.short.reach)
+  var users = Map<Size, Set<Int>>(), ready = List<Int>(), found = List<Size>()
+  for number, promotion in promotions {
+    for record in promotion.records { users.get_or_insert(record, Set()).add(number) }
+    if excesses[number] <= 0 { ready.push(number) }
+  }
+
+  starts = promotions.map(each => @pieces[each.index].start)
+  while ready.pop() is some(number) {
+    for record in Set.of(promotions[number].records) {
+      edit left = users.get(record) else panic("each record's users were listed")
+      left.swap_remove(number)
+      if left.size > 1 { continue }
+
+      // A record's last user can count on losing it. Once it's gone, so can each lookup that has it
+      // in reach, since that puts it before the lookup's furthest target.
+      (first, end) = if left.keys() is [last] {
+        (last, last + 1)
+      } else {
+        (
+          starts.partition_point(start => start + Width.short.reach < record),
+          starts.partition_point(start => start < record),
+        )
+      }
+
+      for other in first..end {
+        if 0 < excesses[other] <= record_size {
+          ready.push(other)
+          found.push(promotions[other].index)
+        }
+
+        excesses[other] -= record_size
+      }
+    }
+  }
+
+  found
 }
 
 // A piece is needed if a link is waiting for its node, and couldn't reach the next piece of it even

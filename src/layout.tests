@@ -1,7 +1,7 @@
 import random
 import ./font { Font }
 import ./parse
-import ./samples { describe, marked_names, random_font, sample }
+import ./samples { borderline_font, describe, marked_names, random_font, sample }
 import ./search
 
 fn overflowing_offsets(short_form: Str, order: [NodeId]) -> List<Int> {
@@ -172,4 +172,20 @@ test "that includes one that's left as a record's only user" {
   shape = Shape.of(source)
   layout = laid_out(source, shape, "r k l extension(s) extension(t) t a s")
   expect layout.spare_promotions(shape).size == count
+}
+
+test "pruning promotions and repeated records never makes a link overflow" (seed: u32) {
+  var rng = random.new(seed)
+  source = sample(borderline_font(seed))
+  shape = Shape.of(source)
+  nodes = List.filled_by(shape.node_count() - 1, i => NodeId(i + 1))
+  var records = nodes.filter(node => shape.is_stub(node))
+  var mixed = nodes.filter(node => shape.can_promote(node)) + records
+  rng.shuffle(edit mixed)
+  rng.shuffle(edit records)
+
+  rest = nodes.filter(node => not mixed.has(node))
+  layout = Layout.of(shape, [font.root] + mixed + records + rest)
+  expect marked_names(source, shape, layout) != "overflows"
+  expect marked_names(source, shape, layout.pruned(shape)) != "overflows"
 }

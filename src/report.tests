@@ -2,7 +2,7 @@
 // from README.md, and call none of the packer's code.
 import ./font { Link, Table }
 import ./parse
-import ./samples { random_font, sample }
+import ./samples { borderline_font, random_font, sample }
 import ./sketches { description, random_sketches, random_sketches_with_lookups }
 import ./write
 
@@ -303,6 +303,11 @@ test "so it does with lookups, and each promotion and record is needed" (seed: u
   set_time_limit(120s)
   _ = checked_report(font_with_lookups(seed, max_tables: 14))
   _ = checked_report(font_with_lookups(seed, max_tables: 100))
+}
+
+test "so it does where a few bytes decide whether a lookup is promoted" (seed: u32) {
+  set_time_limit(120s)
+  _ = checked_report(sample(borderline_font(seed)))
 }
 
 fn expect_every_end(reports: [Text]) {

@@ -74,3 +74,26 @@ pub fn random_font(seed: Int, max_tables: Int) -> Text {
     })
     .join(";")
 }
+
+// Returns the short form of a font whose lookups are within a few records of reaching their
+// targets, which they share, and which are all behind one large table.
+pub fn borderline_font(seed: Int) -> Text {
+  var rng = random.new(seed)
+  lookups = List.filled_by(2 + rng.below(7), i => "k{i}")
+  targets = List.filled_by(2 + rng.below(7), i => "s{i}")
+  var entries: List<Text> = [
+    "r 24 {lookups.join(" ")} big p0=",
+    "big {65_530 - rng.below(60)} {targets.join("= ")}=",
+  ]
+  for name in lookups {
+    links = List.filled_by(1 + rng.below(3), _ => targets[rng.below(targets.size)])
+    entries.push("{name}:{1 + rng.below(3)} 8 {links.join(" ")}")
+  }
+
+  // These make the font too large for the exhaustive search, which would be slow.
+  for i in 0..30 { entries.push("p{i} 4 p{i + 1}=") }
+  entries.push("p30 0")
+
+  for name in targets { entries.push("{name} {[0, 9, 12, 20][rng.below(4)]}") }
+  entries.join(";")
+}

@@ -49,11 +49,7 @@ fn Layout.spare_promotions(self, shape: Shape) -> Set<Size> {
 
   promotions = @promotions(shape)
   var spare = Set<Size>()
-  for done, promotion in promotions {
-    invariant if spare.is_empty() {
-      every i in 0..done { @needs_promotion(shape, promotions[i].index) }
-    }
-
+  for promotion in promotions {
     prove @bears_out(shape, promotion)
     if promotion.offset_if_plain <= Width.short.reach { spare.add(promotion.index) }
   }

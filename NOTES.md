@@ -1,7 +1,12 @@
 # Notes
 
 ## Open questions
-None.
+1. Should `wide` count when `--merge` compares tables? The ticket's "equal" leaves it out. But if the
+   kept table's link is widened, a reader of a merged one that had no `wide`, or another tag, meets a
+   stub that it doesn't know, against rules 2 and 4. For now `wide` doesn't count, unless the file
+   would then mislead a reader. In that case the font is merged and packed again, with tables only
+   equal if their links also have the same tags, or none. Always counting it would be simpler, and
+   would merge less.
 
 ## Rules that must always hold
 1. Every offset in the file points forward and fits its field.
@@ -14,6 +19,12 @@ None.
 7. The file has no copy, stub or extension record that could be left out by itself.
 8. No lookup is promoted if the same file would fit with it plain, and without the records that only
    it uses.
+9. Each table that I described is either in the file, or has one `merged:` line that names a table
+   that is.
+10. Without `--merge`, no table is merged: tables are shared only where links name the same one.
+
+With `--merge`, rules 2, 4 and 9 are about the font as I described it, and the others are about the
+merged font.
 
 ## Other rules
 - An offset counts from the start of the table that holds it. It's unsigned and big-endian, and
@@ -21,7 +32,9 @@ None.
 - A wide link keeps its 16-bit field, which points to a stub: the link's tag, and then a 32-bit
   offset. Each is widened by itself, while a lookup's links go through records all together.
 - Repairs are judged one at a time. Two that could only be left out together may both stay.
-- Tables with the same contents aren't merged. They're shared only where links name the same table.
+- With `--merge`, a kept table's links have their own `wide`, and gain none from the tables that went.
+  So it can give up on a font that packs without the option.
+- The limits on a font's size apply before it's merged.
 - Of several pieces of one table, the last counts as the original, and the others as its copies.
 - Links with the same target and tag may share a stub, and lookups' links with the same target and
   TYPE may share a record. A stub never serves as a record, or a record as a stub, even if their

@@ -231,6 +231,11 @@ pub fn Font.new(take tables: List<Table>) -> Font fails Flaw {
   Font { tables, depths: proof_only(depths) }
 }
 
+// Each table comes after all that it links to.
+pub fn Font.children_first(self) -> List<TableId> {
+  sort_children_first(@tables) catch _ { panic("a font has no cycle") }
+}
+
 pub spec fn position_of(order: [TableId], id: Int) -> Int {
   claim 0 <= result <= order.size
   claim result == order.size or order[result] == id

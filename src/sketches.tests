@@ -77,6 +77,66 @@ pub fn random_sketches_with_lookups(seed: Int, max_tables: Int) -> List<Sketch> 
   sketches
 }
 
+// A font in which some shared tables are spelled out again for one of their links, and some of
+// those repeats are changed a little. A repeat may come before its original.
+pub fn random_sketches_with_repeats(seed: Int, max_tables: Int) -> List<Sketch> {
+  var rng = random.new(seed), sketches = random_sketches_with_lookups(seed, max_tables)
+  for _ in 0..3 * sketches.size {
+    parent = rng.below(sketches.size)
+    if sketches[parent].fields.is_empty() { continue }
+    index = rng.below(sketches[parent].fields.size)
+    target = sketches[parent].fields[index].target() else continue
+    if sketches.sum(each => each.fields.count(field => field.target() == target)) < 2 { continue }
+
+    sketches[parent].fields[index] = sketches[parent].fields[index].leading_to(sketches.size)
+    repeat = Sketch { fields: sketches[target].fields.flat_map(field => respell(edit rng, field)) }
+    sketches.push(repeat)
+  }
+
+  var order = List.filled_by(sketches.size, id => id)
+  rng.shuffle(edit order[1..])
+  select(sketches, order, stand_ins: List.filled_by(sketches.size, id => id))
+}
+
+// Usually gives fields that mean the same, and otherwise ones that nearly do.
+fn respell(edit rng: Rng, field: Field) -> List<Field> {
+  is_changed = rng.chance(0.1)
+  match field {
+    :fill(count, byte) if count > 0 => [
+      :fill(count - 1, byte),
+      :fill(0, 7),
+      :bytes([if is_changed { byte ^ 1 } else { byte }]),
+    ]
+    :bytes(bytes) => bytes.map(byte => Field.fill(1, byte))
+    :offset16(target, some(tag)) if rng.chance(0.3) => [
+      :offset16(target, if rng.chance(0.5) { none } else { tag + [7] }),
+    ]
+    :offset32(target) if is_changed => [:offset16(target, none), :bytes([0, 0])]
+    :type16(lookup_type, _) if is_changed => [:type16(lookup_type, 0x33)]
+    else => [field]
+  }
+}
+
+pub fn Field.target(self) -> Int? {
+  if self is :offset16(target, _) | :offset32(target) { target } else { none }
+}
+
+fn Field.leading_to(self, target: Int) -> Field {
+  if self is :offset16(_, tag) { :offset16(target, tag) } else { :offset32(target) }
+}
+
+// Just these tables, in this order, with each link sent to its target's stand-in.
+pub fn select(sketches: [Sketch], ids: [Int], stand_ins: [Int]) -> List<Sketch> {
+  ids.map(id => {
+    fields = sketches[id].fields.map(field => {
+      target = field.target() else return field
+      field.leading_to(ids.find(stand_ins[target]) else panic("a stand-in is selected"))
+    })
+
+    Sketch { fields }
+  })
+}
+
 fn random_link(edit rng: Rng, target: Int, may_widen: Bool) -> Field {
   match rng.below(7) {
     0 => :offset32(target)

@@ -127,6 +127,11 @@ pub fn Table.add_type_field(edit self, lookup_type: u16, extension: u16) {
   @size += 2
 }
 
+// Sends each link to the id that `new_ids` gives for its target.
+pub fn Table.retarget(edit self, new_ids: [TableId]) {
+  for edit link in @links { link.target = new_ids[link.target] }
+}
+
 pub fn Table.is_lookup(self) -> Bool { @type_field is not none }
 
 // Whether a reader can tell this table from a stub with this tag, by the bytes before its first
@@ -230,6 +235,8 @@ pub fn Font.new(take tables: List<Table>) -> Font fails Flaw {
   refuse_ambiguous_tags(tables)
   Font { tables, depths: proof_only(depths) }
 }
+
+pub fn Font.into_tables(take self) -> List<Table> { take @tables }
 
 // Each table comes after all that it links to.
 pub fn Font.children_first(self) -> List<TableId> {

@@ -1,13 +1,15 @@
-// fit-offsets INPUT OUTPUT [--map]
+// fit-offsets INPUT OUTPUT [--map] [--merge]
 import cli
 import io
 import system
+import ./equality
 import ./font { Font }
 import ./layout { Layout }
+import ./merge { Merge }
 import ./order
 import ./parse
 import ./report
-import ./search
+import ./search { Fit }
 import ./shape { Shape }
 import ./unrepaired
 import ./verify
@@ -62,6 +64,7 @@ data Options {
   input: cli.FileOrDash,  // the description of the tables, or - for standard input
   output: cli.File,       // where to write the packed bytes
   map: Bool,              // also print where each table was put
+  merge: Bool,            // keep just the first of tables that are equal
 }
 
 Options is cli.Cli { input as "INPUT", output as "OUTPUT" }
@@ -87,12 +90,9 @@ fn refuse_shared_output(options: Options) {
   }
 }
 
-fn run(options: Options) {
-  // A run only succeeds if the file was saved.
-  claim if succeeds { io.save returned _ }
+data Packed { shape: Shape, fit: Fit, bytes: List<u8> }
 
-  source = read_font(options.input)
-  refuse_shared_output(options) catch io.Error(e) { fail Failure.write_failed("{e}") }
+fn pack(source: Font) -> Packed {
   shape = Shape.of(source)
   spec first = order.by_distance(shape)
   proof unrepaired.nothing_is_promoted(source, shape, first, search.first_layout(shape))
@@ -105,15 +105,35 @@ fn run(options: Options) {
   }
 
   bytes = write.packed_bytes(source, shape, fit.layout)
-  io.save(options.output.path(), bytes) catch e { fail Failure.write_failed("{e}") }
+  Packed { shape, fit, bytes }
+}
+
+fn save_and_report(options: Options, source: Font, packed: Packed, merges: [Merge]) {
+  io.save(options.output.path(), packed.bytes) catch e { fail Failure.write_failed("{e}") }
 
   io.with_stdout(add => {
-    add(report.explanation(source, shape, fit))
-    if options.map { add(report.map(source, shape, fit.layout)) }
-    add(report.summary(source, fit.layout))
+    add(report.merge_lines(merges))
+    add(report.explanation(source, packed.shape, packed.fit))
+    if options.map { add(report.map(source, packed.shape, packed.fit.layout)) }
+    add(report.summary(source, packed.fit.layout))
   }) catch e {
     fail Failure.write_failed("the file was written, but not the whole report: {e}")
   }
+}
+
+fn run(options: Options) {
+  // A run only succeeds if the file was saved.
+  claim if succeeds { io.save returned _ }
+
+  described = read_font(options.input)
+  refuse_shared_output(options) catch io.Error(e) { fail Failure.write_failed("{e}") }
+  if not options.merge {
+    return save_and_report(options, described, pack(described), merges: [])
+  }
+
+  firsts = equality.first_equals(described, :compared)
+  merged = merge.keep_firsts(described, firsts)
+  save_and_report(options, merged.font, pack(merged.font), merged.merges)
 }
 
 fn report_error(exit_code: u8, message: Str) -> u8 {

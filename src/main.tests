@@ -225,6 +225,153 @@ test "a lookup's target may be empty, or look like an extension record" with sce
   })
 }
 
+const repeated = "table head\noffset16 a\noffset16 b\noffset16 c\n"
+  + "table a\nbytes 0001 0000\ntable b\nbytes 0001\nfill 2 00\ntable c\nbytes 0001 0000 00\n"
+
+test "equal tables are merged, but only with --merge" with scenarios {
+  with_input(repeated, () => {
+    expect run_command("in out --merge --map") == CommandResult {
+      stdout: """
+        merged: b into a
+        the first order fits
+                 0          6  head
+                 6          4  a
+                10          5  c
+        packed 3 tables into 15 bytes
+
+        """,
+    }
+
+    expect codec.hex(output()) == "00060006000a" + "00010000" + "0001000000"
+    expect run_command("in out --map") == CommandResult {
+      stdout: """
+        the first order fits
+                 0          6  head
+                 6          4  a
+                10          4  b
+                14          5  c
+        packed 4 tables into 19 bytes
+
+        """,
+    }
+  })
+}
+
+test "parents of equal tables are merged, and the first in the input is kept" with scenarios {
+  input = "table head\noffset16 latin\noffset16 greek\ntable cover2\nbytes 0001 0001 0041\n"
+    + "table latin\nbytes 0001\noffset16 cover1\ntable greek\nbytes 0001\noffset16 cover2\n"
+    + "table cover1\nbytes 0001 0001 0041\n"
+  with_input(input, () => {
+    expect run_command("in out --merge --map") == CommandResult {
+      stdout: """
+        merged: greek into latin
+        merged: cover1 into cover2
+        the first order fits
+                 0          4  head
+                 4          4  latin
+                 8          6  cover2
+        packed 3 tables into 14 bytes
+
+        """,
+    }
+  })
+}
+
+test "tables whose offsets differ in place, width or target aren't merged" with scenarios {
+  input = "table head\noffset16 a\noffset16 b\noffset16 c\noffset16 d\n"
+    + "table a\noffset16 x\nbytes 0000\ntable b\nbytes 0000\noffset16 x\ntable c\noffset32 x\n"
+    + "table d\noffset16 y\nbytes 0000\ntable x\nbytes 01\ntable y\nbytes 02\n"
+  with_input(input, () => {
+    expect run_command("in out --merge")
+      == CommandResult { stdout: "the first order fits\npacked 7 tables into 26 bytes\n" }
+  })
+}
+
+test "a lookup is only merged with one that has the same field" with scenarios {
+  input = "table list\noffset16 k1\noffset16 k2\noffset16 k3\noffset16 k4\n"
+    + "table k1\ntype16 0002 extension 0009\noffset16 a\n"
+    + "table k2\ntype16 0002 extension 0009\noffset16 a\n"
+    + "table k3\ntype16 0002 extension 0007\noffset16 a\n"
+    + "table k4\nbytes 0002\noffset16 a\ntable a\nbytes 0001\n"
+  with_input(input, () => {
+    expect run_command("in out --merge --map") == CommandResult {
+      stdout: """
+        merged: k2 into k1
+        the first order fits
+                 0          8  list
+                 8          4  k1
+                12          4  k3
+                16          4  k4
+                20          2  a
+        packed 5 tables into 22 bytes
+
+        """,
+    }
+  })
+}
+
+test "the first order is that of the merged font" with scenarios {
+  input = "table head\noffset16 a\noffset16 b\ntable a\nfill 70000 41\ntable b\nfill 70000 41\n"
+  with_input(input, () => {
+    expect run_command("in out --merge --map") == CommandResult {
+      stdout: """
+        merged: b into a
+        the first order fits
+                 0          4  head
+                 4      70000  a
+        packed 2 tables into 70004 bytes
+
+        """,
+    }
+  })
+}
+
+test "a table that was kept may be copied" with scenarios {
+  input = "table head\noffset16 a\noffset16 b\n"
+    + "table a\noffset16 cover1\nfill 39998 41\ntable b\noffset16 cover2\nfill 40998 42\n"
+    + "table cover1\nbytes 0001 0000\ntable cover2\nbytes 0001 0000\n"
+  with_input(input, () => {
+    expect run_command("in out --merge") == CommandResult {
+      stdout: """
+        merged: cover2 into cover1
+        in the first order, 1 link overflows
+        copied: a+0 -> cover1 would need offset 81000, so a copy at 40004 serves 1 link
+        packed 4 tables into 81012 bytes
+
+        """,
+    }
+  })
+}
+
+test "giving up on a merged font names the kept tables, and prints no merges" with scenarios {
+  input = "table head\noffset16 b\noffset32 a\nfill 65530 00\ntable a\nbytes 01\ntable b\nbytes 01"
+  with_input(input, () => {
+    expect run_command("in out --merge") == CommandResult {
+      exit_code: 1,
+      stderr: "fit-offsets: gave up, and wrote no file. In the best layout found, 1 link overflows:\n"
+        + "  head+0 -> a needs offset 65536, which is 1 too far\n",
+    }
+
+    expect read_file("out") is none
+  })
+}
+
+test "input is refused in the same way, even if merging would remove the flaw" with scenarios {
+  (rest, message) = each(
+    ("table a\nbytes 0001\ntable stray\nbytes 0001\n", "5: the root, head, doesn't lead to stray"),
+    (
+      "offset16 b\ntable a\ntype16 0002 extension 0009\noffset16 x\n"
+        + "table b\ntype16 0002 extension 0009\noffset16 x wide ff\ntable x\nbytes 01",
+      "7: b+2 is in a lookup, so it can't be `wide` or `offset32`",
+    ),
+  )
+
+  with_input("table head\noffset16 a\n{rest}", () => {
+    expect run_command(each("in out", "in out --merge"))
+      == CommandResult { exit_code: 2, stderr: "fit-offsets: line {message}\n" }
+  })
+}
+
 test "giving up names the links, writes no file and leaves an old one alone" with scenarios {
   with_input(describe("top 8 a b c d; a 70000; b 70001; c 70002; d 1"), () => {
     gave_up = CommandResult {

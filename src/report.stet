@@ -2,6 +2,7 @@
 // there, as in `lookup+6 -> coverage`.
 import ./font { Font }
 import ./layout { Layout, Route }
+import ./merge { Merge }
 import ./repairs { Copied, Promoted, Reordered, Repair, Widened }
 import ./search { Fit }
 import ./shape { NodeId, Shape }
@@ -10,6 +11,10 @@ fn link_name(source: Font, shape: Shape, route: Route) -> Text {
   parent = shape.contents(source, route.from.node)
   link = parent.links[route.link]
   "{parent.name}+{link.at} -> {source.tables[link.target].name}"
+}
+
+pub fn merge_lines(merges: [Merge]) -> Text {
+  merges.map(each => "merged: {each.gone} into {each.kept}\n").join("")
 }
 
 // A line for each repair, in the order of the file.

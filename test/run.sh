@@ -34,6 +34,7 @@ expect_text err 'no such file or folder'
 
 expect_exit 0 "$PROGRAM" --help
 expect_text out usage
+expect_text out --merge
 
 # The output can't be the input, even when that's read from standard input.
 printf 'table a\nbytes ff\n' > in

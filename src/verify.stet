@@ -138,6 +138,24 @@ pub fn is_faithful(source: Font, file: [u8], placements: [Placement]) -> Bool {
   checked.has(Placement { id: font.root, start: 0 })
 }
 
+// The same check with no hint, for a font other than the one that the writer was given.
+pub fn finds(source: Font, file: [u8]) -> Bool {
+  claim if result { holds(source, file, font.root, 0) }
+
+  var unread: List<Placement> = [Placement { id: font.root, start: 0 }], met = Set.of(unread)
+  while unread.pop() is some(placement) {
+    wanted = source.tables[placement.id]
+    if not matches_own_bytes(file, placement.start, wanted) { return false }
+    for link in wanted.links {
+      start = follow(file, placement.start, wanted.type_field, link) else return false
+      child = Placement { id: link.target, start }
+      if met.add(child) { unread.push(child) }
+    }
+  }
+
+  is_faithful(source, file, met.keys().sorted_by(each => each.start))
+}
+
 fn is_in_place(
   source: Font,
   file: [u8],
@@ -155,13 +173,16 @@ fn is_in_place(
   start = placement.start
   wanted = source.tables.get(placement.id) else return false
   end = start + wanted.size
-  end <= file.size
+  matches_own_bytes(file, start, wanted) and wanted.links.all(link => {
+    next = follow(file, start, wanted.type_field, link) else return false
+    start < next and end <= next and checked.has(Placement { id: link.target, start: next })
+  })
+}
+
+fn matches_own_bytes(file: [u8], start: Size, wanted: Table) -> Bool {
+  start + wanted.size <= file.size
     and wanted.runs.all(run => matches(file, start + run.at, run.bytes))
     and matches_type(file, start, wanted.type_field)
-    and wanted.links.all(link => {
-      next = follow(file, start, wanted.type_field, link) else return false
-      start < next and end <= next and checked.has(Placement { id: link.target, start: next })
-    })
 }
 
 fn matches(file: [u8], at: Int, bytes: [u8]) -> Bool {

@@ -55,6 +55,26 @@ test "leaving out a placement hides nothing" {
   expect not is_faithful(source, packed, [at(1, 9), at(2, 16)])
 }
 
+test "with no hint, the font is found, but not if a byte is changed or missing" {
+  source = parse.parse(description)
+  expect finds(source, packed)
+  index = each(0..packed.size)
+  var damaged = copy packed
+  damaged[index] ^= each(1, 0x80)
+  expect not finds(source, damaged) and not finds(source, packed[..index])
+}
+
+test "nor is it found behind a stub that wasn't permitted, or has another tag" {
+  permission = each("", " wide ef", " wide ee00")
+  expect not finds(parse.parse(description.replace(" wide ee", permission)), packed)
+}
+
+test "with no hint, two tables are found at one place, but not inside their parent" {
+  source =
+    parse.parse("table a\noffset16 b\noffset16 c\nbytes 07\ntable b\nbytes 07\ntable c\nbytes 07")
+  expect finds(source, [0, 5, 0, 5, 7, 7]) and not finds(source, [0, 5, 0, 4, 7, 7])
+}
+
 const lookup = """
   table kern
     type16 0002 extension 0009

@@ -5,7 +5,7 @@ import system
 import ./equality
 import ./font { Font }
 import ./layout { Layout }
-import ./merge { Merge }
+import ./merge { Merge, Merged }
 import ./order
 import ./parse
 import ./report
@@ -108,6 +108,22 @@ fn pack(source: Font) -> Packed {
   Packed { shape, fit, bytes }
 }
 
+// Tables are equal whatever their links' tags, so a kept table's link may get a stub that a reader
+// of a merged one doesn't expect. Only then do the tags keep tables apart.
+fn merge_and_pack(take described: Font) -> (Merged, Packed) {
+  firsts = equality.first_equals(described, :ignored)
+  safe_firsts = equality.first_equals(described, :compared)
+  if firsts != safe_firsts {
+    merged = merge.keep_firsts(described, firsts)
+    packed = pack(merged.font)
+    if verify.finds(described, packed.bytes) { return (merged, packed) }
+  }
+
+  merged = merge.keep_firsts(described, safe_firsts)
+  packed = pack(merged.font)
+  (merged, packed)
+}
+
 fn save_and_report(options: Options, source: Font, packed: Packed, merges: [Merge]) {
   io.save(options.output.path(), packed.bytes) catch e { fail Failure.write_failed("{e}") }
 
@@ -131,9 +147,8 @@ fn run(options: Options) {
     return save_and_report(options, described, pack(described), merges: [])
   }
 
-  firsts = equality.first_equals(described, :compared)
-  merged = merge.keep_firsts(described, firsts)
-  save_and_report(options, merged.font, pack(merged.font), merged.merges)
+  (merged, packed) = merge_and_pack(described)
+  save_and_report(options, merged.font, packed, merged.merges)
 }
 
 fn report_error(exit_code: u8, message: Str) -> u8 {

@@ -343,6 +343,52 @@ test "a table that was kept may be copied" with scenarios {
   })
 }
 
+// Tables `a` and `b` differ only in how their links to `y` end. If `x` and `y` have 70,000 bytes,
+// those links have to be widened.
+fn twins(a_wide: Str, b_wide: Str, size: Int) -> Text {
+  "table head\noffset16 a\noffset16 b\n"
+    + "table a\noffset16 x\noffset16 y {a_wide}\ntable b\noffset16 x\noffset16 y {b_wide}\n"
+    + "table x\noffset32 y\nfill {size - 4} 41\ntable y\nfill {size} 42\n"
+}
+
+test "tables that differ only in `wide` are merged if the link isn't widened" with scenarios {
+  with_input(twins(each("", "wide ff"), each("", "wide fe"), size: 10), () => {
+    expect run_command("in out --merge").stdout
+      == "merged: b into a\nthe first order fits\npacked 4 tables into 28 bytes\n"
+  })
+}
+
+test "a kept link is widened if the merged one permitted that too" with scenarios {
+  with_input(twins("wide ff", "wide ff", size: 70_000), () => {
+    expect run_command("in out --merge").stdout == """
+      merged: b into a
+      in the first order, 1 link overflows
+      widened: a+2 -> y would need offset 70004, so it goes through a stub at 8
+      packed 4 tables into 140013 bytes
+
+      """
+  })
+}
+
+test "tables stay apart if merging would widen a link without its permission" with scenarios {
+  (b_wide, exit_code) = each(("", 1), ("wide fe", 0))
+  with_input(twins("wide ff", b_wide, size: 70_000), () => {
+    unmerged = run_command("in unmerged --map")
+    expect unmerged.exit_code == exit_code and run_command("in out --merge --map") == unmerged
+    expect read_file_bytes("out") == read_file_bytes("unmerged")
+  })
+}
+
+test "a kept link gains no permission from a merged one" with scenarios {
+  with_input(twins("", "wide ff", size: 70_000), () => {
+    expect run_command("in out --merge") == CommandResult {
+      exit_code: 1,
+      stderr: "fit-offsets: gave up, and wrote no file. In the best layout found, 1 link overflows:\n"
+        + "  a+2 -> y needs offset 70004, which is 4469 too far\n",
+    }
+  })
+}
+
 test "giving up on a merged font names the kept tables, and prints no merges" with scenarios {
   input = "table head\noffset16 b\noffset32 a\nfill 65530 00\ntable a\nbytes 01\ntable b\nbytes 01"
   with_input(input, () => {

@@ -2,7 +2,9 @@
 import codec
 import server/scenarios { CommandResult, check_all_or_nothing, check_concurrent, read_file }
 import server/scenarios { read_file_bytes, run_command, write_file }
+import ./equality { plain_first_equals }
 import ./samples { describe }
+import ./sketches { description, random_sketches_with_repeats, shared_by_hand }
 
 fn with_input(input: Str, scene: fn()) {
   scenarios.run(main, autostart: false, files: [("in", input)], scene)
@@ -101,7 +103,9 @@ fn kern_reaching(offset: Int) -> Text {
     + "table b\nbytes 0001 0002\nfill 69996 42\n"
 }
 
-fn output() -> List<u8> { read_file_bytes("out") else panic("the file was written") }
+fn file_at(path: Str) -> List<u8> { read_file_bytes(path) else panic("the file was written") }
+
+fn output() -> List<u8> { file_at("out") }
 
 test "a lookup that only just reaches stays plain" with scenarios {
   with_input(kern_reaching(65535), () => {
@@ -385,6 +389,88 @@ test "a kept link gains no permission from a merged one" with scenarios {
       exit_code: 1,
       stderr: "fit-offsets: gave up, and wrote no file. In the best layout found, 1 link overflows:\n"
         + "  a+2 -> y needs offset 70004, which is 4469 too far\n",
+    }
+  })
+}
+
+fn number_in(bytes: [u8]) -> Int {
+  var value = 0
+  for byte in bytes { value = value * 256 + byte }
+  value
+}
+
+// Whether this table or one below it, as described, has a link that goes through a stub without its
+// own permission. The file is of the font in which each table gave way to its first.
+fn widens_unasked(source: Font, firsts: [Int], file: [u8], id: Int, start: Int) -> Bool {
+  for index, link in source.tables[id].links {
+    var next = start + number_in(file[start + link.at..][..link.width.size])
+    field = source.tables[id].type_field
+    if field is some(lookup) and file.be16(start + lookup.at) == lookup.extension {
+      next += number_in(file[next + 4..][..4])
+    } else if source.tables[firsts[id]].links[index].tag is some(tag)
+        and file[next..].starts_with(tag) {
+      if link.tag != tag { return true }
+      next += number_in(file[next + tag.size..][..4])
+    }
+
+    if widens_unasked(source, firsts, file, link.target, next) { return true }
+  }
+
+  false
+}
+
+// Expects that --merge does what sharing by hand does. Returns how the tags came into it.
+fn check_merging(seed: Int) -> Text {
+  sketches = random_sketches_with_repeats(seed, max_tables: 12)
+  source = parse.parse(description(sketches))
+  var firsts = plain_first_equals(sketches, :ignored)
+  safe_firsts = plain_first_equals(sketches, :compared)
+  var by_hand = run_command("- by_hand --map", input: shared_by_hand(sketches, firsts))
+  var kind = if firsts == safe_firsts { "same tags" } else { "harmless tags" }
+  if by_hand.exit_code == 0 and widens_unasked(source, firsts, file_at("by_hand"), 0, 0) {
+    firsts = safe_firsts
+    by_hand = run_command("- by_hand --map", input: shared_by_hand(sketches, firsts))
+    kind = "clashing tags"
+  }
+
+  found = run_command("- out --map --merge", input: description(sketches))
+  if by_hand.exit_code != 0 {
+    expect by_hand.exit_code == 1 and found == by_hand
+    return "gave up"
+  }
+
+  var lines = ""
+  for id, first in firsts {
+    if first != id { lines.add("merged: t{id} into t{first}\n") }
+  }
+
+  expect found == CommandResult { stdout: lines + by_hand.stdout }
+  expect output() == file_at("by_hand") and not widens_unasked(source, firsts, output(), 0, 0)
+
+  // Each table is in the map, or else has one line that names a table that is.
+  printed = found.stdout.lines()
+  in_map =
+    Set.of(printed.filter(line => line.starts_with(" ")).filter_map(line => line.words().get(2)))
+  for each in source.tables {
+    kept = printed.filter_map(line => line.strip_prefix("merged: {each.name} into "))
+    expect if in_map.has(each.name) { kept.is_empty() } else { kept is [name] and in_map.has(name) }
+  }
+
+  if lines.is_empty() { "no merges" } else { kind }
+}
+
+test "a random font is packed, reported and mapped as if it were shared by hand" (seed: u32)
+    with scenarios {
+  set_time_limit(120s)
+  with_input("", () => { _ = check_merging(seed) })
+}
+
+test "those fonts come to every kind of end" with scenarios {
+  set_time_limit(120s)
+  with_input("", () => {
+    ends = List.filled_by(100, seed => check_merging(seed))
+    for kind in ["same tags", "harmless tags", "clashing tags", "no merges", "gave up"] {
+      expect ends.count(end => end == kind) >= 3
     }
   })
 }

@@ -1,6 +1,6 @@
 import ./equality { Tags, first_equals, plain_first_equals }
 import ./parse
-import ./sketches { description, random_sketches_with_repeats, select }
+import ./sketches { description, random_sketches_with_repeats, shared_by_hand }
 
 test "a merged font is the one that I'd get by sharing its tables by hand" (seed: u32, tags: Tags) {
   sketches = random_sketches_with_repeats(seed, max_tables: 14)
@@ -8,17 +8,9 @@ test "a merged font is the one that I'd get by sharing its tables by hand" (seed
   merged = keep_firsts(described, first_equals(described, tags))
 
   firsts = plain_first_equals(sketches, tags)
-  ids = List.filled_by(sketches.size, id => id)
-  (kept, gone) = (ids.filter(id => firsts[id] == id), ids.filter(id => firsts[id] != id))
+  gone = List.filled_by(sketches.size, id => id).filter(id => firsts[id] != id)
   expect merged.merges == gone.map(id => Merge { gone: "t{id}", kept: "t{firsts[id]}" })
-  expect merged.font.tables.map(each => each.name) == kept.map(id => "t{id}")
-
-  by_hand = parse.parse(description(select(sketches, kept, stand_ins: firsts)))
-  for id, found in merged.font.tables {
-    wanted = by_hand.tables[id]
-    expect found.size == wanted.size and found.runs == wanted.runs
-    expect found.links == wanted.links and found.type_field == wanted.type_field
-  }
+  expect merged.font.tables == parse.parse(shared_by_hand(sketches, firsts)).tables
 }
 
 test "a table's own links may all end up at one table, which keeps its place in the input" {

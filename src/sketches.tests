@@ -81,7 +81,8 @@ pub fn random_sketches_with_lookups(seed: Int, max_tables: Int) -> List<Sketch> 
 // those repeats are changed a little. A repeat may come before its original.
 pub fn random_sketches_with_repeats(seed: Int, max_tables: Int) -> List<Sketch> {
   var rng = random.new(seed), sketches = random_sketches_with_lookups(seed, max_tables)
-  for _ in 0..3 * sketches.size {
+  if rng.chance(0.5) { add_wide_twins(edit rng, edit sketches) }
+  for _ in 0..rng.below(6) * sketches.size {
     parent = rng.below(sketches.size)
     if sketches[parent].fields.is_empty() { continue }
     index = rng.below(sketches[parent].fields.size)
@@ -95,7 +96,18 @@ pub fn random_sketches_with_repeats(seed: Int, max_tables: Int) -> List<Sketch> 
 
   var order = List.filled_by(sketches.size, id => id)
   rng.shuffle(edit order[1..])
-  select(sketches, order, stand_ins: List.filled_by(sketches.size, id => id))
+  order.map(id => sketches[id].relinked(target => order.find(target) else panic("it's a table")))
+}
+
+// Gives the root two tables that may differ in their tags, and whose links may have to be widened.
+fn add_wide_twins(edit rng: Rng, edit sketches: List<Sketch>) {
+  (first_leaf, size) = (sketches.size, rng.between(65_520, 65_560))
+  for byte in [u8(1), 2] { sketches.push(Sketch { fields: [:fill(size, byte)] }) }
+  for _ in 0..2 {
+    sketches[0].fields.push(:offset16(sketches.size, none))
+    fields = List<Field>.filled_by(2, i => :offset16(first_leaf + i, tags[rng.below(2)]))
+    sketches.push(Sketch { fields })
+  }
 }
 
 // Usually gives fields that mean the same, and otherwise ones that nearly do.
@@ -125,16 +137,13 @@ fn Field.leading_to(self, target: Int) -> Field {
   if self is :offset16(_, tag) { :offset16(target, tag) } else { :offset32(target) }
 }
 
-// Just these tables, in this order, with each link sent to its target's stand-in.
-pub fn select(sketches: [Sketch], ids: [Int], stand_ins: [Int]) -> List<Sketch> {
-  ids.map(id => {
-    fields = sketches[id].fields.map(field => {
-      target = field.target() else return field
-      field.leading_to(ids.find(stand_ins[target]) else panic("a stand-in is selected"))
-    })
-
-    Sketch { fields }
+fn Sketch.relinked(self, new_target: fn(Int) -> Int) -> Sketch {
+  fields = @fields.map(field => {
+    target = field.target() else return field
+    field.leading_to(new_target(target))
   })
+
+  Sketch { fields }
 }
 
 fn random_link(edit rng: Rng, target: Int, may_widen: Bool) -> Field {
@@ -153,10 +162,16 @@ fn random_data(edit rng: Rng, usual_size: Int) -> List<Field> {
 }
 
 pub fn description(sketches: [Sketch]) -> Text {
+  shared_by_hand(sketches, List.filled_by(sketches.size, id => id))
+}
+
+// The description in which each table gives way to the one that `firsts` has for it.
+pub fn shared_by_hand(sketches: [Sketch], firsts: [Int]) -> Text {
   var text = ""
   for id, sketch in sketches {
+    if firsts[id] != id { continue }
     text.add("table t{id}\n")
-    for field in sketch.fields {
+    for field in sketch.relinked(target => firsts[target]).fields {
       text.add(match field {
         :bytes(bytes) => "bytes {codec.hex(bytes)}\n"
         :fill(count, byte) => "fill {count} {codec.hex([byte])}\n"

@@ -129,7 +129,26 @@ pub fn Table.add_type_field(edit self, lookup_type: u16, extension: u16) {
 
 // Sends each link to the id that `new_ids` gives for its target.
 pub fn Table.retarget(edit self, new_ids: [TableId]) {
+  claim @is_retargeted(old self, new_ids)
+
   for edit link in @links { link.target = new_ids[link.target] }
+}
+
+pub spec fn Table.is_retargeted(self, before: Table, new_ids: [TableId]) -> Bool {
+  @name == before.name and @is_like(before) and every i, link in before.links {
+    @links[i].tag == link.tag and new_ids.get(link.target) == @links[i].target
+  }
+}
+
+// Whether two tables are the same, apart from their names, and their links' targets and tags.
+pub spec fn Table.is_like(self, other: Table) -> Bool {
+  @size == other.size
+    and @runs == other.runs
+    and @type_field == other.type_field
+    and @links.size == other.links.size
+    and every i, link in @links {
+      link.at == other.links[i].at and link.width == other.links[i].width
+    }
 }
 
 pub fn Table.is_lookup(self) -> Bool { @type_field is not none }
@@ -240,7 +259,16 @@ pub fn Font.into_tables(take self) -> List<Table> { take @tables }
 
 // Each table comes after all that it links to.
 pub fn Font.children_first(self) -> List<TableId> {
-  sort_children_first(@tables) catch _ { panic("a font has no cycle") }
+  claim result.size == @tables.size
+  claim every index, id in result { id < @tables.size and position_of(result, id) == index }
+  claim every id, parent in @tables {
+    position_of(result, id) < result.size
+      and every link in parent.links { position_of(result, link.target) < position_of(result, id) }
+  }
+
+  order = sort_children_first(@tables) catch _ { panic("a font has no cycle") }
+  proof pigeonhole_in_range(range_list(0, order.size), id => position_of(order, id), 0, order.size)
+  order
 }
 
 pub spec fn position_of(order: [TableId], id: Int) -> Int {
@@ -253,6 +281,10 @@ pub spec fn position_of(order: [TableId], id: Int) -> Int {
 
 fn sort_children_first(tables: [Table]) -> List<TableId> fails Flaw {
   claim if succeeds { result.size == tables.size <= 1 << 30 }
+  claim if succeeds {
+    every id in 0..tables.size { position_of(result, id) < result.size }
+  }
+
   claim if succeeds {
     every id, parent in tables {
       every link in parent.links {

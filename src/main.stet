@@ -21,28 +21,40 @@ claim before io.save(_, bytes, _) {
   any read_font(_) returned source { verify.holds(source, bytes, font.root, 0) }
 }
 
-// That file is whole tables, stubs and extension records, end to end, and each offset in it fits
-// its field and points to the start of a later one. No lookup in it is promoted that could be left
-// plain by itself.
-claim before io.save(_, bytes, _) {
-  any read_font(_) returned source {
-    shape = Shape.of(source)
-    any found: Layout {
-      found.is_sound(shape)
-        and found.fits(shape)
-        and found.needs_its_promotions(shape)
-        and write.is_written(source, shape, found, bytes)
+// The font that's saved and reported is the one that was described. With --merge, it has just the
+// first of each set of equal tables, and each other one is among the merges.
+claim before save_and_report(options, source, _, merges) {
+  any read_font(_) returned described {
+    if options.merge {
+      any merge_and_pack(given) returned (merged, _) {
+        identical(given, described) and identical(merged.font, source) and merged.merges == merges
+      }
+    } else {
+      identical(source, described) and merges.is_empty()
     }
   }
 }
 
-// If the first order fits, that's the file: nothing in it is copied, widened or promoted.
-claim before io.save(_, bytes, _) {
-  any read_font(_) returned source {
-    first = order.by_distance(Shape.of(source))
-    if unrepaired.fits(source, first) { unrepaired.is_file(source, first, bytes) }
+// The file is that font's whole tables, stubs and extension records, end to end, and each offset in
+// it fits its field and points to the start of a later one. No lookup in it is promoted that could
+// be left plain by itself.
+claim before save_and_report(_, source, packed, _) {
+  shape = Shape.of(source)
+  any found: Layout {
+    found.is_sound(shape)
+      and found.fits(shape)
+      and found.needs_its_promotions(shape)
+      and write.is_written(source, shape, found, packed.bytes)
   }
 }
+
+// If that font's first order fits, that's the file: nothing in it is copied, widened or promoted.
+claim before save_and_report(_, source, packed, _) {
+  first = order.by_distance(Shape.of(source))
+  if unrepaired.fits(source, first) { unrepaired.is_file(source, first, packed.bytes) }
+}
+
+claim never uses io.save except [save_and_report]
 
 // It never gives up on a font whose first order fits.
 claim before report.giving_up(source, _, _) {
@@ -111,6 +123,13 @@ fn pack(source: Font) -> Packed {
 // Tables are equal whatever their links' tags, so a kept table's link may get a stub that a reader
 // of a merged one doesn't expect. Only then do the tags keep tables apart.
 fn merge_and_pack(take described: Font) -> (Merged, Packed) {
+  claim if succeeds { verify.holds(old described, result.1.bytes, font.root, 0) }
+  claim if succeeds {
+    result.0.is_of(old described, equality.first_equals(old described, :ignored))
+      or (verify.finds returned false
+        and result.0.is_of(old described, equality.first_equals(old described, :compared)))
+  }
+
   firsts = equality.first_equals(described, :ignored)
   safe_firsts = equality.first_equals(described, :compared)
   if firsts != safe_firsts {
@@ -121,10 +140,14 @@ fn merge_and_pack(take described: Font) -> (Merged, Packed) {
 
   merged = merge.keep_firsts(described, safe_firsts)
   packed = pack(merged.font)
+  proof merge.nothing_is_lost(old described, safe_firsts, merged, packed.bytes)
   (merged, packed)
 }
 
 fn save_and_report(options: Options, source: Font, packed: Packed, merges: [Merge]) {
+  proved require packed.fit.layout.is_sound(packed.shape)
+  claim before io.save(_, bytes, _) { bytes == packed.bytes }
+
   io.save(options.output.path(), packed.bytes) catch e { fail Failure.write_failed("{e}") }
 
   io.with_stdout(add => {

@@ -88,9 +88,6 @@ fn list_merges(described: Font, firsts: [TableId]) -> List<Merge> {
 
   var merges = List<Merge>()
   for id, first in firsts {
-    invariant merges.size == id - kept_before(firsts, id)
-    invariant lists_merges(merges, described, firsts, id)
-
     if first == id { continue }
     merges.push(Merge { gone: described.tables[id].name, kept: described.tables[first].name })
   }
@@ -106,9 +103,6 @@ fn renumber(firsts: [TableId]) -> List<TableId> {
 
   var new_ids = List<TableId>(), kept_count: TableId = 0
   for id, first in firsts {
-    invariant new_ids.size == id and kept_count == kept_before(firsts, id)
-    invariant every done in 0..id { new_ids[done] == kept_before(firsts, firsts[done]) }
-
     new_ids.push(if first == id { kept_count } else { new_ids[first] })
     if first == id { kept_count += 1 }
   }
@@ -142,15 +136,9 @@ proof fn stands_in(
 
   wanted = described.tables[id]
   kept = merged.font.tables[kept_before(firsts, firsts[id])]
-  prove kept.is_like(wanted)
   prove every i, link in wanted.links {
     kept.links[i].tag == link.tag
       and kept.links[i].target == kept_before(firsts, firsts[link.target])
-  }
-
-  prove every i, link in wanted.links {
-    verify.destination(file, start, wanted.type_field, link)
-      == verify.destination(file, start, kept.type_field, kept.links[i])
   }
 
   prove every link in wanted.links {

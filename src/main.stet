@@ -132,16 +132,20 @@ fn merge_and_pack(take described: Font) -> (Merged, Packed) {
 
   firsts = equality.first_equals(described, :ignored)
   safe_firsts = equality.first_equals(described, :compared)
-  if firsts != safe_firsts {
-    merged = merge.keep_firsts(described, firsts)
+  fuller: Merged? = if firsts == safe_firsts { none } else { merge.keep_firsts(described, firsts) }
+  safe = merge.keep_firsts(described, safe_firsts)
+  if take fuller is some(merged) {
+    // The safe font reads just as the described one does, and has far fewer tables to look for.
     packed = pack(merged.font)
-    if verify.finds(described, packed.bytes) { return (merged, packed) }
+    if verify.finds(safe.font, packed.bytes) {
+      proof merge.nothing_is_lost(old described, safe_firsts, safe, packed.bytes)
+      return (merged, packed)
+    }
   }
 
-  merged = merge.keep_firsts(described, safe_firsts)
-  packed = pack(merged.font)
-  proof merge.nothing_is_lost(old described, safe_firsts, merged, packed.bytes)
-  (merged, packed)
+  packed = pack(safe.font)
+  proof merge.nothing_is_lost(old described, safe_firsts, safe, packed.bytes)
+  (safe, packed)
 }
 
 fn save_and_report(options: Options, source: Font, packed: Packed, merges: [Merge]) {

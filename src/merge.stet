@@ -9,6 +9,7 @@ pub data Merge { gone: Text, kept: Text }
 // The tables that are kept, and those that went, are both in the order of the input.
 pub data Merged { font: Font, merges: List<Merge> }
 
+// How many of the tables before this one are kept.
 spec fn kept_before(firsts: [TableId], id: Int) -> Int {
   decreases max(id, 0)
   claim 0 <= result <= max(id, 0)
@@ -25,14 +26,11 @@ pub spec fn Merged.is_of(self, described: Font, firsts: [TableId]) -> Bool {
   firsts.size == described.tables.size
     and @font.tables.size == kept_before(firsts, firsts.size)
     and @font.tables.size + @merges.size == firsts.size
+    and lists_merges(@merges, described, firsts)
     and every id, original in described.tables {
       if firsts[id] == id {
         @font.tables.get(kept_before(firsts, id)) is some(kept)
           and is_kept_as(original, kept, firsts)
-      } else {
-        @merges.get(id - kept_before(firsts, id)) is some(merge)
-          and merge.gone == original.name
-          and merge.kept == described.tables.get(firsts[id])?.name
       }
     }
 }
@@ -72,8 +70,8 @@ pub fn keep_firsts(take described: Font, firsts: [TableId]) -> Merged {
   Merged { font: Font(tables) catch _ { panic("merging equal tables leaves a font") }, merges }
 }
 
-spec fn lists_merges(merges: [Merge], described: Font, firsts: [TableId], count: Int) -> Bool {
-  every id in 0..min(count, firsts.size) {
+spec fn lists_merges(merges: [Merge], described: Font, firsts: [TableId]) -> Bool {
+  every id in 0..firsts.size {
     if firsts[id] != id {
       merges.get(id - kept_before(firsts, id)) is some(merge)
         and merge.gone == described.tables.get(id)?.name
@@ -84,7 +82,7 @@ spec fn lists_merges(merges: [Merge], described: Font, firsts: [TableId], count:
 
 fn list_merges(described: Font, firsts: [TableId]) -> List<Merge> {
   claim result.size == firsts.size - kept_before(firsts, firsts.size)
-  claim lists_merges(result, described, firsts, firsts.size)
+  claim lists_merges(result, described, firsts)
 
   var merges = List<Merge>()
   for id, first in firsts {

@@ -3,7 +3,7 @@
 Packs a graph of binary tables into one file, so that all their 16-bit forward offsets reach. It
 tries a distance-guided order first. If links overflow, it reorders the tables, copies shared ones,
 sends the links that permit it through a long offset, or promotes OpenType lookups to extensions, and
-it explains each repair.
+it explains each repair. With `--merge`, it first merges the tables that are equal.
 
     stet build -o tmp/fit-offsets
     tmp/fit-offsets examples/kerning.txt tmp/kerning.bin --map
@@ -73,6 +73,23 @@ The map shows a record as `extension(b)`, after its target. Each promoted lookup
 That names the link that would need the most, or the first in a tie, if the lookup were plain and the
 file lacked the records that only it uses.
 
+## Merging
+With `--merge`, a description may spell a table out afresh wherever it's used. Two tables are equal if
+they have the same size and bytes, and their offsets have the same places and widths and lead to equal
+tables. A lookup only equals one whose `type16` field has the same place, TYPE and EXT. Names don't
+matter, and nor does how the bytes were spelled.
+
+Of equal tables, the first in the input is kept, and gets the links that led to the others. The font
+is then packed, reported and mapped as if it had been described that way. So a kept table may still be
+copied, and the last line counts only the kept tables. The report begins with a line for each table
+that went, in the order of the input. Giving up prints none.
+
+    merged: cover2 into cover1
+
+`wide` doesn't count in the comparison, and a kept table's links have just their own. There's one
+exception. If the file would lead a reader of a merged table to a stub that its own link didn't permit,
+the whole font is merged and packed again, and then equal tables' links need the same tags too.
+
 ## The search
 It stops at the first of these that fits. The same input always gives the same file.
 
@@ -97,11 +114,14 @@ file would fit with neither. An attempt stops copying after 4 GiB, or ten millio
 A font of 28,000 tables (3 MB) takes about 0.2 s, and one of 790,000 (97 MB) about 4 s and 700 MB of
 memory. Giving up can take longer: up to half a minute on 30,000 tables that are heavily shared. The
 tables and the file are both held in memory, so 4 GiB of `fill` needs 8 GiB. A list of 1,600 lookups
-above 100,000 tables takes about a second.
+above 100,000 tables takes about a second. `--merge` adds under 0.1 s for 100,000 small tables. If
+some equal tables differ in `wide`, it holds the tables twice, and may search twice.
 
 ## What's proved, and what's tested
 The proofs start from the tables that the parser returns, and end at the bytes that are handed over
-to be saved. The main claims are at the top of src/main.stet.
+to be saved. The main claims are at the top of src/main.stet. With `--merge`, the first two points are
+about the font as it was described, and those on the file, the first order and the search are about
+the merged font.
 
 **Proved, for every font.**
 - A reader who starts at the root of a saved file and follows any offsets finds exactly those tables,
@@ -125,12 +145,20 @@ to be saved. The main claims are at the top of src/main.stet.
 - Tables that have a cycle, that the root doesn't lead to, or that could be taken for a stub are
   refused, and so is a lookup with a `wide` or `offset32` link. That other fonts are accepted is only
   tested.
+- Without `--merge`, the font that's packed is the described one. With it, that font has just the first
+  of each set of equal tables, in the order of the input, and each link leads to its target's first.
+  Each other table is listed once for the report, with the name of its first. Tags only keep tables
+  apart after a file that ignored them has failed to read back.
 - The tree that holds the search's deadlines stays balanced, whatever their order.
 
 **Checked on every run.** The bytes are read back before they're saved, though that's proved to pass.
+If `--merge` joins tables that differ in `wide`, they're read back once more, and it's this check that
+keeps a stub from a link that didn't permit it. A merged font also goes through the checks for cycles,
+strays and tags again, and would panic if it failed one.
 
-**Not proved.** The parser, the search and the report aren't proved to end, or never to panic on an
-index or a sum. Nothing is proved about time or memory, or that the search ever finds a repair.
+**Not proved.** The parser, the merging, the search and the report aren't proved to end, or never to
+panic on an index or a sum. Nothing is proved about time or memory, or that the search ever finds a
+repair.
 
 **Only tested.**
 - The parser, against random descriptions that use every kind of line, comment and line ending.
@@ -138,11 +166,14 @@ index or a sum. Nothing is proved about time or memory, or that the search ever 
   tags, lookups, empty tables and links anywhere in a table, a separate reader and a plain model work
   out the lines that they should have. So that every copy, wide link and promotion is explained is
   tested, and not proved.
+- The `merged:` lines, that it doesn't matter how bytes were spelled, and that the second read-back
+  only fails if a link was widened without permission. Random fonts with repeats have to give the file,
+  report and map that they do when a plain model shares their tables.
 - That a file wouldn't fit without any one of its copies, stubs or records.
 - The search's quality. Small fonts are compared with a search of every order, and there's a floor on
   how often tight fonts are fitted.
 - The exit codes, that a crash or a full disk leaves no partial file, and that an output is
   refused if it's the input's file or the report's.
-- The built program, on fonts of up to 200,000 tables, on 1,600 lookups, and on 4 GiB with offsets of
-  4,294,967,295 and one more. That last script is skipped unless there's 10 GiB of memory and 5 GiB of
-  disk to spare.
+- The built program, on fonts of up to 200,000 tables, on 1,600 lookups, on merging 100,000 tables, and
+  on 4 GiB with offsets of 4,294,967,295 and one more. That last script is skipped unless there's
+  10 GiB of memory and 5 GiB of disk to spare.

@@ -118,43 +118,48 @@ above 100,000 tables takes about a second. `--merge` adds under 0.1 s for 100,00
 some equal tables differ in `wide`, it holds the tables twice, and may search twice.
 
 ## What's proved, and what's tested
-The proofs start from the tables that the parser returns, and end at the bytes that are handed over
-to be saved. The main claims are at the top of src/main.stet. With `--merge`, the first two points are
-about the font as it was described, and those on the file, the first order and the search are about
-the merged font.
+The proofs start after the description has been read, and end at the bytes that are handed over to be
+saved. So reading the description, and all that's printed, are only tested. The main claims are at the
+top of src/main.stet.
 
-**Proved, for every font.**
-- A reader who starts at the root of a saved file and follows any offsets finds exactly those tables,
-  and only goes through a stub where that was permitted. Each byte of a table is either one that the
-  reader compares or part of one offset.
-- Each lookup that the reader finds holds TYPE and has no record, or holds EXT and has a record of its
-  TYPE for every link.
-- The file is whole tables, stubs and records, end to end. Each offset fits its field, and points to
-  the start of a later one. No other file is written, and a font only counts as packed if the save
-  succeeded.
-- Each promoted lookup has a link that would overflow if it were plain, and the file lacked the records
-  that only it uses.
+**Proved of what a reader finds.**
+- A reader who starts at the root of a saved file and follows any offsets finds exactly the tables
+  that you described, byte for byte, and only meets a stub where you permitted one.
+- Each lookup that the reader finds is either wholly plain or wholly promoted, with its own TYPE.
+
+If `--merge` joins tables that differ in `wide`, those two rest on a check on every run. The file is
+read back, and if it would mislead a reader, the font is merged again with tags compared.
+
+**Proved of merging.**
+- Without `--merge`, no table is merged.
+- With it, just the first of each set of equal tables is kept, in the order of the input, and it gets
+  the links that led to the others. Each of those is listed once for the report, with the kept one's
+  name.
+- "Equal" either ignores `wide` throughout the font, or counts it throughout. That it only counts when
+  the file would otherwise mislead a reader is tested, and not proved.
+
+**Proved of packing.** With `--merge`, these are about the merged font. That font may need repairs, or
+be given up on, even if the one that you described packs without the option.
 - The first order is the one described above: each table once, after its parents, nearest first.
 - If all the offsets fit in that order, the command doesn't give up, and the file is exactly the
   tables in that order, with no copy, stub or promotion.
-- Every layout that the search considers has each link's target after it. The overflows that it finds
-  in one are exactly the links that don't reach.
-- If it gives up, it writes no file, and its message is made from all the overflows of one layout, of
-  which there's at least one. Turning those into names and numbers is only tested.
-- A layout that the search accepts is turned into bytes and read back without a panic.
-- Tables that have a cycle, that the root doesn't lead to, or that could be taken for a stub are
-  refused, and so is a lookup with a `wide` or `offset32` link. That other fonts are accepted is only
+- The file is whole tables, stubs and records, end to end. Each offset fits its field, and points to
+  the start of a later one.
+- Each promoted lookup has a link that would overflow if it were plain, and the file lacked the records
+  that only it uses.
+- If it gives up, it writes no file, and has at least one link to name. Those are exactly the links
+  that don't reach in one layout, though another layout might have fitted.
+- Once the search has a layout that fits, turning it into bytes can't panic.
+- The search's queue of waiting tables is a tree that stays balanced, whatever their order.
+
+**Proved of refusing and saving.**
+- A font is refused if it has a cycle, a table that the root doesn't lead to, a table that could be
+  taken for a stub, or a lookup with a `wide` or `offset32` link. That other fonts are accepted is only
   tested.
-- Without `--merge`, the font that's packed is the described one. With it, that font has just the first
-  of each set of equal tables, in the order of the input, and each link leads to its target's first.
-  Each other table is listed once for the report, with the name of its first. Tags only keep tables
-  apart after a file that ignored them has failed to read back.
-- The tree that holds the search's deadlines stays balanced, whatever their order.
+- A run only succeeds if the file was saved, and no other file is written.
 
 **Checked on every run.** The bytes are read back before they're saved, though that's proved to pass.
-If `--merge` joins tables that differ in `wide`, they're read back once more, and it's this check that
-keeps a stub from a link that didn't permit it. A merged font also goes through the checks for cycles,
-strays and tags again, and would panic if it failed one.
+A merged font goes through the checks for refusal again, and the command would panic if it failed one.
 
 **Not proved.** The parser, the merging, the search and the report aren't proved to end, or never to
 panic on an index or a sum. Nothing is proved about time or memory, or that the search ever finds a
@@ -166,9 +171,8 @@ repair.
   tags, lookups, empty tables and links anywhere in a table, a separate reader and a plain model work
   out the lines that they should have. So that every copy, wide link and promotion is explained is
   tested, and not proved.
-- The `merged:` lines, that it doesn't matter how bytes were spelled, and that the second read-back
-  only fails if a link was widened without permission. Random fonts with repeats have to give the file,
-  report and map that they do when a plain model shares their tables.
+- The `merged:` lines, and that it doesn't matter how bytes were spelled. Random fonts with repeats have
+  to give the file, report and map that they do when a plain model shares their tables.
 - That a file wouldn't fit without any one of its copies, stubs or records.
 - The search's quality. Small fonts are compared with a search of every order, and there's a floor on
   how often tight fonts are fitted.

@@ -86,3 +86,52 @@ In these inputs, `;` stands for a new line.
 
    Five random fonts also kept a copy that could go if a plain lookup were promoted through records that
    were already there. None of those copies was over 8 bytes.
+
+## 2027-01-08, where the last review didn't look
+No new bug, and no run wrote a wrong file, lost data or panicked. But the search often gives up on
+ordinary fonts that are easy to pack, which is question 3 below. The bug above is still there: it took
+114 s.
+
+### Tried
+- Fonts built from a known packing: 600 shaped like positioning tables, with up to 60 lookups and
+  thousands of tables, 7,300 simpler ones with shared children, and 500 made of parts that pack alone.
+- 12,000 random fonts of up to 400 tables, with empty tables, repeated links, tags of 30,000 bytes and
+  tags that look like records. A reader of my own checked each file, its map, its `copied:`, `widened:`
+  and `promoted:` lines, and that no copy, stub, record or promotion could go by itself.
+- Time, on ladders, dense graphs, tables of 30,000 links, a table with 100,000 parents, and mark fonts
+  of up to 350,000 tables. None took over 4 s.
+- Closed and full standard streams, a limit on file size, 40 runs saving to one path, a kill while
+  saving, a cycle of 200,000 tables, and the same description twice. The kill left the old output
+  whole, and a hidden, partial `.NAME.….saving~` beside it.
+
+### For the owner to decide
+3. **Should it give up on a font in which every subtable fits easily?** README.md allows giving up on a
+   font that has a packing, so I don't count this as a bug. But these fonts aren't tight, and the
+   packing takes no search: promote the lookups, and give each subtable its own copy of what's below it.
+
+   This prints a kerning font of 701 tables and 110,000 bytes. Its 100 lookups share pair sets, which
+   share device tables. No subtable comes to more than 12,043 bytes with all that it leads to. Given
+   any argument, it prints the same font with each subtable's tables spelled afresh.
+
+       import random, sys
+       r, afresh = random.Random(1), len(sys.argv) > 1
+       print("table list", *(f"offset16 lookup{i}" for i in range(100)), sep="\n")
+       tables = {}
+       for i in range(100):
+           own, pairs = f"_{i}" * afresh, r.sample(range(400), 40)
+           print(f"table lookup{i}\ntype16 0002 extension 0009\noffset16 sub{i}\ntable sub{i}")
+           for p in pairs:
+               print(f"offset16 pairs{p}{own}")
+               tables[f"pairs{p}{own}"] = f"offset16 device{p % 100}{own}\nfill {50 + p} 41"
+               tables[f"device{p % 100}{own}"] = f"bytes {p % 100:016x}"
+       for name, fields in tables.items(): print(f"table {name}\n{fields}")
+
+   - **Shared,** it gives up in 0.1 s on 3 links. The first is `sub66+10 -> pairs350`, 19 too far.
+   - **Spelled afresh,** it packs into 1,038,855 bytes. That file also reads back as the shared font.
+   - **Spelled afresh, with `--merge`,** it gives up again. So question 1 does reach fonts that are
+     shaped like real ones, and written the way that the ticket describes.
+
+   44 of 50 seeds go the same way. It also gave up on 72 of the 600 positioning fonts, about evenly
+   whether lookups, `wide` or `offset32` led to their subtables. All 72 pack when they're spelled
+   afresh. And of the 500 fonts whose root has just an `offset32` to each of five unconnected parts, it
+   gave up on 46, though it packs each part alone and they could go end to end.

@@ -2,7 +2,7 @@
 // from README.md, and call none of the packer's code.
 import ./font { Link, Table }
 import ./parse
-import ./samples { borderline_font, random_font, sample }
+import ./samples { borderline_font, grouped_font, random_font, sample }
 import ./sketches { description, random_sketches, random_sketches_with_lookups }
 import ./write
 
@@ -308,6 +308,14 @@ test "so it does with lookups, and each promotion and record is needed" (seed: u
 test "so it does where a few bytes decide whether a lookup is promoted" (seed: u32) {
   set_time_limit(120s)
   _ = checked_report(sample(borderline_font(seed)))
+}
+
+test "a font with no group over 65,535 bytes packs, into no more than its groups" (seed: u32) {
+  set_time_limit(120s)
+  (short_form, total) = grouped_font(seed)
+  source = sample(short_form)
+  expect not checked_report(source).starts_with("gave up")
+  expect search.fit(Shape.of(source)).layout.size <= total
 }
 
 fn expect_every_end(reports: [Text]) {

@@ -22,6 +22,8 @@
 9. Each table that I described is either in the file, or has one `merged:` line that names a table
    that is.
 10. Without `--merge`, no table is merged: tables are shared only where links name the same one.
+11. It never gives up if no group, as README.md defines one, is over 65,535 bytes, unless the groups
+    together exceed 4 GiB, or ten million tables and links.
 
 With `--merge`, rules 2, 4 and 9 are about the font as I described it, and the others are about the
 merged font.
@@ -34,6 +36,7 @@ merged font.
 - Repairs are judged one at a time. Two that could only be left out together may both stay.
 - With `--merge`, a kept table's links have their own `wide`, and gain none from the tables that went.
   So it can give up on a font that packs without the option.
+- Stubs and records count toward the groups' bytes, but not toward their ten million tables and links.
 - The limits on a font's size apply before it's merged.
 - Of several pieces of one table, the last counts as the original, and the others as its copies.
 - Links with the same target and tag may share a stub, and lookups' links with the same target and

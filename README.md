@@ -106,9 +106,15 @@ It stops at the first of these that fits. The same input always gives the same f
 4. **Last resorts.** It nudges a layout that has those repairs. It tries step 3 again with none of the
    lookups promoted, and with all. For a small font, it tries up to a million steps of an exhaustive
    search.
+5. **Groups.** It gives each group its own copies, puts the groups end to end, and drops what's spare.
 
-The problem is NP-hard, so it can give up on a font that has a packing, or make more repairs than the
-fewest. Repairs are judged one at a time, so a table's copy and its child's can both stay though the
+A *group* begins at the root, and at each target of an `offset32`, a `wide` link or a lookup's link. It
+has that table, all that can be reached from it without such links, and the stubs and records that
+those tables could use. If no group is over 65,535 bytes, the font always packs, unless the groups
+together exceed 4 GiB, or ten million tables and links.
+
+The problem is NP-hard, so it can give up on other fonts that have a packing, or make more repairs than
+the fewest. Repairs are judged one at a time, so a table's copy and its child's can both stay though the
 file would fit with neither. An attempt stops copying after 4 GiB, or ten million tables and links.
 
 A font of 28,000 tables (3 MB) takes about 0.2 s, and one of 790,000 (97 MB) about 4 s and 700 MB of
@@ -174,6 +180,7 @@ repair.
 - The `merged:` lines, and that it doesn't matter how bytes were spelled. Random fonts with repeats have
   to give the file, report and map that they do when a plain model shares their tables.
 - That a file wouldn't fit without any one of its copies, stubs or records.
+- That a font whose groups fit always packs, on random ones and on 150 kerning fonts.
 - The search's quality. Small fonts are compared with a search of every order, and there's a floor on
   how often tight fonts are fitted.
 - The exit codes, that a crash or a full disk leaves no partial file, and that an output is

@@ -1,6 +1,7 @@
 // Looks for a layout in which every link reaches.
 import ./exhaustive
 import ./font { Width }
+import ./groups
 import ./layout { Layout, Route }
 import ./order
 import ./schedule { Allowance }
@@ -110,7 +111,18 @@ fn repair(shape: Shape, first: Attempt) -> Layout {
   if best.fits() { return best.layout }
 
   best.try_exhaustively(shape, parents_first, max_extras: shape.edges.size)
+  if best.fits() { return best.layout }
+
+  if groups.find_order(shape, parents_first) is some(placed) { return fitted(shape, placed) }
   best.layout
+}
+
+// Lays out an order that was built to fit.
+fn fitted(shape: Shape, order: [NodeId]) -> Layout {
+  claim is_acceptable(shape, result)
+
+  if not shape.is_forward(order) { panic("an order that was built to fit points forward") }
+  Layout.of(shape, order).pruned(shape)
 }
 
 fn Attempt.try_exhaustively(edit self, shape: Shape, parents_first: [NodeId], max_extras: Size) {

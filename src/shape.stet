@@ -420,6 +420,26 @@ pub spec fn Shape.points_forward(self, order: [NodeId]) -> Bool {
   }
 }
 
+pub fn Shape.is_forward(self, order: [NodeId]) -> Bool {
+  claim if result { @points_forward(order) }
+
+  var is_later = List.filled(@node_count(), false)
+  for index, node in reverse order {
+    invariant every other in 0..is_later.size {
+      if is_later[other] { comes_after(order, index - 1, other) }
+    }
+
+    invariant every done in index..order.size {
+      every edge in @links(order[done]) { comes_after(order, done, edge.target) }
+    }
+
+    if not @edges_of(node).all(edge => is_later[edge.target]) { return false }
+    is_later[node] = true
+  }
+
+  order.first() == font.root
+}
+
 // If a link's stub comes after it, so does its target.
 pub proof fn order_suits_both(widened: Shape, plain: Shape, order: [NodeId]) {
   require widened.widens(plain) and widened.points_forward(order)

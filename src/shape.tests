@@ -1,6 +1,8 @@
 // Fonts at the edge of a long offset's reach. The search only sees sizes, so a shape can say that a
 // table has 4 GiB without anyone holding its bytes. test/long_reach.py writes the real files.
+import ./groups
 import ./layout { Layout }
+import ./order
 import ./report
 import ./samples { sample }
 import ./search
@@ -56,4 +58,18 @@ test "so does an extension record's" {
       + "so the lookup at 0 is an extension with 2 links\n"
   expect outcome(lookup, 4_294_967_296 - 8)
     .contains("copied: extension(b)+4 -> b would need offset 4294967296,")
+}
+
+test "groups may come to exactly 4 GiB, even if the root links to an empty table at the end" {
+  count = 65_538
+  chain = List.filled_by(count, i => "t{i} 4 t{i + 1}=").join(";")
+  var shape = Shape.of(sample("r 8 t0= t{count}=; {chain}; t{count} 0"))
+  for node in 3..=count { shape.sizes[node] = 65_535 }
+  excess = each(0, 1)
+  shape.sizes[1] = 65_524 + excess
+  expect shape.sizes.sum() == (1 << 32) + excess
+
+  found = groups.find_order(shape, order.by_distance(shape))
+  expect (found is none) == (excess == 1)
+  if found is some(placed) { expect Layout.of(shape, placed).overflows(shape).is_empty() }
 }

@@ -2,7 +2,7 @@
 // from README.md, and call none of the packer's code.
 import ./font { Link, Table }
 import ./parse
-import ./samples { borderline_font, grouped_font, random_font, sample }
+import ./samples { borderline_font, describe, grouped_font, random_font, sample }
 import ./sketches { description, random_sketches, random_sketches_with_lookups }
 import ./write
 
@@ -316,6 +316,40 @@ test "a font with no group over 65,535 bytes packs, into no more than its groups
   source = sample(short_form)
   expect not checked_report(source).starts_with("gave up")
   expect search.fit(Shape.of(source)).layout.size <= total
+}
+
+// The description of a root that has a long offset to each of these fonts, whose tables are all
+// named t and a number. So are the result's.
+fn joined(parts: [Text]) -> Text {
+  var root = "table t0\n", rest = ""
+  for index, text in parts {
+    prefix = " t{index + 1}_"
+    root.add("offset32{prefix}0\n".repeat(1 + index % 2))
+    rest.add(text.replace(" t", prefix))
+  }
+
+  root + rest
+}
+
+fn packs(text: Str) -> Bool {
+  _ = search.fit(Shape.of(parse.parse(text))) catch _ { return false }
+  true
+}
+
+test "parts that each pack alone pack under one root, and so do such fonts in turn" (seed: u32) {
+  set_time_limit(120s)
+  drawn: List<Text> = [
+    describe(random_font(seed, max_tables: 8)),
+    describe("t0 4 t1 t2; t1 {9000 + seed % 2000} t3; t2 50002 t4; t3 60000; t4 20000"),
+    description(random_sketches_with_lookups(seed, max_tables: 8)),
+    description(random_sketches_with_lookups(seed, max_tables: 100)),
+    describe(grouped_font(seed).0),
+  ]
+
+  good = drawn.filter(text => packs(text))
+  for text in [joined(good), joined([joined(good)] + good)] {
+    expect not checked_report(parse.parse(text)).starts_with("gave up")
+  }
 }
 
 fn expect_every_end(reports: [Text]) {

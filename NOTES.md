@@ -7,6 +7,10 @@
    would then mislead a reader. In that case the font is merged and packed again, with tables only
    equal if their links also have the same tags, or none. Always counting it would be simpler, and
    would merge less.
+2. May rule 12 stop at 32 levels of nesting? A part may have parts of its own, to any depth. If one of
+   those can't be packed, a part around it still might be, since the search is a heuristic. Only the
+   nearest 32 that have several parts are tried, and the outermost. Trying them all could take hours
+   to give up on 30,000 tables.
 
 ## Rules that must always hold
 1. Every offset in the file points forward and fits its field.
@@ -24,6 +28,8 @@
 10. Without `--merge`, no table is merged: tables are shared only where links name the same one.
 11. It never gives up if no group, as README.md defines one, is over 65,535 bytes, unless the groups
     together exceed 4 GiB, or ten million tables and links.
+12. It never gives up if the root has only `offset32` links, to parts that share no table and each
+    pack alone, provided that the root and their files total under 4 GiB. See question 2.
 
 With `--merge`, rules 2, 4 and 9 are about the font as I described it, and the others are about the
 merged font.
@@ -36,6 +42,7 @@ merged font.
 - Repairs are judged one at a time. Two that could only be left out together may both stay.
 - With `--merge`, a kept table's links have their own `wide`, and gain none from the tables that went.
   So it can give up on a font that packs without the option.
+- A part "alone" is its first table, and then the others in the order of the input.
 - Stubs and records count toward the groups' bytes, but not toward their ten million tables and links.
 - The limits on a font's size apply before it's merged.
 - Of several pieces of one table, the last counts as the original, and the others as its copies.

@@ -106,7 +106,10 @@ It stops at the first of these that fits. The same input always gives the same f
 4. **Last resorts.** It nudges a layout that has those repairs. It tries step 3 again with none of the
    lookups promoted, and with all. For a small font, it tries up to a million steps of an exhaustive
    search.
-5. **Groups.** It gives each group its own copies, puts the groups end to end, and drops what's spare.
+5. **Parts.** If the root has only `offset32` links, to parts that share no table, it packs each as a
+   font of its own and puts them end to end, provided that they total under 4 GiB with the root. Parts
+   may be nested. If an inner one fails, it tries up to 32 of those around it whole, and the outermost.
+6. **Groups.** It gives each group its own copies, puts the groups end to end, and drops what's spare.
 
 A *group* begins at the root, and at each target of an `offset32`, a `wide` link or a lookup's link. It
 has that table, all that can be reached from it without such links, and the stubs and records that
@@ -180,7 +183,8 @@ repair.
 - The `merged:` lines, and that it doesn't matter how bytes were spelled. Random fonts with repeats have
   to give the file, report and map that they do when a plain model shares their tables.
 - That a file wouldn't fit without any one of its copies, stubs or records.
-- That a font whose groups fit always packs, on random ones and on 150 kerning fonts.
+- That a font whose groups fit always packs, on random ones and on 150 kerning fonts. The same for
+  parts that each pack alone, on random ones, 500 side by side and 50,000 nested.
 - The search's quality. Small fonts are compared with a search of every order, and there's a floor on
   how often tight fonts are fitted.
 - The exit codes, that a crash or a full disk leaves no partial file, and that an output is

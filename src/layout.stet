@@ -79,6 +79,8 @@ pub fn Layout.of(shape: Shape, order: [NodeId]) -> Layout {
   Layout { ..all_plain, promoted }
 }
 
+pub fn Layout.order(self) -> List<NodeId> { @pieces.map(piece => piece.node) }
+
 // The index of the node's first piece from `from` on, or the number of pieces if it has none.
 pub spec fn Layout.next_index(self, node: Int, from: Int) -> Int {
   decreases max(@pieces.size - from, 0)

@@ -4,6 +4,7 @@ import ./font { Width }
 import ./groups
 import ./layout { Layout, Route }
 import ./order
+import ./parts
 import ./schedule { Allowance }
 import ./shape { Edge, NodeId, Shape }
 
@@ -83,38 +84,58 @@ fn Attempt.keep_better(edit self, shape: Shape, order: [NodeId]) -> ignorable Bo
   fits
 }
 
-// Tries new orders first, and only copies, widens or promotes if none of those fits.
 fn repair(shape: Shape, first: Attempt) -> Layout {
   proved require is_acceptable(shape, first.layout)
   claim is_acceptable(shape, result)
 
+  best = search_whole(shape, first)
+  if best.fits() { return best.layout }
+
+  parents_first = first.layout.order()
+  built =
+    parts.find_order(shape, parents_first, pack_part) else groups.find_order(shape, parents_first)
+  if built is some(placed) { fitted(shape, placed) } else { best.layout }
+}
+
+// Returns the order that a part has as a font of its own, unless that takes splitting it.
+fn pack_part(shape: Shape) -> List<NodeId>? {
+  first = Attempt(shape, first_layout(shape))
+  if first.fits() { return first.layout.order() }
+
+  best = search_whole(shape, first)
+  if best.fits() { return best.layout.order() }
+  fitted(shape, try groups.find_order(shape, first.layout.order())).order()
+}
+
+// Tries new orders first, and only copies, widens or promotes if none of those fits.
+fn search_whole(shape: Shape, first: Attempt) -> Attempt {
+  proved require is_acceptable(shape, first.layout)
+  claim is_acceptable(shape, result.layout)
+
   var best = first
   best.keep_better(shape, nudged_order(shape))
-  if best.fits() { return best.layout }
+  if best.fits() { return best }
 
-  parents_first = first.layout.pieces.map(piece => piece.node)
+  parents_first = first.layout.order()
   weights = shape.weights(parents_first)
   best.keep_better(shape, schedule.depth_first(shape, weights, schedule.no_copies))
-  if best.fits() { return best.layout }
+  if best.fits() { return best }
 
   best.try_exhaustively(shape, parents_first, max_extras: 0)
-  if best.fits() { return best.layout }
+  if best.fits() { return best }
 
   candidates = worth_widening(shape, weights)
   best.try_copying_and_widening(shape, parents_first, candidates)
-  if best.fits() { return best.layout }
+  if best.fits() { return best }
 
   best.try_nudging_repairs(shape, parents_first, candidates)
-  if best.fits() { return best.layout }
+  if best.fits() { return best }
 
   best.try_lookups_apart(shape, parents_first, candidates)
-  if best.fits() { return best.layout }
+  if best.fits() { return best }
 
   best.try_exhaustively(shape, parents_first, max_extras: shape.edges.size)
-  if best.fits() { return best.layout }
-
-  if groups.find_order(shape, parents_first) is some(placed) { return fitted(shape, placed) }
-  best.layout
+  best
 }
 
 // Lays out an order that was built to fit.

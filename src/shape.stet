@@ -1,5 +1,5 @@
 // A font as the search sees it: sizes and links, in flat lists.
-part parents
+part parents, subshape
 
 import ./font { Font, Link, Table, TableId, TypeField, Width }
 

@@ -4,7 +4,7 @@ import ./groups
 import ./layout { Layout }
 import ./order
 import ./report
-import ./samples { sample }
+import ./samples { random_font, sample }
 import ./search
 
 // Returns what the user is told if the font's second table, `a`, has this size.
@@ -72,4 +72,16 @@ test "groups may come to exactly 4 GiB, even if the root links to an empty table
   found = groups.find_order(shape, order.by_distance(shape))
   expect (found is none) == (excess == 1)
   if found is some(placed) { expect Layout.of(shape, placed).overflows(shape).is_empty() }
+}
+
+test "a part has just the shape that it would as a font, wherever its head is described" (
+  seed: u32,
+) {
+  short_form = random_font(seed, max_tables: 14)
+  (head, some(rest)) = short_form.cut(';') else panic("it has several tables")
+  alone = Shape.of(sample(short_form))
+  whole = Shape.of(sample("r 8 other= t0=; other 3 x?; x 1; {rest}; {head}"))
+  found = whole.with_just(whole.nodes_from(NodeId(whole.table_count - 1)))
+  expect (found.sizes, found.edges, found.edge_starts, found.table_count)
+    == (alone.sizes, alone.edges, alone.edge_starts, alone.table_count)
 }

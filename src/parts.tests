@@ -1,0 +1,45 @@
+import random
+import ./order
+import ./samples { names, sample }
+
+// Packs with a search that only succeeds if the part's head has one of these sizes.
+fn packed_if(short_form: Str, head_sizes: [Int]) -> Text? {
+  source = sample(short_form)
+  shape = Shape.of(source)
+  found = try find_order(shape, order.by_distance(shape), each => {
+    if head_sizes.has(each.sizes[0]) { order.by_distance(each) } else { none }
+  })
+
+  names(source, found)
+}
+
+test "a part is packed whole, or else from within, or else from the nearest level that can be" {
+  nested = "r 8 a= z=; a 10 b= y=; b 20 c= d= e=; c 30 f; d 40; e 50; f 1; y 60; z 60"
+  expect packed_if(nested, [10, 20, 30, 40, 50, 60]) == "r a b y c d e f z"
+  expect packed_if(nested, [30, 40, 50, 60]) == "r a b c f d e y z"
+  expect packed_if(nested, [20, 30, 60]) == "r a b c d e f y z"
+  expect packed_if(nested, [30, 50, 60]) is none
+}
+
+test "the root has parts just if its links are long, and their targets share no table" (seed: u32) {
+  var rng = random.new(seed), links = List<Text>.filled(7, "")
+  for child in 1..links.size {
+    for _ in 0..1 + Int(rng.chance(0.3)) {
+      links[rng.below(child)].add(if rng.chance(0.9) { " t{child}=" } else { " t{child}" })
+    }
+  }
+
+  is_reversed = rng.chance(0.5)
+  entries = List.filled_by(links.size, id => {
+    words = links[id].words().list()
+    "t{id} 48 {(if is_reversed { words.reversed() } else { words }).join(" ")}"
+  })
+
+  shape = Shape.of(sample(entries.join(";")))
+  edges = shape.edges_of(font.root)
+  targets = Set.of(edges.map(edge => edge.target)).keys()
+  has_parts = edges.all(edge => edge.width is :long)
+    and targets.sum(head => shape.nodes_from(head).size) == links.size - 1
+  found = find_heads(shape, order.by_distance(shape))[font.root]
+  expect if has_parts { found == targets } else { found.is_empty() }
+}

@@ -118,13 +118,20 @@ together exceed 4 GiB, or ten million tables and links.
 
 The problem is NP-hard, so it can give up on other fonts that have a packing, or make more repairs than
 the fewest. Repairs are judged one at a time, so a table's copy and its child's can both stay though the
-file would fit with neither. An attempt stops copying after 4 GiB, or ten million tables and links.
+file would fit with neither.
+
+An attempt stops copying after 4 GiB, or ten million tables and links. Once the attempts have placed
+six million tables, stubs and records between them, one also stops copying if 100,000 in a row come too
+late for their links. After 80 million, each may only copy 200,000 tables and links.
 
 A font of 28,000 tables (3 MB) takes about 0.2 s, and one of 790,000 (97 MB) about 4 s and 700 MB of
-memory. Giving up can take longer: up to half a minute on 30,000 tables that are heavily shared. The
-tables and the file are both held in memory, so 4 GiB of `fill` needs 8 GiB. A list of 1,600 lookups
-above 100,000 tables takes about a second. `--merge` adds under 0.1 s for 100,000 small tables. If
-some equal tables differ in `wide`, it holds the tables twice, and may search twice.
+memory. The tables and the file are both held in memory, so 4 GiB of `fill` needs 8 GiB. A list of
+1,600 lookups above 100,000 tables takes about a second. `--merge` adds under 0.1 s for 100,000 small
+tables. If some equal tables differ in `wide`, it holds the tables twice, and may search twice.
+
+Giving up can take longer: about 20 s on 30,000 tables that are heavily shared, and 40 s on the worst
+such font that we've built. A font that has parts may take that long, and then as long as they do one
+by one.
 
 ## What's proved, and what's tested
 The proofs start after the description has been read, and end at the bytes that are handed over to be

@@ -44,6 +44,10 @@ pub fn Deadlines.new(sizes: [Size]) -> Deadlines {
 
 pub fn Deadlines.has(self, node: NodeId) -> Bool { @entries[node].deadline != no_deadline }
 
+pub fn Deadlines.is_late(self, node: NodeId, position: Size) -> Bool {
+  position > @entries[node].deadline
+}
+
 pub fn Deadlines.total_size(self) -> Size { stretch(@entries, @top).size }
 
 pub fn Deadlines.most_urgent(self) -> NodeId? {

@@ -13,7 +13,8 @@ import ./shape { NodeId, Shape, count_to }
 import ./shape { all_placed, children_wait, finishing, only_the_root_starts_ready, placing }
 
 // How much may be copied. Copies can multiply a font many times over, so there has to be an end.
-pub data Allowance { bytes: Int, tables_and_links: Int }
+// Copying also ends once `late_in_a_row` pieces have missed their deadlines, one after another.
+pub data Allowance { bytes: Int, tables_and_links: Int, late_in_a_row: Int? = none }
 
 pub const no_copies = Allowance { bytes: 0, tables_and_links: 0 }
 
@@ -49,6 +50,7 @@ type Scheduler {
   far: List<NodeId> = [font.root],  // A stack of those that don't.
   order: List<NodeId> = [],
   position: Size = 0,
+  late_in_a_row: Int = 0,
   counted_in: List<Int>,  // The last call of `has_room_for_children` that counted each node.
   calls: Int = 0,
 }
@@ -137,6 +139,9 @@ fn Scheduler.place(edit self, node: NodeId) {
 
   proof placing(@shape, @order, @is_done, node)
   proof children_wait(@shape, @is_done, node)
+  @late_in_a_row = if @waiting.is_late(node, @position) { @late_in_a_row + 1 } else { 0 }
+  if @late_in_a_row == @allowance.late_in_a_row { @allowance = no_copies }
+
   @order.push(node)
   @waiting.remove(node)
   edges = @shape.edges_of(node)

@@ -1,15 +1,13 @@
 // Looks for a layout in which every link reaches.
+import ./copier { Copier }
 import ./exhaustive
 import ./font { Width }
 import ./groups
 import ./layout { Layout, Route }
 import ./order
 import ./parts
-import ./schedule { Allowance }
+import ./schedule
 import ./shape { Edge, NodeId, Shape }
-
-// An attempt stops copying here, long before it would fill a machine's memory.
-const max_copies = Allowance { bytes: 1 << 32, tables_and_links: 10_000_000 }
 
 // Reordering takes up to this many rounds, and fewer if they'd visit more tables and links than
 // this.
@@ -125,13 +123,14 @@ fn search_whole(shape: Shape, first: Attempt) -> Attempt {
   if best.fits() { return best }
 
   candidates = worth_widening(shape, weights)
-  best.try_copying_and_widening(shape, parents_first, candidates)
+  var copier = Copier(parents_first)
+  best.try_copying_and_widening(shape, edit copier, candidates)
   if best.fits() { return best }
 
-  best.try_nudging_repairs(shape, parents_first, candidates)
+  best.try_nudging_repairs(shape, edit copier, candidates)
   if best.fits() { return best }
 
-  best.try_lookups_apart(shape, parents_first, candidates)
+  best.try_lookups_apart(shape, edit copier, candidates)
   if best.fits() { return best }
 
   best.try_exhaustively(shape, parents_first, max_extras: shape.edges.size)
@@ -162,7 +161,7 @@ fn Attempt.try_exhaustively(edit self, shape: Shape, parents_first: [NodeId], ma
 fn Attempt.try_copying_and_widening(
   edit self,
   shape: Shape,
-  parents_first: [NodeId],
+  edit copier: Copier,
   candidates: [Candidate],
   always: [Candidate] = [],
 ) {
@@ -172,7 +171,7 @@ fn Attempt.try_copying_and_widening(
   var count = candidates.size
   loop {
     widened = widen(shape, always + candidates[..count])
-    placed = schedule.depth_first(widened, widened.weights(parents_first), max_copies)
+    placed = copier.depth_first(widened)
     is_enough = @keep_better(shape, placed)
     if count == 0 or (@fits() and not is_enough) { return }
     count /= 2
@@ -183,7 +182,7 @@ fn Attempt.try_copying_and_widening(
 fn Attempt.try_nudging_repairs(
   edit self,
   shape: Shape,
-  parents_first: [NodeId],
+  edit copier: Copier,
   candidates: [Candidate],
 ) {
   proved require is_acceptable(shape, @layout)
@@ -192,7 +191,7 @@ fn Attempt.try_nudging_repairs(
   widened = widen(shape, candidates)
   if not candidates.is_empty() { @keep_better(shape, nudged_order(widened)) }
 
-  placed = schedule.depth_first(widened, widened.weights(parents_first), max_copies)
+  placed = copier.depth_first(widened)
   with_copies = Layout.of(widened, placed).pruned(widened)
   movable = with_copies.as_shape(widened)
   nudged = nudged_order(movable)
@@ -206,7 +205,7 @@ fn Attempt.try_nudging_repairs(
 fn Attempt.try_lookups_apart(
   edit self,
   shape: Shape,
-  parents_first: [NodeId],
+  edit copier: Copier,
   candidates: [Candidate],
 ) {
   proved require is_acceptable(shape, @layout)
@@ -216,12 +215,12 @@ fn Attempt.try_lookups_apart(
   if lookups.is_empty() { return }
 
   links = candidates.filter(each => not shape.edges[each.first].is_in_lookup)
-  @try_copying_and_widening(shape, parents_first, links)
+  @try_copying_and_widening(shape, edit copier, links)
   if not @fits() {
-    @try_copying_and_widening(shape, parents_first, links, always: lookups)
+    @try_copying_and_widening(shape, edit copier, links, always: lookups)
   }
 
-  if not @fits() { @try_nudging_repairs(shape, parents_first, links) }
+  if not @fits() { @try_nudging_repairs(shape, edit copier, links) }
 }
 
 // Orders the tables by deadline, over and over. After each round, the two ends of every link that

@@ -1,5 +1,6 @@
 import random
 import ./samples { names, random_font, sample }
+import ./schedule { Allowance }
 import ./write
 import ./font
 
@@ -57,6 +58,13 @@ test "copying stops at the allowance" {
   (bytes, tables_and_links, copies) = each((18, 2, 2), (17, 2, 1), (18, 1, 1), (8, 2, 0))
   placed = schedule.depth_first(shape, shape.sizes, Allowance { bytes, tables_and_links })
   expect placed.size == 5 + copies
+}
+
+test "copying stops after so many late pieces, but only if they're in a row" {
+  shape = Shape.of(sample("r 12 a= b= c=; a 70000 s t; b 70000 s t; c 70000 s t; s 1; t 1"))
+  (late_in_a_row, copies) = each((1, 1), (2, 2), (3, 4))
+  allowance = Allowance { bytes: 99, tables_and_links: 99, late_in_a_row }
+  expect schedule.depth_first(shape, shape.sizes, allowance).size == 6 + copies
 }
 
 test "a link that may be widened isn't, if a new order is enough" {

@@ -411,6 +411,88 @@ test "tables stay apart if merging would widen a link without its permission" wi
   })
 }
 
+const skipped = "merging skipped: no packing was found for the merged font\n"
+
+// A font whose tables `other` and `wide` are equal, and are described by `both`. Only `wide` has to
+// come before `big`.
+fn around_big(both: Str) -> Text {
+  "table head\noffset32 other\noffset16 wide\noffset16 big\n{both}"
+    + "table x\nfill 70000 41\ntable big\nfill 70000 42\n"
+}
+
+const narrow_table = "table other\noffset16 x\n"
+const wide_table = "table wide\noffset16 x wide ff\n"
+
+test "merging is skipped if it loses a `wide` that the font needs" with scenarios {
+  with_input(around_big(narrow_table + wide_table), () => {
+    expect run_command("in out --merge --map") == CommandResult {
+      stdout: """
+        merging skipped: no packing was found for the merged font
+        in the first order, 1 link overflows
+        widened: wide+0 -> x would need offset 70004, so it goes through a stub at 10
+                 0          8  head
+                 8          2  wide
+                10          5  stub(x)
+                15      70000  big
+             70015          2  other
+             70017      70000  x
+        packed 5 tables into 140017 bytes
+
+        """,
+    }
+  })
+}
+
+test "it isn't skipped if the kept link has that `wide`" with scenarios {
+  with_input(around_big(wide_table + narrow_table), () => {
+    expect run_command("in out --merge").stdout == """
+      in the first order, 1 link overflows
+      widened: wide+0 -> x would need offset 70004, so it goes through a stub at 10
+      packed 5 tables into 140017 bytes
+
+      """
+    both_wide = around_big("{wide_table}table other\noffset16 x wide ff\n")
+    expect run_command("- out --merge --map", input: both_wide).stdout == """
+      merged: other into wide
+      in the first order, 1 link overflows
+      widened: wide+0 -> x would need offset 70002, so it goes through a stub at 10
+               0          8  head
+               8          2  wide
+              10          5  stub(x)
+              15      70000  big
+           70015      70000  x
+      packed 4 tables into 140015 bytes
+
+      """
+  })
+}
+
+test "merging is skipped if the search can't undo joining three empty tables" with scenarios {
+  input = describe(
+    "a 6 b c d; e:1 9004 f; empty1 0; g 6 e h i; d 20004 j f; f 15002 k; c 15002 g; "
+      + "j 10004 empty1 l; i 20002 empty2; b 15002 m; empty2 0; empty3 0; n 22000; l 20002 k; "
+      + "m 15004 o n; k 9; h 22002 empty3; o 2 empty2"
+  )
+
+  with_input(input, () => {
+    unmerged = run_command("in unmerged --map")
+    expect unmerged.stdout.ends_with("packed 18 tables into 198062 bytes\n")
+    expect run_command("- out --merge --map", input: input)
+      == CommandResult { stdout: skipped + unmerged.stdout }
+    expect output() == file_at("unmerged")
+  })
+}
+
+test "if neither font packs, the merged one's links are named" with scenarios {
+  input = "table head\noffset32 a\noffset32 b\ntable a\noffset16 cover1\n"
+    + "table b\noffset16 cover2\nfill 65534 41\ntable cover1\nbytes 0001\ntable cover2\nbytes 0001\n"
+  with_input(input, () => {
+    found = run_command("in out --merge")
+    expect found.exit_code == 1 and found.stdout == "" and read_file("out") is none
+    expect found.stderr.contains("b+0 -> cover1 needs offset")
+  })
+}
+
 test "a kept link gains no permission from a merged one" with scenarios {
   with_input(twins("", "wide ff", size: 70_000), () => {
     expect run_command("in out --merge") == CommandResult {

@@ -168,6 +168,13 @@ fn run(options: Options) {
   // A run only succeeds if the file was saved.
   claim if succeeds { io.save returned _ }
 
+  // With --merge or without, it only gives up if the font as described can't be packed.
+  claim if fails Failure.gave_up(_) {
+    any read_font(_) returned source {
+      any pack(given) failed _ { identical(given, source) }
+    }
+  }
+
   described = read_font(options.input)
   refuse_shared_output(options) catch io.Error(e) { fail Failure.write_failed("{e}") }
   if not options.merge {

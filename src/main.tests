@@ -545,8 +545,16 @@ fn check_merging(seed: Int) -> Text {
 
   found = run_command("- out --map --merge", input: description(sketches))
   if by_hand.exit_code != 0 {
-    expect by_hand.exit_code == 1 and found == by_hand
-    return "gave up"
+    unmerged = run_command("- unmerged --map", input: description(sketches))
+    expect by_hand.exit_code == 1
+    if unmerged.exit_code != 0 {
+      expect found == by_hand
+      return "gave up"
+    }
+
+    expect found == CommandResult { stdout: skipped + unmerged.stdout }
+    expect output() == file_at("unmerged")
+    return "skipped"
   }
 
   var lines = ""

@@ -1,13 +1,7 @@
 # Notes
 
 ## Open questions
-1. Should `wide` count when `--merge` compares tables? The ticket's "equal" leaves it out. But if the
-   kept table's link is widened, a reader of a merged one that had no `wide`, or another tag, meets a
-   stub that it doesn't know, against rules 2 and 4. For now `wide` doesn't count, unless the file
-   would then mislead a reader. In that case the font is merged and packed again, with tables only
-   equal if their links also have the same tags, or none. Always counting it would be simpler, and
-   would merge less.
-2. May rule 12 stop at 32 levels of nesting? A part may have parts of its own, to any depth. If one of
+1. May rule 12 stop at 32 levels of nesting? A part may have parts of its own, to any depth. If one of
    those can't be packed, a part around it still might be, since the search is a heuristic. Only the
    nearest 32 that have several parts are tried, and the outermost. Trying them all could take hours
    to give up on 30,000 tables.
@@ -29,10 +23,11 @@
 11. It never gives up if no group, as README.md defines one, is over 65,535 bytes, unless the groups
     together exceed 4 GiB, or ten million tables and links.
 12. It never gives up if the root has only `offset32` links, to parts that share no table and each
-    pack alone, provided that the root and their files total under 4 GiB. See question 2.
+    pack alone, provided that the root and their files total under 4 GiB. See question 1.
+13. `--merge` never gives up on a font that packs without it.
 
-With `--merge`, rules 2, 4 and 9 are about the font as I described it, and the others are about the
-merged font.
+With `--merge`, rules 2, 4, 9 and 13 are about the font as I described it, and the others are about the
+merged font, unless merging was skipped.
 
 ## Other rules
 - An offset counts from the start of the table that holds it. It's unsigned and big-endian, and
@@ -41,7 +36,7 @@ merged font.
   offset. Each is widened by itself, while a lookup's links go through records all together.
 - Repairs are judged one at a time. Two that could only be left out together may both stay.
 - With `--merge`, a kept table's links have their own `wide`, and gain none from the tables that went.
-  So it can give up on a font that packs without the option.
+  If the font needed one of those, merging is skipped altogether.
 - A part "alone" is its first table, and then the others in the order of the input.
 - Stubs and records count toward the groups' bytes, but not toward their ten million tables and links.
 - The limits on a font's size apply before it's merged.

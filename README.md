@@ -90,6 +90,12 @@ that went, in the order of the input. Giving up prints none.
 exception. If the file would lead a reader of a merged table to a stub that its own link didn't permit,
 the whole font is merged and packed again, and then equal tables' links need the same tags too.
 
+If no packing is found for the merged font, it packs the font as described. The file, report and map are
+then exactly those without the option, after the line below. If that fails too, it gives up, and names
+the merged font's links.
+
+    merging skipped: no packing was found for the merged font
+
 ## The search
 It stops at the first of these that fits. The same input always gives the same file.
 
@@ -131,7 +137,7 @@ tables. If some equal tables differ in `wide`, it holds the tables twice, and ma
 
 Giving up can take longer: about 20 s on 30,000 tables that are heavily shared, and 40 s on the worst
 such font that we've built. A font that has parts may take that long, and then as long as they do one
-by one.
+by one. With `--merge`, a font that has equal tables may take twice as long, since it's tried both ways.
 
 ## What's proved, and what's tested
 The proofs start after the description has been read, and end at the bytes that are handed over to be
@@ -148,14 +154,16 @@ read back, and if it would mislead a reader, the font is merged again with tags 
 
 **Proved of merging.**
 - Without `--merge`, no table is merged.
-- With it, just the first of each set of equal tables is kept, in the order of the input, and it gets
+- With it, merging is only skipped if the merged font couldn't be packed, and the command only gives up
+  if the search fails on the font as you described it too.
+- Otherwise just the first of each set of equal tables is kept, in the order of the input, and it gets
   the links that led to the others. Each of those is listed once for the report, with the kept one's
   name.
 - "Equal" either ignores `wide` throughout the font, or counts it throughout. That it only counts when
   the file would otherwise mislead a reader is tested, and not proved.
 
-**Proved of packing.** With `--merge`, these are about the merged font. That font may need repairs, or
-be given up on, even if the one that you described packs without the option.
+**Proved of packing.** With `--merge`, these are about the merged font, unless merging was skipped.
+That font may need repairs even if the one that you described doesn't.
 - The first order is the one described above: each table once, after its parents, nearest first.
 - If all the offsets fit in that order, the command doesn't give up, and the file is exactly the
   tables in that order, with no copy, stub or promotion.

@@ -3,12 +3,12 @@ import cli
 import io
 import system
 import ./equality
-import ./font { Font }
+import ./font { Font, TableId }
 import ./layout { Layout }
-import ./merge { Merge, Merged }
+import ./merge { Merged }
 import ./order
 import ./parse
-import ./report
+import ./report { Merging }
 import ./search { Fit }
 import ./shape { Shape }
 import ./unrepaired
@@ -22,17 +22,22 @@ claim before io.save(_, bytes, _) {
 }
 
 // The font that's saved and reported is the one that was described. With --merge, it has just the
-// first of each set of equal tables, and each other one is among the merges.
-claim before save_and_report(options, source, _, merges) {
+// first of each set of equal tables, and each other one is among the merges, unless that font
+// couldn't be packed.
+claim before save_and_report(options, source, _, merging) {
   any read_font(_) returned described {
-    if options.merge {
-      any merge_and_pack(given) returned (merged, _) {
+    match merging {
+      :not_needed => identical(source, described) and not (options.merge and has_repeats(described))
+      :done(merges) => options.merge and any merge_and_pack(given, _) returned (merged, _) {
         identical(given, described) and identical(merged.font, source) and merged.merges == merges
       }
-    } else {
-      identical(source, described) and merges.is_empty()
+      :skipped => identical(source, described) and options.merge and merge_and_pack failed _
     }
   }
+}
+
+claim before read_font(text) {
+  any read_input(_) returned input { text == input }
 }
 
 // The file is that font's whole tables, stubs and extension records, end to end, and each offset in
@@ -68,7 +73,6 @@ claim before report.giving_up(source, shape, routes) {
     and any best: Layout { best.is_sound(shape) and best.has_overflows(shape, routes) }
 }
 
-claim before io.save(_, _, _) { search.fit never failed }
 claim never uses files except [files.read, io.save]
 
 // Packs binary tables into one file, so that all the offsets between them reach.
@@ -84,8 +88,11 @@ Options is cli.Cli { input as "INPUT", output as "OUTPUT" }
 // The ways that a run can fail. Each one holds the message for the user.
 type Failure = gave_up(Text) | bad_input(Text) | write_failed(Text)
 
-fn read_font(input: cli.FileOrDash) -> Font {
-  text = io.reader_or_stdin(input.path()).read_all() catch e { fail Failure.bad_input("{e}") }
+fn read_input(input: cli.FileOrDash) -> List<u8> {
+  io.reader_or_stdin(input.path()).read_all() catch e { fail Failure.bad_input("{e}") }
+}
+
+fn read_font(text: [u8]) -> Font {
   parse.parse(text) catch e { fail Failure.bad_input("line {e.line_number}: {e.message}") }
 }
 
@@ -120,17 +127,39 @@ fn pack(source: Font) -> Packed {
   Packed { shape, fit, bytes }
 }
 
+spec fn has_repeats(source: Font) -> Bool {
+  any id in 0..source.tables.size {
+    any first in 0..id { equality.are_equal(source, :ignored, first, id) }
+  }
+}
+
+// Returns the first table that's equal to each, or none if they all differ.
+fn find_repeats(source: Font) -> List<TableId>? {
+  claim if result is some(found) {
+    equality.are_firsts(source, :ignored, found)
+  } else {
+    not has_repeats(source)
+  }
+
+  firsts = equality.first_equals(source, :ignored)
+  for id, first in firsts {
+    if first != id { return firsts }
+  }
+
+  none
+}
+
 // Tables are equal whatever their links' tags, so a kept table's link may get a stub that a reader
 // of a merged one doesn't expect. Only then do the tags keep tables apart.
-fn merge_and_pack(take described: Font) -> (Merged, Packed) {
+fn merge_and_pack(take described: Font, firsts: [TableId]) -> (Merged, Packed) {
+  proved require equality.are_firsts(described, :ignored, firsts)
   claim if succeeds { verify.holds(old described, result.1.bytes, font.root, 0) }
   claim if succeeds {
-    result.0.is_of(old described, equality.first_equals(old described, :ignored))
+    result.0.is_of(old described, firsts)
       or (verify.finds returned false
         and result.0.is_of(old described, equality.first_equals(old described, :compared)))
   }
 
-  firsts = equality.first_equals(described, :ignored)
   safe_firsts = equality.first_equals(described, :compared)
   fuller: Merged? = if firsts == safe_firsts { none } else { merge.keep_firsts(described, firsts) }
   safe = merge.keep_firsts(described, safe_firsts)
@@ -148,14 +177,14 @@ fn merge_and_pack(take described: Font) -> (Merged, Packed) {
   (safe, packed)
 }
 
-fn save_and_report(options: Options, source: Font, packed: Packed, merges: [Merge]) {
+fn save_and_report(options: Options, source: Font, packed: Packed, merging: Merging) {
   proved require packed.fit.layout.is_sound(packed.shape)
   claim before io.save(_, bytes, _) { bytes == packed.bytes }
 
   io.save(options.output.path(), packed.bytes) catch e { fail Failure.write_failed("{e}") }
 
   io.with_stdout(add => {
-    add(report.merge_lines(merges))
+    add(report.merge_lines(merging))
     add(report.explanation(source, packed.shape, packed.fit))
     if options.map { add(report.map(source, packed.shape, packed.fit.layout)) }
     add(report.summary(source, packed.fit.layout))
@@ -165,8 +194,9 @@ fn save_and_report(options: Options, source: Font, packed: Packed, merges: [Merg
 }
 
 fn run(options: Options) {
-  // A run only succeeds if the file was saved.
+  // A run only succeeds if the file was saved, and giving up saves nothing.
   claim if succeeds { io.save returned _ }
+  claim if fails Failure.gave_up(_) { io.save never called }
 
   // With --merge or without, it only gives up if the font as described can't be packed.
   claim if fails Failure.gave_up(_) {
@@ -175,14 +205,23 @@ fn run(options: Options) {
     }
   }
 
-  described = read_font(options.input)
+  var text = read_input(options.input)
+  described = read_font(text)
   refuse_shared_output(options) catch io.Error(e) { fail Failure.write_failed("{e}") }
-  if not options.merge {
-    return save_and_report(options, described, pack(described), merges: [])
+  repeats = if options.merge { find_repeats(described) } else { none }
+  firsts = repeats else {
+    text = []  // The search can use its memory.
+    return save_and_report(options, described, pack(described), :not_needed)
   }
 
-  (merged, packed) = merge_and_pack(described)
-  save_and_report(options, merged.font, packed, merged.merges)
+  (merged, packed) = merge_and_pack(described, firsts) catch failure {
+    // Merging used up the tables, which can be far larger than their text.
+    unmerged = read_font(text)
+    as_described = pack(unmerged) catch _ { fail failure }
+    return save_and_report(options, unmerged, as_described, :skipped)
+  }
+
+  save_and_report(options, merged.font, packed, :done(merged.merges))
 }
 
 fn report_error(exit_code: u8, message: Str) -> u8 {

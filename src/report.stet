@@ -13,8 +13,14 @@ fn link_name(source: Font, shape: Shape, route: Route) -> Text {
   "{parent.name}+{link.at} -> {source.tables[link.target].name}"
 }
 
-pub fn merge_lines(merges: [Merge]) -> Text {
-  merges.map(each => "merged: {each.gone} into {each.kept}\n").join("")
+pub type Merging = not_needed | done(merges: [Merge]) | skipped
+
+pub fn merge_lines(merging: Merging) -> Text {
+  match merging {
+    :not_needed => ""
+    :done(merges) => merges.map(each => "merged: {each.gone} into {each.kept}\n").join("")
+    :skipped => "merging skipped: no packing was found for the merged font\n"
+  }
 }
 
 // A line for each repair, in the order of the file.

@@ -31,3 +31,8 @@ for link in [LOOKUP, "offset16 {} wide ff", "offset32 {}"]:
     for seed in range(50):
         font = kerning_font(seed, link)
         check(font, pack(font))
+
+afresh = kerning_font(1, afresh=True)
+run = pack(afresh, "--merge")
+check(afresh, run)
+assert run.report.startswith("merged: ") and "\npacked 701 tables into " in run.report

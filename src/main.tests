@@ -94,6 +94,54 @@ test "a wide link is explained, and its stub is a tag and a long offset" with sc
   })
 }
 
+test "two copies that only keep each other both go, and then so does a stub" with scenarios {
+  input = "table root\noffset16 a\noffset16 b\ntable b\noffset16 e\nfill 30000 41\n"
+    + "table a\noffset16 c wide ff\noffset16 d\noffset16 e\n"
+    + "table c\nbytes 01\noffset16 b\noffset16 f wide ff\nfill 30000 41\ntable e\nfill 70000 41\n"
+    + "table f\nbytes 01\noffset16 g\nfill 30000 41\ntable g\nfill 10 41\n"
+    + "table d\noffset16 g wide ff\n"
+  with_input(input, () => {
+    expect run_command("in out --map").stdout == """
+      in the first order, 2 links overflow
+      widened: d+0 -> g would need offset 160017, so it goes through a stub at 12
+      widened: c+3 -> f would need offset 130007, so it goes through a stub at 30022
+               0          4  root
+               4          6  a
+              10          2  d
+              12          5  stub(g)
+              17      30005  c
+           30022          5  stub(f)
+           30027      30002  b
+           60029      70000  e
+          130029      30003  f
+          160032         10  g
+      packed 8 tables into 160042 bytes
+
+      """
+  })
+}
+
+test "a copy and its child's both stay if the file needs them" with scenarios {
+  input = "table root\noffset16 set\noffset16 big\ntable big\noffset32 far\nfill 70000 41\n"
+    + "table far\noffset16 set\ntable set\noffset16 device\nbytes 0001\ntable device\nbytes 0002\n"
+  with_input(input, () => {
+    expect run_command("in out --map").stdout == """
+      in the first order, 1 link overflows
+      copied: root+0 -> set would need offset 70012, so a copy at 4 serves 1 link
+      copied: set+0 -> device would need offset 70014, so a copy at 8 serves 1 link
+               0          4  root
+               4          4  set (copy)
+               8          2  device (copy)
+              10      70004  big
+           70014          2  far
+           70016          4  set
+           70020          2  device
+      packed 5 tables into 70022 bytes
+
+      """
+  })
+}
+
 // The start of a lookup that links to `a` and `b`.
 const kern = "table kern\ntype16 0002 extension 0009\nbytes 0000 0002\noffset16 a\noffset16 b\n"
 

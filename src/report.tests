@@ -154,6 +154,35 @@ fn check_records(reading: Reading) {
   }
 }
 
+// Whether each link to one of these tables could reach another like it, or a stub that's there, in
+// a file that lacked them.
+fn Reading.fits_without(self, source: Font, gone: [Spot]) -> Bool {
+  without =
+    gone.map(spot => (spot.start, Int(source.tables[spot.id].size), source.tables[spot.id].name))
+  @hops.all(hop => {
+    if not gone.has(hop.to) or gone.has(hop.from) or hop.stub is not none { return true }
+    starts = @hops.filter_map(other => {
+      if other.to.id != hop.to.id { return none }
+      if hop.link.tag is not none and other.link.tag == hop.link.tag { other.stub } else { none }
+    })
+
+    twin = @next_twin(hop.to) else panic("it's a copy")
+    (starts + [twin]).any(start => {
+      start > hop.from.start and @distance(hop.from, start, without) <= reach(hop.link)
+    })
+  })
+}
+
+// Expects that no copy could go together with a copy that it links straight to.
+fn check_pairs(source: Font, reading: Reading) {
+  copies = Set.of(reading.tables.keys().filter(spot => reading.next_twin(spot) is not none))
+  for hop in reading.hops {
+    if hop.stub is none and copies.has(hop.from) and copies.has(hop.to) {
+      expect not reading.fits_without(source, [hop.from, hop.to])
+    }
+  }
+}
+
 // The lines that the report should have, in the order of their links' fields in the file, given
 // only the file and the first order's overflows.
 fn expected_repairs(source: Font, reading: Reading, overflows: Map<Text, Int>) -> List<Text> {
@@ -267,6 +296,7 @@ fn checked_report(source: Font) -> Text {
   var reading = Reading {}
   reading.visit(source, file, Spot { id: 0, start: 0 })
   check_map(reading, file, map(source, shape, fit.layout))
+  check_pairs(source, reading)
 
   text = explanation(source, shape, fit)
   if overflows.is_empty() {

@@ -14,7 +14,8 @@
 4. A link is only widened where I permitted it.
 5. If the search gives up, it names the links that overflow, and writes no file.
 6. Every copy, wide link and promotion in the file is explained.
-7. The file has no copy, stub or extension record that could be left out by itself.
+7. The file has no copy, stub or extension record that could be left out by itself, and no copy that
+   could be left out together with a copy that it links straight to.
 8. No lookup is promoted if the same file would fit with it plain, and without the records that only
    it uses.
 9. Each table that I described is either in the file, or has one `merged:` line that names a table
@@ -34,7 +35,8 @@ merged font, unless merging was skipped.
   tables aren't aligned or padded.
 - A wide link keeps its 16-bit field, which points to a stub: the link's tag, and then a 32-bit
   offset. Each is widened by itself, while a lookup's links go through records all together.
-- Repairs are judged one at a time. Two that could only be left out together may both stay.
+- When copies are left out, their links may move to a later piece of the table or to a stub that's
+  already there. No lookup is promoted to let a copy go.
 - With `--merge`, a kept table's links have their own `wide`, and gain none from the tables that went.
   If the font needed one of those, merging is skipped altogether.
 - A part "alone" is its first table, and then the others in the order of the input.

@@ -123,8 +123,9 @@ those tables could use. If no group is over 65,535 bytes, the font always packs,
 together exceed 4 GiB, or ten million tables and links.
 
 The problem is NP-hard, so it can give up on other fonts that have a packing, or make more repairs than
-the fewest. Repairs are judged one at a time, so a table's copy and its child's can both stay though the
-file would fit with neither.
+the fewest. A copy, and a copy that it links straight to, both go if the same file would fit without
+the two, and whatever is then spare goes too. Other repairs are judged one at a time, so three copies, or
+a copy and a stub, can all stay though the file would fit with none of them.
 
 An attempt stops copying after 4 GiB, or ten million tables and links. Once the attempts have placed
 six million tables, stubs and records between them, one also stops copying if 100,000 in a row come too
@@ -197,7 +198,8 @@ repair.
   tested, and not proved.
 - The `merged:` lines, and that it doesn't matter how bytes were spelled. Random fonts with repeats have
   to give the file, report and map that they do when a plain model shares their tables.
-- That a file wouldn't fit without any one of its copies, stubs or records.
+- That a file wouldn't fit without any one of its copies, stubs or records, or without a copy and one that
+  it links straight to.
 - That a font whose groups fit always packs, on random ones and on 150 kerning fonts. The same for
   parts that each pack alone, on random ones, 500 side by side and 50,000 nested.
 - The search's quality. Small fonts are compared with a search of every order, and there's a floor on

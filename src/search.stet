@@ -5,6 +5,7 @@ import ./font { Width }
 import ./groups
 import ./layout { Layout, Route }
 import ./order
+import ./pairs
 import ./parts
 import ./schedule
 import ./shape { Edge, NodeId, Shape }
@@ -87,7 +88,7 @@ fn repair(shape: Shape, first: Attempt) -> Layout {
   claim is_acceptable(shape, result)
 
   best = search_whole(shape, first)
-  if best.fits() { return best.layout }
+  if best.fits() { return without_spare_pairs(shape, best.layout) }
 
   parents_first = first.layout.order()
   built =
@@ -101,7 +102,7 @@ fn pack_part(shape: Shape) -> List<NodeId>? {
   if first.fits() { return first.layout.order() }
 
   best = search_whole(shape, first)
-  if best.fits() { return best.layout.order() }
+  if best.fits() { return without_spare_pairs(shape, best.layout).order() }
   fitted(shape, try groups.find_order(shape, first.layout.order())).order()
 }
 
@@ -137,8 +138,24 @@ fn search_whole(shape: Shape, first: Attempt) -> Attempt {
   best
 }
 
-// Lays out an order that was built to fit.
+// Lays out an order that was built to fit, and drops all that's spare.
 fn fitted(shape: Shape, order: [NodeId]) -> Layout {
+  claim is_acceptable(shape, result)
+
+  without_spare_pairs(shape, pruned_layout(shape, order))
+}
+
+// This is only done to the layout that was chosen, so it costs the other attempts nothing.
+fn without_spare_pairs(shape: Shape, take chosen: Layout) -> Layout {
+  proved require is_acceptable(shape, chosen)
+  claim is_acceptable(shape, result)
+
+  var layout = chosen
+  while pairs.drop_spare(shape, layout) is some(fewer) { layout = pruned_layout(shape, fewer) }
+  layout
+}
+
+fn pruned_layout(shape: Shape, order: [NodeId]) -> Layout {
   claim is_acceptable(shape, result)
 
   if not shape.is_forward(order) { panic("an order that was built to fit points forward") }

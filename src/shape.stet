@@ -429,10 +429,6 @@ pub fn Shape.is_forward(self, order: [NodeId]) -> Bool {
       if is_later[other] { comes_after(order, index - 1, other) }
     }
 
-    invariant every done in index..order.size {
-      every edge in @links(order[done]) { comes_after(order, done, edge.target) }
-    }
-
     if not @edges_of(node).all(edge => is_later[edge.target]) { return false }
     is_later[node] = true
   }

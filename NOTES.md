@@ -4,7 +4,11 @@
 1. May rule 12 stop at 32 levels of nesting? A part may have parts of its own, to any depth. If one of
    those can't be packed, a part around it still might be, since the search is a heuristic. Only the
    nearest 32 that have several parts are tried, and the outermost. Trying them all could take hours
-   to give up on 30,000 tables.
+   to give up on 30,000 tables. Such a part may also get another layout than it would alone, and it's
+   that one that counts toward the 4 GiB.
+2. Is it right to cut an attempt short in a long jam? To give up in time, the search has the limits on
+   copying that README.md gives. They count work and not seconds, so that the file doesn't depend on the
+   machine. They assume that no layout fits after 100,000 late pieces in a row, which isn't proved.
 
 ## Rules that must always hold
 1. Every offset in the file points forward and fits its field.

@@ -185,6 +185,7 @@ That font may need repairs even if the one that you described doesn't.
 
 **Checked on every run.** The bytes are read back before they're saved, though that's proved to pass.
 A merged font goes through the checks for refusal again, and the command would panic if it failed one.
+It would also panic if an order made of parts or groups, or by dropping pairs, didn't point forward.
 
 **Not proved.** The parser, the merging, the search and the report aren't proved to end, or never to
 panic on an index or a sum. Nothing is proved about time or memory, or that the search ever finds a
@@ -204,6 +205,7 @@ repair.
   parts that each pack alone, on random ones, 500 side by side and 50,000 nested.
 - The search's quality. Small fonts are compared with a search of every order, and there's a floor on
   how often tight fonts are fitted.
+- The time that giving up takes, on two fonts of 30,000 tables, and on five more in slow/.
 - The exit codes, that a crash or a full disk leaves no partial file, and that an output is
   refused if it's the input's file or the report's.
 - The built program, on fonts of up to 200,000 tables, on 1,600 lookups, on merging 100,000 tables, and

@@ -51,12 +51,13 @@ Each line starts a table or adds a field to the end of it, and `#` begins a comm
 | `offset32 NAME` | A 32-bit offset to a table. |
 | `type16 TYPE extension EXT` | A two-byte field that makes the table a lookup. TYPE and EXT are four hex digits each, and have to differ. |
 
-An offset is unsigned and big-endian, and counts from the start of the table that holds it. The root
-has to lead to every table, there can be no cycle, and the tables may add up to 4 GiB.
+An offset is unsigned and big-endian, and counts from the start of the table that holds it. Tables
+aren't aligned or padded. The root has to lead to every table, there can be no cycle, and the tables may
+add up to 4 GiB.
 
 A widened link keeps its 16-bit field, which points to a *stub*: the tag, and then a 32-bit offset
 from the stub to the table. A reader knows a stub by its tag, so the table has to begin with fixed
-bytes that differ from the tag.
+bytes that differ from the tag. Each link is widened by itself.
 
 ## Lookups
 A lookup has one `type16` line, and no `wide` or `offset32` link. If a `wide` link leads to it, it has
@@ -129,7 +130,9 @@ a copy and a stub, can all stay though the file would fit with none of them.
 
 An attempt stops copying after 4 GiB, or ten million tables and links. Once the attempts have placed
 six million tables, stubs and records between them, one also stops copying if 100,000 in a row come too
-late for their links. After 80 million, each may only copy 200,000 tables and links.
+late for their links. After 80 million, each may only copy 200,000 tables and links. These limits count
+work and not seconds, so that the file doesn't depend on the machine. They assume that no layout fits
+after 100,000 late pieces in a row, which isn't proved.
 
 A font of 28,000 tables (3 MB) takes about 0.2 s, and one of 790,000 (97 MB) about 4 s and 700 MB of
 memory. The tables and the file are both held in memory, so 4 GiB of `fill` needs 8 GiB. A list of

@@ -10,6 +10,20 @@ fn with_input(input: Str, scene: fn()) {
   scenarios.run(main, autostart: false, files: [("in", input)], scene)
 }
 
+fn file_at(path: Str) -> List<u8> { read_file_bytes(path) else panic("the file was written") }
+
+fn output() -> List<u8> { file_at("out") }
+
+// Spells out a file. Each word is bytes in hex, or a byte and a count, as in `41*70000`.
+fn spelled(words: Str) -> List<u8> {
+  words.words().list().flat_map(word => {
+    (hex, times) = word.cut('*')
+    bytes = codec.from_hex(hex) else panic("a word begins with hex")
+    count = times else return bytes
+    List.filled(count.to_int() else panic("a count follows `*`"), bytes[0])
+  })
+}
+
 const small = """
   table top
     bytes aa
@@ -38,6 +52,28 @@ test "a font that fits is written in the first order" with scenarios {
         + "        13          3  far\n"
         + "packed 4 tables into 16 bytes\n"
     expect read_file_bytes("again") == read_file_bytes("out")
+  })
+}
+
+test "standard input may have comments, tabs and CR LF" with scenarios {
+  input = "# A whole line of comment\r\ntable head  # the root\r\n"
+    + "\toffset32 far\r\n\toffset16 big\r\n\toffset16 b\r\n\toffset16 a\r\n\r\n"
+    + "table far\r\ntable big\r\n\tfill 3 AB\r\ntable a\r\n\tbytes 01#02\r\ntable b\r\n\tbytes 02"
+  with_input("", () => {
+    expect run_command("- out --map", input: input) == CommandResult {
+      stdout: """
+        the first order fits
+                 0         10  head
+                10          1  a
+                11          1  b
+                12          3  big
+                15          0  far
+        packed 5 tables into 15 bytes
+
+        """,
+    }
+
+    expect output() == spelled("0000000f000c000b000a 01 02 ab*3")
   })
 }
 
@@ -91,6 +127,52 @@ test "a wide link is explained, and its stub is a tag and a long offset" with sc
       """
     bytes = read_file_bytes("out") else panic("the file was written")
     expect bytes[..11] == [0, 10, 0, 4, 0xff, 0xff, 0, 0x01, 0x11, 0x76, 1]
+  })
+}
+
+test "two links share a stub, and each has its own line" with scenarios {
+  input = "table root\noffset16 a\noffset16 s wide ff\ntable a\noffset16 big\noffset16 s wide ff\n"
+    + "table big\noffset32 s\nfill 69996 41\ntable s\nfill 70000 42\n"
+  with_input(input, () => {
+    expect run_command("in out --map") == CommandResult {
+      stdout: """
+        in the first order, 2 links overflow
+        widened: root+2 -> s would need offset 70013, so it goes through a stub at 8
+        widened: a+2 -> s would need offset 70009, so it goes through a stub at 8
+                 0          4  root
+                 4          4  a
+                 8          5  stub(s)
+                13      70000  big
+             70013      70000  s
+        packed 4 tables into 140013 bytes
+
+        """,
+    }
+
+    expect output() == spelled("00040008 00090004 ff00011175 00011170 41*69996 42*70000")
+  })
+}
+
+test "two links share a copy, which has one line" with scenarios {
+  input = "table root\noffset16 a\noffset16 s\ntable a\noffset16 big\noffset16 s\n"
+    + "table big\noffset32 far\nfill 69996 41\ntable far\noffset16 s\ntable s\nbytes 0001\n"
+  with_input(input, () => {
+    expect run_command("in out --map") == CommandResult {
+      stdout: """
+        in the first order, 2 links overflow
+        copied: root+2 -> s would need offset 70010, so a copy at 8 serves 2 links
+                 0          4  root
+                 4          4  a
+                 8          2  s (copy)
+                10      70000  big
+             70010          2  far
+             70012          2  s
+        packed 5 tables into 70014 bytes
+
+        """,
+    }
+
+    expect output() == spelled("00040008 00060004 0001 00011170 41*69996 0002 0001")
   })
 }
 
@@ -151,10 +233,6 @@ fn kern_reaching(offset: Int) -> Text {
     + "table b\nbytes 0001 0002\nfill 69996 42\n"
 }
 
-fn file_at(path: Str) -> List<u8> { read_file_bytes(path) else panic("the file was written") }
-
-fn output() -> List<u8> { file_at("out") }
-
 test "a lookup that only just reaches stays plain" with scenarios {
   with_input(kern_reaching(65535), () => {
     expect run_command("in out --map") == CommandResult {
@@ -206,6 +284,37 @@ test "two links share a record, which is shown in the map" with scenarios {
 
         """,
     }
+  })
+}
+
+test "two lookups share a record, but not with a stub that has the same tag" with scenarios {
+  input = "table head\noffset16 k1\noffset16 k2\noffset16 big\noffset16 s wide 00010002\n"
+    + "table k1\ntype16 0002 extension 0009\noffset16 s\n"
+    + "table k2\ntype16 0002 extension 0007\noffset16 s\n"
+    + "table big\noffset32 s\nfill 69996 41\ntable s\nfill 70000 42\n"
+  with_input(input, () => {
+    expect run_command("in out --map") == CommandResult {
+      stdout: """
+        in the first order, 3 links overflow
+        widened: head+6 -> s would need offset 70024, so it goes through a stub at 8
+        promoted: k1+2 -> s would need offset 70016, so the lookup at 16 is an extension with 1 link
+        promoted: k2+2 -> s would need offset 70012, so the lookup at 20 is an extension with 1 link
+                 0          8  head
+                 8          8  stub(s)
+                16          4  k1
+                20          4  k2
+                24          8  extension(s)
+                32      70000  big
+             70032      70000  s
+        packed 5 tables into 140032 bytes
+
+        """,
+    }
+
+    expect output() == spelled(
+      "0010001400200008 0001000200011188 00090008 00070004 0001000200011178 "
+        + "00011170 41*69996 42*70000"
+    )
   })
 }
 
@@ -456,6 +565,50 @@ test "tables stay apart if merging would widen a link without its permission" wi
     unmerged = run_command("in unmerged --map")
     expect unmerged.exit_code == exit_code and run_command("in out --merge --map") == unmerged
     expect read_file_bytes("out") == read_file_bytes("unmerged")
+  })
+}
+
+// Like `twins`, with two different tags, and with two more tables that are equal in every way.
+fn two_pairs(size: Int) -> Text {
+  "table head\noffset16 a\noffset16 b\noffset32 c\noffset32 d\n"
+    + "table a\noffset16 x\noffset16 y wide ff\ntable b\noffset16 x\noffset16 y wide fe\n"
+    + "table x\noffset32 y\nfill {size - 4} 41\ntable y\nfill {size} 42\n"
+    + "table c\nbytes 01\ntable d\nbytes 01\n"
+}
+
+test "tables whose tags differ are merged with the rest, if no stub is needed" with scenarios {
+  with_input(two_pairs(size: 10), () => {
+    expect run_command("in out --merge") == CommandResult {
+      stdout: """
+        merged: b into a
+        merged: d into c
+        the first order fits
+        packed 5 tables into 37 bytes
+
+        """,
+    }
+
+    expect output() == spelled("000c000c0000002400000024 0004000e 0000000a 41*6 42*10 01")
+  })
+}
+
+test "when their tags keep two tables apart, other equal tables are still merged" with scenarios {
+  with_input(two_pairs(size: 70_000), () => {
+    expect run_command("in out --merge") == CommandResult {
+      stdout: """
+        merged: d into c
+        in the first order, 2 links overflow
+        widened: a+2 -> y would need offset 70013, so it goes through a stub at 16
+        widened: b+2 -> y would need offset 70004, so it goes through a stub at 25
+        packed 6 tables into 140031 bytes
+
+        """,
+    }
+
+    expect output() == spelled(
+      "000c0015000222fe000222fe 00120004 ff0001117e 00090004 fe00011175 "
+        + "00011170 41*69996 42*70000 01"
+    )
   })
 }
 
@@ -711,15 +864,28 @@ test "input that's missing or invalid exits with 2" with scenarios {
   })
 }
 
+test "a cycle exits with 2, writes nothing and leaves the input alone" with scenarios {
+  input = "table head\noffset16 a\ntable a\noffset16 b\ntable b\noffset32 a\n"
+  with_input(input, () => {
+    expect run_command("in out") == CommandResult {
+      exit_code: 2,
+      stderr: "fit-offsets: line 3: offsets can't all point forward in the cycle a -> b -> a\n",
+    }
+
+    expect read_file("out") is none and read_file("in") == input
+  })
+}
+
 test "the input isn't overwritten, and an output that can't be written exits with 3"
     with scenarios {
-  with_input(small, () => {
+  input = each(small, "table head\nbytes 01\n")
+  with_input(input, () => {
     expect run_command("in ./in") == CommandResult {
       exit_code: 2,
       stderr: "fit-offsets: the output would overwrite the input\n",
     }
 
-    expect read_file("in") == small
+    expect read_file("in") == input
     expect run_command("in no/out")
       == CommandResult { exit_code: 3, stderr: "fit-offsets: \"no/out\": no such file or folder\n" }
   })

@@ -77,7 +77,7 @@ fn check_pruning(seed: Int) {
   tag = "ff".repeat([2, 2000, 15_000][rng.below(3)])
   description = describe(random_font(seed, max_tables: 14)).replace("wide ffff", "wide {tag}")
   shape = Shape.of(parse.parse(description))
-  found = search.fit(shape) catch _ { return }
+  found = search.find_layout(shape) catch _ { return }
   expect_every_piece_is_needed(shape, found.layout)
 
   var order = found.layout.pieces.map(piece => piece.node)

@@ -9,7 +9,7 @@ import ./merge { Merged }
 import ./order
 import ./parse
 import ./report { Merging }
-import ./search { Fit }
+import ./search { Solution }
 import ./shape { Shape }
 import ./unrepaired
 import ./verify
@@ -109,7 +109,7 @@ fn refuse_shared_output(options: Options) {
   }
 }
 
-data Packed { shape: Shape, fit: Fit, bytes: List<u8> }
+data Packed { shape: Shape, solution: Solution, bytes: List<u8> }
 
 fn pack(source: Font) -> Packed {
   shape = Shape.of(source)
@@ -119,12 +119,12 @@ fn pack(source: Font) -> Packed {
     unrepaired.layout_is_plain(source, shape, first, search.first_layout(shape))
   }
 
-  fit = search.fit(shape) catch e {
+  solution = search.find_layout(shape) catch e {
     fail Failure.gave_up(report.giving_up(source, shape, e.overflows))
   }
 
-  bytes = write.packed_bytes(source, shape, fit.layout)
-  Packed { shape, fit, bytes }
+  bytes = write.packed_bytes(source, shape, solution.layout)
+  Packed { shape, solution, bytes }
 }
 
 spec fn has_repeats(source: Font) -> Bool {
@@ -178,16 +178,19 @@ fn merge_and_pack(take described: Font, firsts: [TableId]) -> (Merged, Packed) {
 }
 
 fn save_and_report(options: Options, source: Font, packed: Packed, merging: Merging) {
-  proved require packed.fit.layout.is_sound(packed.shape)
+  proved require packed.solution.layout.is_sound(packed.shape)
   claim before io.save(_, bytes, _) { bytes == packed.bytes }
 
   io.save(options.output.path(), packed.bytes) catch e { fail Failure.write_failed("{e}") }
 
   io.with_stdout(add => {
     add(report.merge_lines(merging))
-    add(report.explanation(source, packed.shape, packed.fit))
-    if options.map { add(report.map(source, packed.shape, packed.fit.layout)) }
-    add(report.summary(source, packed.fit.layout))
+    add(report.explanation(source, packed.shape, packed.solution))
+    if options.map {
+      add(report.map(source, packed.shape, packed.solution.layout))
+    }
+
+    add(report.summary(source, packed.solution.layout))
   }) catch e {
     fail Failure.write_failed("the file was written, but not the whole report: {e}")
   }

@@ -1,7 +1,7 @@
 // Works out how a layout differs from the first order, and why it has to. The reasons come from the
 // finished layout and not from the search's history, so they can be checked against the file.
 import ./layout { Piece, Route }
-import ./search { Fit }
+import ./search { Solution }
 import ./shape { Shape }
 
 pub type Repair = reordered(Reordered) | copied(Copied) | widened(Widened) | promoted(Promoted)
@@ -22,13 +22,15 @@ pub data Widened { route: Route, offset_without: Int }
 pub data Promoted { route: Route, link_count: Int, offset_without: Int }
 
 // Returns the repairs in the order of the file, by the links that they're for.
-pub fn list(shape: Shape, fit: Fit) -> List<Repair> {
-  proved require fit.layout.is_sound(shape)
+pub fn list(shape: Shape, solution: Solution) -> List<Repair> {
+  proved require solution.layout.is_sound(shape)
 
-  routes = fit.layout.routes(shape)
-  copies = find_copies(shape, fit, routes)
-  promotions = Map.of(fit.layout.promotions(shape), each => (fit.layout.pieces[each.index], each))
-  offsets_before = Map.of(fit.repaired, route => ((route.from.node, route.link), route.offset()))
+  routes = solution.layout.routes(shape)
+  copies = find_copies(shape, solution, routes)
+  promotions =
+    Map.of(solution.layout.promotions(shape), each => (solution.layout.pieces[each.index], each))
+  offsets_before =
+    Map.of(solution.first_overflows, route => ((route.from.node, route.link), route.offset()))
 
   var stub_targets = Map<Piece, Size>(), stub_users = Map<Piece, Int>()
   for route in routes {
@@ -59,10 +61,10 @@ pub fn list(shape: Shape, fit: Fit) -> List<Repair> {
   repairs
 }
 
-fn find_copies(shape: Shape, fit: Fit, routes: [Route]) -> Map<Piece, Copied> {
+fn find_copies(shape: Shape, solution: Solution, routes: [Route]) -> Map<Piece, Copied> {
   var twins = Map<Piece, Size>()
-  for index, twin in fit.layout.next_twins(shape) {
-    piece = fit.layout.pieces[index]
+  for index, twin in solution.layout.next_twins(shape) {
+    piece = solution.layout.pieces[index]
     if twin is some(start) and not shape.is_stub(piece.node) { twins[piece] = start }
   }
 

@@ -4,7 +4,7 @@ import ./font { Font }
 import ./layout { Layout, Route }
 import ./merge { Merge }
 import ./repairs { Copied, Promoted, Reordered, Repair, Widened }
-import ./search { Fit }
+import ./search { Solution }
 import ./shape { NodeId, Shape }
 
 fn link_name(source: Font, shape: Shape, route: Route) -> Text {
@@ -24,13 +24,13 @@ pub fn merge_lines(merging: Merging) -> Text {
 }
 
 // A line for each repair, in the order of the file.
-pub fn explanation(source: Font, shape: Shape, fit: Fit) -> Text {
-  proved require fit.layout.is_sound(shape)
+pub fn explanation(source: Font, shape: Shape, solution: Solution) -> Text {
+  proved require solution.layout.is_sound(shape)
 
-  if fit.repaired.is_empty() { return "the first order fits\n" }
-  var text = "in the first order, {count_overflows(fit.repaired.size)}\n"
+  if solution.first_overflows.is_empty() { return "the first order fits\n" }
+  var text = "in the first order, {count_overflows(solution.first_overflows.size)}\n"
 
-  for repair in repairs.list(shape, fit) { text.add("{explain(source, shape, repair)}\n") }
+  for repair in repairs.list(shape, solution) { text.add("{explain(source, shape, repair)}\n") }
   text
 }
 

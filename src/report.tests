@@ -282,7 +282,7 @@ fn checked_report(source: Font) -> Text {
   shape = Shape.of(source)
   first_order = plain_first_order(source.tables)
   overflows = plain_overflows(source.tables, first_order)
-  fit = search.fit(shape) catch e {
+  solution = search.find_layout(shape) catch e {
     expect not overflows.is_empty()
     expect e.overflows.all(route => route.offset() > 65535)
     expect e.overflows.size <= overflows.size  // The best layout is no worse than the first.
@@ -292,13 +292,13 @@ fn checked_report(source: Font) -> Text {
     return message
   }
 
-  file = write.packed_bytes(source, shape, fit.layout)
+  file = write.packed_bytes(source, shape, solution.layout)
   var reading = Reading {}
   reading.visit(source, file, Spot { id: 0, start: 0 })
-  check_map(reading, file, map(source, shape, fit.layout))
+  check_map(reading, file, map(source, shape, solution.layout))
   check_pairs(source, reading)
 
-  text = explanation(source, shape, fit)
+  text = explanation(source, shape, solution)
   if overflows.is_empty() {
     expect reading.tables == Set.of(first_order) and reading.parts.size == source.tables.size
     expect text == "the first order fits\n"
@@ -345,7 +345,7 @@ test "a font with no group over 65,535 bytes packs, into no more than its groups
   (short_form, total) = grouped_font(seed)
   source = sample(short_form)
   expect not checked_report(source).starts_with("gave up")
-  expect search.fit(Shape.of(source)).layout.size <= total
+  expect search.find_layout(Shape.of(source)).layout.size <= total
 }
 
 // The description of a root that has a long offset to each of these fonts, whose tables are all
@@ -362,7 +362,7 @@ fn joined(parts: [Text]) -> Text {
 }
 
 fn packs(text: Str) -> Bool {
-  _ = search.fit(Shape.of(parse.parse(text))) catch _ { return false }
+  _ = search.find_layout(Shape.of(parse.parse(text))) catch _ { return false }
   true
 }
 

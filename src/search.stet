@@ -1,25 +1,24 @@
-// Looks for a layout in which every link reaches.
+// Looks for a layout in which every link reaches. `find_layout` and `improve` go through the six
+// steps that README.md describes.
+part attempt
+
 import ./copier { Copier }
 import ./exhaustive
-import ./font { Width }
 import ./groups
 import ./layout { Layout, Route }
+import ./nudging
 import ./order
 import ./pairs
 import ./parts
 import ./schedule
-import ./shape { Edge, NodeId, Shape }
-
-// Reordering takes up to this many rounds, and fewer if they'd visit more tables and links than
-// this.
-const max_rounds = 200
-const max_visits = 4_000_000
+import ./shape { NodeId, Shape }
+import ./widening { Candidate, widen, worth_widening }
 
 // The best layout that was found, and its overflows.
 pub data GaveUp { layout: Layout, overflows: List<Route> }
 
-// A layout that fits, and the overflows in the first order that it had to repair.
-pub data Fit { layout: Layout, repaired: List<Route> }
+// A layout that fits, and the links that overflowed in the first order.
+pub data Solution { layout: Layout, first_overflows: List<Route> }
 
 pub fn first_layout(shape: Shape) -> Layout {
   claim result.is_sound(shape) and result.has_order(order.by_distance(shape))
@@ -27,16 +26,18 @@ pub fn first_layout(shape: Shape) -> Layout {
   Layout.of(shape, order.by_distance(shape))
 }
 
-pub fn fit(shape: Shape) -> Fit fails GaveUp {
+// A part is searched just as a font is, so one that packs alone also packs among others. It only
+// lacks `may_split`, since `parts.find_order` goes through nested parts itself.
+pub fn find_layout(shape: Shape, may_split: Bool = true) -> Solution fails GaveUp {
   // If the first order fits, it's the answer.
   claim if first_layout(shape).overflows(shape).is_empty() {
-    succeeds and result.layout == first_layout(shape) and result.repaired.is_empty()
+    succeeds and result.layout == first_layout(shape) and result.first_overflows.is_empty()
   }
 
   // In an answer, each link points forward and fits its field.
   claim if succeeds { result.layout.is_sound(shape) and result.layout.fits(shape) }
 
-  // A repair never promotes a lookup that could be left plain by itself.
+  // It never promotes a lookup that could be left plain by itself.
   claim if succeeds {
     result.layout == first_layout(shape) or result.layout.needs_its_promotions(shape)
   }
@@ -46,129 +47,68 @@ pub fn fit(shape: Shape) -> Fit fails GaveUp {
     layout.is_sound(shape) and layout.has_overflows(shape, overflows) and not overflows.is_empty()
   }
 
+  // 1. The first order.
   first = Attempt(shape, first_layout(shape))
-  if first.fits() { return Fit { layout: first.layout, repaired: [] } }
+  if first.fits() {
+    return Solution { layout: first.layout, first_overflows: [] }
+  }
 
-  best = Attempt(shape, repair(shape, first))
+  best = Attempt(shape, improve(shape, first, may_split).into_final_layout(shape))
   if not best.fits() {
     fail GaveUp { layout: best.layout, overflows: best.overflows }
   }
 
-  Fit { layout: best.layout, repaired: first.overflows }
+  Solution { layout: best.layout, first_overflows: first.overflows }
 }
 
-// Whether the search may keep this as its best layout so far.
-spec fn is_acceptable(shape: Shape, layout: Layout) -> Bool {
-  layout.is_sound(shape) and if layout.fits(shape) { layout.needs_its_promotions(shape) }
-}
-
-data Attempt { layout: Layout, overflows: List<Route> }
-
-fn Attempt.new(shape: Shape, take layout: Layout) -> Attempt {
-  proved require layout.is_sound(shape)
-
-  Attempt { overflows: layout.overflows(shape), layout }
-}
-
-fn Attempt.fits(self) -> Bool { @overflows.is_empty() }
-
-// Returns whether the order fits, even if it's no better.
-fn Attempt.keep_better(edit self, shape: Shape, order: [NodeId]) -> ignorable Bool {
-  proved require is_acceptable(shape, @layout) and shape.points_forward(order)
-  claim is_acceptable(shape, @layout)
-
-  other = Attempt(shape, Layout.of(shape, order).pruned(shape))
-  fits = other.fits()
-  if (other.overflows.size, other.layout.size) < (@overflows.size, @layout.size) { self = other }
-  fits
-}
-
-fn repair(shape: Shape, first: Attempt) -> Layout {
-  proved require is_acceptable(shape, first.layout)
-  claim is_acceptable(shape, result)
-
-  best = search_whole(shape, first)
-  if best.fits() { return without_spare_pairs(shape, best.layout) }
-
-  parents_first = first.layout.order()
-  built =
-    parts.find_order(shape, parents_first, pack_part) else groups.find_order(shape, parents_first)
-  if built is some(placed) { fitted(shape, placed) } else { best.layout }
-}
-
-// Returns the order that a part has as a font of its own, unless that takes splitting it.
-fn pack_part(shape: Shape) -> List<NodeId>? {
-  first = Attempt(shape, first_layout(shape))
-  if first.fits() { return first.layout.order() }
-
-  best = search_whole(shape, first)
-  if best.fits() { return without_spare_pairs(shape, best.layout).order() }
-  fitted(shape, try groups.find_order(shape, first.layout.order())).order()
-}
-
-// Tries new orders first, and only copies, widens or promotes if none of those fits.
-fn search_whole(shape: Shape, first: Attempt) -> Attempt {
+// Takes the steps that follow the first order, until one of them finds a layout that fits.
+fn improve(shape: Shape, first: Attempt, may_split: Bool) -> Attempt {
   proved require is_acceptable(shape, first.layout)
   claim is_acceptable(shape, result.layout)
 
   var best = first
-  best.keep_better(shape, nudged_order(shape))
-  if best.fits() { return best }
-
   parents_first = first.layout.order()
-  weights = shape.weights(parents_first)
-  best.keep_better(shape, schedule.depth_first(shape, weights, schedule.no_copies))
+
+  // 2. Other orders.
+  best.try_other_orders(shape, parents_first)
   if best.fits() { return best }
 
-  best.try_exhaustively(shape, parents_first, max_extras: 0)
-  if best.fits() { return best }
-
-  candidates = worth_widening(shape, weights)
+  // 3. Copies, wide links and promotions.
+  candidates = worth_widening(shape, shape.weights(parents_first))
   var copier = Copier(parents_first)
   best.try_copying_and_widening(shape, edit copier, candidates)
   if best.fits() { return best }
 
-  best.try_nudging_repairs(shape, edit copier, candidates)
+  // 4. Last resorts.
+  best.try_last_resorts(shape, edit copier, candidates, parents_first)
   if best.fits() { return best }
 
-  best.try_lookups_apart(shape, edit copier, candidates)
+  // 5. Parts.
+  if may_split {
+    best.keep_built(shape, parts.find_order(shape, parents_first, order_of_part))
+  }
+
   if best.fits() { return best }
 
-  best.try_exhaustively(shape, parents_first, max_extras: shape.edges.size)
+  // 6. Groups.
+  best.keep_built(shape, groups.find_order(shape, parents_first))
   best
 }
 
-// Lays out an order that was built to fit, and drops all that's spare.
-fn fitted(shape: Shape, order: [NodeId]) -> Layout {
-  claim is_acceptable(shape, result)
-
-  without_spare_pairs(shape, pruned_layout(shape, order))
+fn order_of_part(shape: Shape) -> List<NodeId>? {
+  solution = find_layout(shape, may_split: false) catch _ { return none }
+  solution.layout.order()
 }
 
-// This is only done to the layout that was chosen, so it costs the other attempts nothing.
-fn without_spare_pairs(shape: Shape, take chosen: Layout) -> Layout {
-  proved require is_acceptable(shape, chosen)
-  claim is_acceptable(shape, result)
-
-  var layout = chosen
-  while pairs.drop_spare(shape, layout) is some(fewer) { layout = pruned_layout(shape, fewer) }
-  layout
-}
-
-fn pruned_layout(shape: Shape, order: [NodeId]) -> Layout {
-  claim is_acceptable(shape, result)
-
-  if not shape.is_forward(order) { panic("an order that was built to fit points forward") }
-  Layout.of(shape, order).pruned(shape)
-}
-
-fn Attempt.try_exhaustively(edit self, shape: Shape, parents_first: [NodeId], max_extras: Size) {
+fn Attempt.try_other_orders(edit self, shape: Shape, parents_first: [NodeId]) {
   proved require is_acceptable(shape, @layout)
   claim is_acceptable(shape, @layout)
 
-  if exhaustive.find_order(shape, parents_first, max_extras) is some(placed) {
-    @keep_better(shape, placed)
-  }
+  @keep_better(shape, nudging.order_tables(shape))
+  if @fits() { return }
+
+  @keep_better(shape, schedule.depth_first(shape, shape.weights(parents_first), schedule.no_copies))
+  if not @fits() { @try_exhaustively(shape, parents_first, max_extras: 0) }
 }
 
 // Widening too little leaves overflows or costs copies, and widening too much crowds the tables
@@ -195,8 +135,25 @@ fn Attempt.try_copying_and_widening(
   }
 }
 
-// One part of a font may need stubs or copies, while another only fits after nudging.
-fn Attempt.try_nudging_repairs(
+fn Attempt.try_last_resorts(
+  edit self,
+  shape: Shape,
+  edit copier: Copier,
+  candidates: [Candidate],
+  parents_first: [NodeId],
+) {
+  proved require is_acceptable(shape, @layout)
+  claim is_acceptable(shape, @layout)
+
+  @try_nudging_pieces(shape, edit copier, candidates)
+  if not @fits() { @try_lookups_apart(shape, edit copier, candidates) }
+  if not @fits() {
+    @try_exhaustively(shape, parents_first, max_extras: shape.edges.size)
+  }
+}
+
+// Some of a font's tables may need stubs or copies, while others only fit after nudging.
+fn Attempt.try_nudging_pieces(
   edit self,
   shape: Shape,
   edit copier: Copier,
@@ -206,15 +163,8 @@ fn Attempt.try_nudging_repairs(
   claim is_acceptable(shape, @layout)
 
   widened = widen(shape, candidates)
-  if not candidates.is_empty() { @keep_better(shape, nudged_order(widened)) }
-
-  placed = copier.depth_first(widened)
-  with_copies = Layout.of(widened, placed).pruned(widened)
-  movable = with_copies.as_shape(widened)
-  nudged = nudged_order(movable)
-  nodes = nudged.map(index => with_copies.pieces[index].node)
-  proof layout.moved_pieces_point_forward(with_copies, widened, movable, nudged, nodes)
-  @keep_better(shape, nodes)
+  if not candidates.is_empty() { @keep_better(shape, nudging.order_tables(widened)) }
+  @keep_better(shape, nudging.reorder_pieces(widened, copier.depth_first(widened)))
 }
 
 // Going by weight mixes lookups with wide links. Some fonts only fit if all the lookups are
@@ -228,89 +178,23 @@ fn Attempt.try_lookups_apart(
   proved require is_acceptable(shape, @layout)
   claim is_acceptable(shape, @layout)
 
-  lookups = candidates.filter(each => shape.edges[each.first].is_in_lookup)
+  lookups = candidates.filter(each => each.is_lookup(shape))
   if lookups.is_empty() { return }
 
-  links = candidates.filter(each => not shape.edges[each.first].is_in_lookup)
+  links = candidates.filter(each => not each.is_lookup(shape))
   @try_copying_and_widening(shape, edit copier, links)
   if not @fits() {
     @try_copying_and_widening(shape, edit copier, links, always: lookups)
   }
 
-  if not @fits() { @try_nudging_repairs(shape, edit copier, links) }
+  if not @fits() { @try_nudging_pieces(shape, edit copier, links) }
 }
 
-// Orders the tables by deadline, over and over. After each round, the two ends of every link that
-// overflowed are nudged toward each other. Returns the order that had the fewest overflows.
-fn nudged_order(shape: Shape) -> List<NodeId> {
-  claim shape.points_forward(result)
+fn Attempt.try_exhaustively(edit self, shape: Shape, parents_first: [NodeId], max_extras: Size) {
+  proved require is_acceptable(shape, @layout)
+  claim is_acceptable(shape, @layout)
 
-  var delays = List.filled(shape.node_count(), 0)
-  var best = List<NodeId>(), fewest = Int.max_value()
-  for round in 0..min(max_rounds, max_visits.ceil_div(shape.node_count() + shape.edges.size)) {
-    invariant if round == 0 { fewest == Int.max_value() } else { shape.points_forward(best) }
-
-    placed = order.by_deadline(shape, delays)
-    overflows = Layout.of(shape, placed).overflows(shape)
-    if overflows.is_empty() { return placed }
-    if overflows.size < fewest { (best, fewest) = (placed, overflows.size) }
-    for route in overflows {
-      // Larger steps overshoot, and without the constant a near miss would hardly move.
-      step = (route.to.start - route.deadline(shape)) / 4 + 1500
-      delays[route.from.node] += step
-      delays[route.to.node] -= step
-    }
+  if exhaustive.find_order(shape, parents_first, max_extras) is some(placed) {
+    @keep_better(shape, placed)
   }
-
-  best
-}
-
-// Edges that go through their stubs together: one that may be widened, or all of a lookup's.
-// `first` is a position among the shape's edges, and `weight` is how much is behind them.
-data Candidate { first: Int, count: Size, weight: Int }
-
-// Returns the candidates with the most behind them first. Where there's no more behind one than its
-// stubs would take, copies do as well.
-fn worth_widening(shape: Shape, weights: [Size]) -> List<Candidate> {
-  var candidates = List<Candidate>(), first = 0
-  for node in 0..NodeId(shape.table_count) {
-    edges = shape.edges_of(node)
-    for group in edges.chunks(if shape.can_promote(node) { edges.size } else { 1 }) {
-      if weight_to_move(shape, weights, node, group) is some(weight) {
-        candidates.push(Candidate { first, count: group.size, weight })
-      }
-
-      first += group.size
-    }
-  }
-
-  candidates.sort_by_int(candidate => -candidate.weight)
-  candidates
-}
-
-// How much is behind these edges of a node. That's none if it's no more than their stubs would
-// take, or if they're a lookup's and it could never reach the last of its records.
-fn weight_to_move(shape: Shape, weights: [Size], node: NodeId, edges: [Edge]) -> Int? {
-  var counted = Set<NodeId>(), weight = 0, cost = 0
-  for edge in edges {
-    if edge.stub is some(stub) and counted.add(stub) {
-      weight += weights[edge.target]
-      cost += shape.sizes[stub]
-    }
-  }
-
-  last_record = shape.sizes[node] + cost - layout.record_size
-  if shape.can_promote(node) and last_record > Width.short.reach { return none }
-  if cost < weight { weight } else { none }
-}
-
-fn widen(shape: Shape, candidates: [Candidate]) -> Shape {
-  claim result.widens(shape)
-
-  var positions = List<Int>()
-  for candidate in candidates {
-    for i in 0..candidate.count { positions.push(candidate.first + i) }
-  }
-
-  shape.widened(positions)
 }

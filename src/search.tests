@@ -8,7 +8,7 @@ import ./font
 fn packed_order(short_form: Str) -> Text {
   source = sample(short_form)
   shape = Shape.of(source)
-  found = fit(shape) catch _ { return "gave up" }
+  found = find_layout(shape) catch _ { return "gave up" }
   _ = write.packed_bytes(source, shape, found.layout)
   found.layout.pieces.map(piece => shape.contents(source, piece.node).name).join(" ")
 }
@@ -123,7 +123,7 @@ fn tight_font(seed: Int, table_count: Size) -> Text {
 // This is a floor on the heuristic's quality. Without nudging, it fits none of them.
 test "most tight fonts of a hundred tables are fitted by reordering alone" {
   fitted = List.filled_by(20, i => i).count(seed => {
-    found = fit(Shape.of(sample(tight_font(seed, 100)))) catch _ { return false }
+    found = find_layout(Shape.of(sample(tight_font(seed, 100)))) catch _ { return false }
     found.layout.pieces.size == 100
   })
 
@@ -162,7 +162,8 @@ fn has_fitting_order(tables: [font.Table], starts: [Int?], position: Int) -> Boo
 
 test "a small font gets no copy or stub exactly when some order fits" (seed: u32) {
   source = sample(random_font(seed, max_tables: 9))
-  is_only_reordered = (fit(Shape.of(source)).layout.pieces.size == source.tables.size) catch _ {
+  is_only_reordered = (find_layout(Shape.of(source)).layout.pieces.size
+      == source.tables.size) catch _ {
     false
   }
 

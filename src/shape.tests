@@ -12,8 +12,11 @@ fn outcome(short_form: Str, size: Size) -> Text {
   source = sample(short_form)
   var shape = Shape.of(source)
   shape.sizes[1] = size
-  fit = search.fit(shape) catch e { return report.giving_up(source, shape, e.overflows) }
-  report.explanation(source, shape, fit)
+  solution = search.find_layout(shape) catch e {
+    return report.giving_up(source, shape, e.overflows)
+  }
+
+  report.explanation(source, shape, solution)
 }
 
 const gave_up = "gave up, and wrote no file. In the best layout found, 1 link overflows:\n  "
@@ -41,9 +44,9 @@ test "a stub's offset has the same reach" {
   overflows = Layout.of(shape, [0, 3, 1, 2]).overflows(shape)
   expect overflows.map(route => route.offset()) == expected
   if overflows.is_empty() {
-    expect search.fit(shape).layout == Layout.of(shape, [0, 3, 1, 2])
+    expect search.find_layout(shape).layout == Layout.of(shape, [0, 3, 1, 2])
   } else {
-    expect search.fit(shape) fails search.GaveUp { .. }
+    expect search.find_layout(shape) fails search.GaveUp { .. }
     expect report.giving_up(source, shape, overflows)
       == "{gave_up}stub(b)+2 -> b needs offset 4294967296, which is 1 too far"
   }

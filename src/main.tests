@@ -3,6 +3,7 @@ import codec
 import server/scenarios { CommandResult, check_all_or_nothing, check_concurrent, read_file }
 import server/scenarios { read_file_bytes, run_command, write_file }
 import ./equality { plain_first_equals }
+import ./font { Font }
 import ./samples { describe }
 import ./sketches { description, random_sketches_with_repeats, shared_by_hand }
 

@@ -9,6 +9,13 @@ pub data Merge { gone: Text, kept: Text }
 // The tables that are kept, and those that went, are both in the order of the input.
 pub data Merged { font: Font, merges: List<Merge> }
 
+// What came of merging in a run.
+pub type Merging =
+  | not_asked_for
+  | no_repeats
+  | done(merges: List<Merge>)
+  | skipped  // The merged font couldn't be packed.
+
 // How many of the tables before this one are kept.
 spec fn kept_before(firsts: [TableId], id: Int) -> Int {
   decreases max(id, 0)

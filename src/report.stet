@@ -2,7 +2,7 @@
 // there, as in `lookup+6 -> coverage`.
 import ./font { Font }
 import ./layout { Layout, Route }
-import ./merge { Merge }
+import ./merge { Merging }
 import ./repairs { Copied, Promoted, Reordered, Repair, Widened }
 import ./search { Solution }
 import ./shape { NodeId, Shape }
@@ -13,11 +13,9 @@ fn link_name(source: Font, shape: Shape, route: Route) -> Text {
   "{parent.name}+{link.at} -> {source.tables[link.target].name}"
 }
 
-pub type Merging = not_needed | done(merges: [Merge]) | skipped
-
 pub fn merge_lines(merging: Merging) -> Text {
   match merging {
-    :not_needed => ""
+    :not_asked_for | :no_repeats => ""
     :done(merges) => merges.map(each => "merged: {each.gone} into {each.kept}\n").join("")
     :skipped => "merging skipped: no packing was found for the merged font\n"
   }

@@ -1,5 +1,5 @@
 // Where each node goes in the file, and so where each link leads.
-part movable, promotion, pruning
+part movable, promotion, pruning, twins
 
 import ./font { Width }
 import ./shape { Edge, NodeId, Shape, comes_after, has_edge }
@@ -247,23 +247,4 @@ pub fn Layout.overflows(self, shape: Shape) -> List<Route> {
 
   found.reverse()
   found
-}
-
-// Returns, for each piece, where the next piece of the same node starts. That's none for the last
-// one, which counts as the original.
-pub fn Layout.next_twins(self, shape: Shape) -> List<Size?> {
-  claim result.size == @pieces.size
-  claim every index in 0..@pieces.size {
-    result[index] == @pieces.get(@next_index(@node_at(index), index + 1))?.start
-  }
-
-  var next_starts = List<Size?>.filled(shape.node_count(), none)
-  var twins = List<Size?>.filled(@pieces.size, none)
-  for index, piece in reverse @pieces {
-    invariant @has_next_starts(index, next_starts)
-
-    twins[index] = replace(edit next_starts[piece.node], piece.start)
-  }
-
-  twins
 }

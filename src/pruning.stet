@@ -149,11 +149,12 @@ fn Layout.needed_nodes(self, shape: Shape, unwanted: Extras) -> List<NodeId> {
       }
     }
 
-    next_starts[piece.node] = twins[index]
+    twin_start = twins[index].map(twin => @pieces[twin].start)
+    next_starts[piece.node] = twin_start
     deadline = deadlines[piece.node] else continue
     if unwanted is not :promotions(_)
-        and twins[index] is some(twin)
-        and twin - shape.sizes[piece.node] <= deadline {
+        and twin_start is some(start)
+        and start - shape.sizes[piece.node] <= deadline {
       continue
     }
 

@@ -1,6 +1,6 @@
 // Works out how a layout differs from the first order, and why it has to. The reasons come from the
 // finished layout and not from the search's history, so they can be checked against the file.
-import ./layout { Piece, Route }
+import ./layout { Layout, Piece, Route }
 import ./search { Solution }
 import ./shape { Shape }
 
@@ -26,7 +26,7 @@ pub fn list(shape: Shape, solution: Solution) -> List<Repair> {
   proved require solution.layout.is_sound(shape)
 
   routes = solution.layout.routes(shape)
-  copies = find_copies(shape, solution, routes)
+  copies = explain_copies(shape, solution.layout, routes)
   promotions =
     Map.of(solution.layout.promotions(shape), each => (solution.layout.pieces[each.index], each))
   offsets_before =
@@ -61,17 +61,18 @@ pub fn list(shape: Shape, solution: Solution) -> List<Repair> {
   repairs
 }
 
-fn find_copies(shape: Shape, solution: Solution, routes: [Route]) -> Map<Piece, Copied> {
-  var twins = Map<Piece, Size>()
-  for index, twin in solution.layout.next_twins(shape) {
-    piece = solution.layout.pieces[index]
-    if twin is some(start) and not shape.is_stub(piece.node) { twins[piece] = start }
+fn explain_copies(shape: Shape, layout: Layout, routes: [Route]) -> Map<Piece, Copied> {
+  var twin_starts = Map<Piece, Size>()
+  for index, twin in layout.twins_of_copies(shape) {
+    if twin is some(next) {
+      twin_starts[layout.pieces[index]] = layout.pieces[next].start
+    }
   }
 
   var copies = Map<Piece, Copied>()
   for route in routes {
-    twin = twins.get(route.to) else continue
-    offset_without = twin - shape.sizes[route.to.node] - route.from.start
+    twin_start = twin_starts.get(route.to) else continue
+    offset_without = twin_start - shape.sizes[route.to.node] - route.from.start
     edit copied = copies.get_or_insert(route.to, Copied { route, link_count: 0, offset_without })
     copied.link_count += 1
     if route.deadline(shape) < copied.route.deadline(shape) {

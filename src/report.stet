@@ -59,10 +59,10 @@ pub fn summary(source: Font, layout: Layout) -> Text {
 
 // A line for each piece of the file, with its start, its size and its name.
 pub fn map(source: Font, shape: Shape, layout: Layout) -> Text {
-  twins = layout.next_twins(shape)
+  twins = layout.twins_of_copies(shape)
   var text = ""
   for index, piece in layout.pieces {
-    note = if twins[index] is none or shape.is_stub(piece.node) { "" } else { " (copy)" }
+    note = if twins[index] is none { "" } else { " (copy)" }
     text.add("{column(piece.start)} {column(shape.sizes[piece.node])}  ")
     text.add("{shape.contents(source, piece.node).name}{note}\n")
   }

@@ -371,7 +371,7 @@ pub fn Shape.widened(self, positions: [Int]) -> Shape {
   var edges = copy @edges
   for position in positions {
     edit edge = edges[position]
-    edge.target = edge.stub else panic("only a link that has a tag is widened")
+    edge.target = edge.stub else panic("only a `wide` link or a lookup's link is widened")
   }
 
   spec lists = range_list(0, @sizes.size).map(node => slice_of(edges, @edge_starts, node))

@@ -1,5 +1,5 @@
 // Where each node goes in the file, and so where each link leads.
-part movable, promotion, pruning, twins
+part demotion, movable, promotion, pruning, twins
 
 import ./font { Width }
 import ./shape { Edge, NodeId, Shape, comes_after, has_edge }
@@ -173,6 +173,20 @@ pub spec fn Layout.has_overflows(self, shape: Shape, routes: [Route]) -> Bool {
 // Whether `starts` has the start of each node's first piece from `from` on.
 pub spec fn Layout.has_next_starts(self, from: Int, starts: [Size?]) -> Bool {
   every node in 0..starts.size { starts[node] == @pieces.get(@next_index(node, from))?.start }
+}
+
+// Returns the start of each node's first piece, for a pass that goes from the start of the file.
+fn Layout.first_starts(self, shape: Shape) -> List<Size?> {
+  claim result.size == shape.sizes.size and @has_next_starts(0, result)
+
+  var starts = List<Size?>.filled(shape.node_count(), none)
+  for index, piece in reverse @pieces {
+    invariant @has_next_starts(index, starts)
+
+    starts[piece.node] = piece.start
+  }
+
+  starts
 }
 
 // Returns the piece that an edge of the piece at `index` leads to. Going from the end of the file

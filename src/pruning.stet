@@ -15,10 +15,8 @@ pub spec fn Layout.has_no_spare_piece(self, shape: Shape) -> Bool {
 }
 
 // A link that may be widened can often use either a copy or a stub, and they can't both go. So each
-// pass says which kind it would rather drop. A third kind of pass makes the lookups at some indexes
-// plain. That moves no other link, which could start to use a record whose bytes they count on
-// losing.
-type Extras = stubs | copies | promotions(indexes: Set<Size>)
+// pass says which kind it would rather drop.
+type Extras = stubs | copies
 
 // Removes each piece that no link needs. That only brings the others closer together, so what fit
 // still fits, and more pieces may turn out to be spare.
@@ -34,70 +32,11 @@ pub fn Layout.pruned(take self, shape: Shape) -> Layout {
     if needed.size == layout.pieces.size {
       spare = layout.spare_promotions(shape)
       if spare.is_empty() { return layout }
-      needed = layout.needed_nodes(shape, :promotions(spare))
+      needed = layout.nodes_if_plain(shape, spare)
     }
 
     layout = Layout.of(shape, needed)
   }
-}
-
-// Returns the indexes of promoted pieces that can be made plain, one after another. Each may free
-// just enough for the next, and a pass over the whole layout for each would take quadratic time.
-fn Layout.spare_promotions(self, shape: Shape) -> Set<Size> {
-  proved require @is_sound(shape)
-  claim if result.is_empty() { @needs_its_promotions(shape) }
-
-  promotions = @promotions(shape)
-  var spare = Set<Size>()
-  for promotion in promotions {
-    prove @bears_out(shape, promotion)
-    if promotion.offset_if_plain <= Width.short.reach { spare.add(promotion.index) }
-  }
-
-  if not spare.is_empty() { spare.extend(@spare_in_turn(promotions)) }
-  spare
-}
-
-// Returns the indexes of the promoted pieces that only become spare as others are made plain.
-fn Layout.spare_in_turn(self, promotions: [Promotion]) -> List<Size> {
-  // These go by positions in `promotions`. `users` has those that use the record at each start.
-  var excesses = promotions.map(each => each.offset_if_plain - Width.short.reach)
-  var users = Map<Size, Set<Int>>(), ready = List<Int>(), found = List<Size>()
-  for number, promotion in promotions {
-    for record in promotion.records { users.get_or_insert(record, Set()).add(number) }
-    if excesses[number] <= 0 { ready.push(number) }
-  }
-
-  starts = promotions.map(each => @pieces[each.index].start)
-  while ready.pop() is some(number) {
-    for record in Set.of(promotions[number].records) {
-      edit left = users.get(record) else panic("each record's users were listed")
-      left.swap_remove(number)
-      if left.size > 1 { continue }
-
-      // A record's last user can count on losing it. Once it's gone, so can each lookup that has it
-      // in reach, since that puts it before the lookup's furthest target.
-      (first, end) = if left.keys() is [last] {
-        (last, last + 1)
-      } else {
-        (
-          starts.partition_point(start => start + Width.short.reach < record),
-          starts.partition_point(start => start < record),
-        )
-      }
-
-      for other in first..end {
-        if 0 < excesses[other] <= record_size {
-          ready.push(other)
-          found.push(promotions[other].index)
-        }
-
-        excesses[other] -= record_size
-      }
-    }
-  }
-
-  found
 }
 
 // A piece is needed if a link is waiting for its node, and couldn't reach the next piece of it even
@@ -110,13 +49,7 @@ fn Layout.needed_nodes(self, shape: Shape, unwanted: Extras) -> List<NodeId> {
   twins = @next_twins(shape)
   var deadlines = List<Size?>.filled(shape.node_count(), none), needed = List<NodeId>()
   deadlines[font.root] = 0
-  var next_starts = List<Size?>.filled(shape.node_count(), none)
-  for index, piece in reverse @pieces {
-    invariant @has_next_starts(index, next_starts)
-
-    next_starts[piece.node] = piece.start
-  }
-
+  var next_starts = @first_starts(shape)
   for index, piece in @pieces {
     invariant @has_next_starts(index, next_starts)
 
@@ -152,11 +85,7 @@ fn Layout.needed_nodes(self, shape: Shape, unwanted: Extras) -> List<NodeId> {
     twin_start = twins[index].map(twin => @pieces[twin].start)
     next_starts[piece.node] = twin_start
     deadline = deadlines[piece.node] else continue
-    if unwanted is not :promotions(_)
-        and twin_start is some(start)
-        and start - shape.sizes[piece.node] <= deadline {
-      continue
-    }
+    if twin_start is some(start) and start - shape.sizes[piece.node] <= deadline { continue }
 
     needed.push(piece.node)
     deadlines[piece.node] = none
@@ -199,10 +128,6 @@ fn Layout.awaited_node(
   claim if unwanted is :stubs { @is_linked(shape, @next_index(result, index + 1)) }
 
   to = @destination(index, edge, next_starts)
-  if unwanted is :promotions(spare) {
-    return if spare.has(index) { edge.target } else { to.node }
-  }
-
   if edge.is_in_lookup { return to.node }
 
   proof target_is_linked(self, shape, index, edge)

@@ -2,11 +2,14 @@
 # Times the built program on heavily shared fonts that it can't pack.
 import random
 
-from reader import check, pack
+from program import pack
+from reader import read_back
 
 
 def tangled_font(window, seed=1, count=30_000, lookups=0.3, wide=0.3):
-    """The font of the first review in REVIEWS.md. Each table has three parents within `window`."""
+    """`count` small tables, each of which has three parents among the `window` before it. `lookups`
+    is the share of the tables that are lookups, and `wide` that of the others' links that may widen.
+    Nearly every copy calls for more, so a search with no limit on copying takes minutes to give up."""
     rng, lines = random.Random(seed), []
     children = [[] for _ in range(count)]
     for child in range(1, count):
@@ -25,7 +28,7 @@ def expect_answer(font, seconds=30):
     run = pack(font)
     assert run.seconds < seconds, run.seconds
     if run.code == 0:
-        check(font, run)
+        read_back(run)
     else:
         assert run.code == 1 and " too far" in run.message and run.file is None
 

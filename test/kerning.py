@@ -2,13 +2,17 @@
 # Runs the built program on kerning fonts whose 100 subtables share pair sets, which share devices.
 import random
 
-from reader import check, pack
+from program import pack
+from reader import read_back
 
 LOOKUP = "type16 0002 extension 0009\noffset16 {}"
 
 
 def kerning_font(seed, link=LOOKUP, afresh=False):
-    """The font of the second review in REVIEWS.md. `link` is what leads to each subtable."""
+    """A list of 100 tables that each lead by `link` to a subtable. A subtable links to 40 of 400 pair
+    sets, and a pair set to one of 100 devices. That's about 700 tables and 110,000 bytes. Each subtable
+    fits easily with its own copies, but they share so much that steps 1 to 4 of the search often fail.
+    With `afresh`, each subtable has its pair sets and devices spelled out again."""
     rng, tables = random.Random(seed), {}
     lines = ["table list"] + [f"offset16 lookup{i}" for i in range(100)]
     for i in range(100):
@@ -24,15 +28,13 @@ def kerning_font(seed, link=LOOKUP, afresh=False):
 
 
 run = pack(kerning_font(1))
-check(kerning_font(1), run)
+read_back(run)
 assert len(run.file) <= 1_038_911  # What its groups add up to.
 
 for link in [LOOKUP, "offset16 {} wide ff", "offset32 {}"]:
     for seed in range(50):
-        font = kerning_font(seed, link)
-        check(font, pack(font))
+        read_back(pack(kerning_font(seed, link)))
 
-afresh = kerning_font(1, afresh=True)
-run = pack(afresh, "--merge")
-check(afresh, run)
+run = pack(kerning_font(1, afresh=True), "--merge")
+read_back(run)
 assert run.report.startswith("merged: ") and "\npacked 701 tables into " in run.report

@@ -1,10 +1,11 @@
 #!/usr/bin/env python3
-# Runs the built program, $PROGRAM, on the largest fonts that it takes, whose 32-bit offsets are at
+# Runs the built program on the largest fonts that it takes, whose 32-bit offsets are at
 # the edge of their reach. It needs 8 GiB of memory and 4 GiB of disk.
 import os
 import shutil
-import subprocess
 import sys
+
+from program import pack
 
 REACH = 4_294_967_295
 GIB = 1 << 30
@@ -24,10 +25,8 @@ def free_memory():
         return free
 
 
-def pack(description):
-    command = [os.environ["PROGRAM"], "-", "packed"]
-    run = subprocess.run(command, input=description, capture_output=True, text=True)
-    return run.returncode, run.stdout, run.stderr
+def outcome(run):
+    return run.code, run.report, run.message
 
 
 def largest_font(offset):
@@ -49,23 +48,20 @@ if free_memory() < 10 * GIB or shutil.disk_usage(".").free < 5 * GIB:
         file.write("it needs 10 GiB of free memory and 5 GiB of free disk")
     sys.exit(0)
 
-outcome = pack(largest_font(REACH) + "bytes cc")
-assert outcome == (2, "", "fit-offsets: line 10: the tables add up to more than 4 GiB\n"), outcome
+run = pack(largest_font(REACH) + "bytes cc")
+assert outcome(run) == (2, "", "fit-offsets: line 10: the tables add up to more than 4 GiB\n"), run
 
-outcome = pack(largest_font(REACH + 1))
-assert outcome == (
+run = pack(largest_font(REACH + 1))
+assert outcome(run) == (
     1,
     "",
     "fit-offsets: gave up, and wrote no file. In the best layout found, 2 links overflow:\n"
     "  root+0 -> empty needs offset 4294967296, which is 1 too far\n"
     "  root+4294967292 -> last needs offset 4294967296, which is 1 too far\n",
-), outcome
-assert not os.path.exists("packed")
+), run
+assert run.file is None
 
-outcome = pack(largest_font(REACH))
-assert outcome == (0, "the first order fits\npacked 3 tables into 4294967296 bytes\n", ""), outcome
-with open("packed", "rb") as file:
-    os.remove("packed")
-    assert file.read(5) == b"\xff\xff\xff\xff\0"
-    file.seek(REACH - 6)
-    assert file.read() == b"\0\xaa\xff\xff\xff\xff\xbb"
+run = pack(largest_font(REACH))
+assert outcome(run) == (0, "the first order fits\npacked 3 tables into 4294967296 bytes\n", ""), run
+assert run.file[:5] == b"\xff\xff\xff\xff\0"
+assert run.file[REACH - 6 :] == b"\0\xaa\xff\xff\xff\xff\xbb"

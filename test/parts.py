@@ -1,6 +1,7 @@
 #!/usr/bin/env python3
 # Runs the built program on fonts of many parts that only pack alone, side by side and nested.
-from reader import check, pack
+from program import pack
+from reader import read_back
 
 
 def part(name):
@@ -16,11 +17,11 @@ for count in [5, 500]:
     font = "table root\n" + "".join(f"offset32 a{i}\n" for i in range(count))
     font += "".join(part(f"a{i}") for i in range(count))
     run = pack(font)
-    check(font, run)
+    read_back(run)
     assert len(run.file) == count * (4 + 140_008)
 
 nest = "".join(f"table t{i}\noffset32 t{i + 1}\noffset32 x{i}\ntable x{i}\nbytes 01\n" for i in range(50_000))
-check(nest + part("t50000"), pack(nest + part("t50000")))
+read_back(pack(nest + part("t50000")))
 
 run = pack(nest + "table t50000\noffset16 leaf\nfill 65534 46\ntable leaf\nbytes 01\n")
 assert run.code == 1 and "t50000+0 -> leaf" in run.message and run.file is None

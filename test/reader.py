@@ -1,79 +1,95 @@
-# Runs the built program, $PROGRAM, on a description, and reads its file back. The scripts share this.
-import os
-import resource
-import subprocess
-from collections import namedtuple
+# How the Python scripts read a file back. It follows README.md, and shares nothing with the packer.
+import re
 
-Run = namedtuple("Run", "code report message file seconds")
+from fonts import tables_of
 
 
-def pack(description, *options):
-    """`seconds` is processor time, which a busy machine adds little to."""
-    before = resource.getrusage(resource.RUSAGE_CHILDREN).ru_utime
-    command = [os.environ["PROGRAM"], "-", "packed", *options]
-    run = subprocess.run(command, input=description, capture_output=True, text=True)
-    seconds = resource.getrusage(resource.RUSAGE_CHILDREN).ru_utime - before
-    packed = None
-    if os.path.exists("packed"):
-        with open("packed", "rb") as file:
-            packed = file.read()
-        os.remove("packed")
-    return Run(run.returncode, run.stdout, run.stderr, packed, seconds)
+class Reading:
+    """What a reader finds by starting at the root and following every offset."""
 
+    def __init__(self, tables, file):
+        self.file = file
+        self.pieces = set()  # The name, start and end of each table and copy.
+        self.stubs = set()  # The start and end of each stub and extension record.
+        self.widened = set()  # The position of each offset field that leads to a stub.
+        self.promoted = set()  # The start of each promoted lookup.
 
-def check(description, run):
-    """The file has to be the described tables and nothing else, with a line for each repair."""
-    assert run.code == 0, run.message[:1000]
-    tables = {}
-    for kind, *words in map(str.split, description.splitlines()):
-        if kind == "table":
-            fields = tables[words[0]] = []
-        else:
-            fields.append((kind, words))
+        root = (next(iter(tables)), 0)
+        found, unread = {root}, [root]
+        while unread:
+            name, start = unread.pop()
+            children = set(self.read_table(name, tables[name], start)) - found
+            found |= children
+            unread += children
 
-    def number(at, size):
-        return int.from_bytes(run.file[at : at + size], "big")
+    def number(self, at, size):
+        return int.from_bytes(self.file[at : at + size], "big")
 
-    root = (next(iter(tables)), 0)
-    found, stack, spans, stubs, widened, promoted = {root}, [root], set(), set(), set(), set()
-    while stack:
-        name, start = stack.pop()
+    def has(self, at, contents):
+        return self.file[at : at + len(contents)] == contents
+
+    def read_table(self, name, fields, start):
+        """Checks the table's own bytes, and returns the name and start of each that it links to."""
         at, links, record_tag = start, [], None
-        for kind, words in tables[name]:
+        for kind, *words in map(str.split, fields):
             if kind in ("bytes", "fill"):
                 contents = bytes.fromhex(words[-1]) * (int(words[0]) if kind == "fill" else 1)
-                assert run.file.startswith(contents, at), name
+                assert self.has(at, contents), name
                 at += len(contents)
             elif kind == "type16":
-                assert number(at, 2) in (int(words[0], 16), int(words[2], 16)), name
-                if number(at, 2) == int(words[2], 16):
-                    promoted.add(start)
-                    record_tag = bytes.fromhex("0001" + words[0])
+                lookup_type, _, extension = words
+                assert self.number(at, 2) in (int(lookup_type, 16), int(extension, 16)), name
+                if self.number(at, 2) == int(extension, 16):
+                    self.promoted.add(start)
+                    record_tag = bytes.fromhex("0001" + lookup_type)
                 at += 2
             else:
                 size = 2 if kind == "offset16" else 4
                 tag = bytes.fromhex(words[2]) if words[1:] else None
-                links.append((at, words[0], start + number(at, size), tag))
+                links.append((at, words[0], start + self.number(at, size), tag))
                 at += size
 
-        spans.add((start, at))
+        self.pieces.add((name, start, at))
+        children = []
         for field, target, to, tag in links:
             assert to >= at, name
-            if tag and run.file.startswith(tag, to):
-                widened.add(field)
-            else:
-                tag = record_tag
-            if tag:
-                assert run.file.startswith(tag, to), name
-                stubs.add((to, to + len(tag) + 4))
-                to += number(to + len(tag), 4)
-            if (target, to) not in found:
-                found.add((target, to))
-                stack.append((target, to))
+            if record_tag:
+                to = self.read_stub(to, record_tag)
+            elif tag and self.has(to, tag):
+                self.widened.add(field)
+                to = self.read_stub(to, tag)
+            children.append((target, to))
+        return children
 
-    starts, ends = zip(*sorted(spans | stubs))
+    def read_stub(self, start, tag):
+        """Checks a stub or a record, and returns where it leads."""
+        size, offset = len(tag) + 4, self.number(start + len(tag), 4)
+        assert self.has(start, tag) and offset >= size, start
+        self.stubs.add((start, start + size))
+        return start + offset
+
+    def described_size(self):
+        """What the tables add up to, with each counted once."""
+        return sum({name: end - start for name, start, end in self.pieces}.values())
+
+
+def read_back(run):
+    """The file has to be the described tables and nothing else, with a line for each repair."""
+    assert run.code == 0, run.message[:1000]
+    tables = tables_of(run.font)
+    reading = Reading(tables, run.file)
+
+    def reported(pattern):
+        return re.findall("^" + pattern, run.report, re.MULTILINE)
+
+    merges = dict(reported(r"merged: (\S+) into (\S+)"))
+    assert "--merge" in run.options or not merges
+    pieces = {(merges.get(name, name), start, end) for name, start, end in reading.pieces}
+
+    starts, ends = zip(*sorted([(start, end) for _, start, end in pieces] + list(reading.stubs)))
     assert (*starts, len(run.file)) == (0, *ends)
-    kept = len(tables) - run.report.count("merged: ")
-    assert run.report.count("\ncopied: ") == len(spans) - kept
-    assert run.report.count("\nwidened: ") == len(widened)
-    assert run.report.count("\npromoted: ") == len(promoted)
+    assert len(reported("copied: ")) == len(pieces) - (len(tables) - len(reported("merged: ")))
+    assert len(reported("widened: ")) == len(reading.widened)
+    positions = [int(start) for start in reported(r"promoted: .* the lookup at (\d+) ")]
+    assert positions == sorted(reading.promoted) and len(reported("promoted: ")) == len(positions)
+    return reading

@@ -2,7 +2,7 @@
 # Times the built program on heavily shared fonts that it can't pack.
 import random
 
-from program import pack
+from program import pack, wait_until_alone
 from reader import read_back
 
 
@@ -34,5 +34,6 @@ def expect_answer(font, seconds=30):
 
 
 if __name__ == "__main__":
+    wait_until_alone()
     expect_answer(tangled_font(3000))
     expect_answer(tangled_font(1000))

@@ -1,12 +1,22 @@
 # How the Python scripts run the built program, $PROGRAM. To them, a font is its description's text.
+import fcntl
 import mmap
 import os
 import resource
 import subprocess
 from collections import namedtuple
 
-# `file` is None if none was written. `seconds` is processor time, which a busy machine adds little to.
+# `file` is None if none was written. `seconds` is processor time.
 Run = namedtuple("Run", "font options code report message file seconds")
+
+# The scripts run side by side, and each holds this lock until it ends.
+_lock = open(os.environ["PROGRAM"], "rb")
+fcntl.flock(_lock, fcntl.LOCK_SH)
+
+
+def wait_until_alone():
+    """Beside the other scripts, a search of 20 s can take 30 s, even in processor time."""
+    fcntl.flock(_lock, fcntl.LOCK_EX)
 
 
 def pack(font, *options):

@@ -1,6 +1,8 @@
 import random
+import server/scenarios { CommandResult, read_file, run_command }
+import ./main { with_input }
 import ./order
-import ./samples { names, sample }
+import ./samples { describe, names, sample }
 
 // Packs with a search that only succeeds if the part's head has one of these sizes.
 fn packed_if(short_form: Str, head_sizes: [Int]) -> Text? {
@@ -42,4 +44,32 @@ test "the root has parts just if its links are long, and their targets share no 
     and targets.sum(head => shape.nodes_from(head).size) == links.size - 1
   found = find_heads(shape, order.by_distance(shape))[font.root]
   expect if has_parts { found == targets } else { found.is_empty() }
+}
+
+// Only the exhaustive search finds an order for these tables.
+const awkward = "a 4 b c; b 10002 d; c 50002 e; d 60000; e 20000"
+
+test "a part that packs alone still does beside 30 unrelated tables" with scenarios {
+  others = List.filled_by(30, i => "x{i}")
+  short_form = "root 124 a= {others.join("= ")}=; {awkward}; {others.join(" 70000; ")} 70000"
+  with_input(describe(short_form), () => {
+    expect run_command("in out") == CommandResult {
+      stdout: """
+        in the first order, 3 links overflow
+        reordered: a+0 -> b needed offset 2100004, and now has 50006
+        reordered: a+2 -> c needed offset 2110006, and now has 4
+        reordered: c+50000 -> e needed offset 110002, and now has 60004
+        packed 36 tables into 2240132 bytes
+
+        """,
+    }
+  })
+}
+
+test "it gives up if another part is hopeless" with scenarios {
+  with_input(describe("root 8 a= bad=; {awkward}; bad 65536 leaf; leaf 1"), () => {
+    found = run_command("in out")
+    expect found.exit_code == 1 and found.stdout == "" and read_file("out") is none
+    expect found.stderr.contains("bad+65534 -> leaf needs offset")
+  })
 }

@@ -5,26 +5,21 @@ import ./equality { plain_first_equals }
 import ./font { Font }
 import ./main { file_at, output, with_input }
 import ./parse
+import ./reader { number }
 import ./sketches { description, random_sketches_with_repeats, shared_by_hand }
-
-fn number_in(bytes: [u8]) -> Int {
-  var value = 0
-  for byte in bytes { value = value * 256 + byte }
-  value
-}
 
 // Whether this table or one below it, as described, has a link that goes through a stub without its
 // own permission. The file is of the font in which each table gave way to its first.
 fn widens_unasked(source: Font, firsts: [Int], file: [u8], id: Int, start: Int) -> Bool {
   for index, link in source.tables[id].links {
-    var next = start + number_in(file[start + link.at..][..link.width.size])
+    var next = start + number(file[start + link.at..][..link.width.size])
     field = source.tables[id].type_field
     if field is some(lookup) and file.be16(start + lookup.at) == lookup.extension {
-      next += number_in(file[next + 4..][..4])
+      next += number(file[next + 4..][..4])
     } else if source.tables[firsts[id]].links[index].tag is some(tag)
         and file[next..].starts_with(tag) {
       if link.tag != tag { return true }
-      next += number_in(file[next + tag.size..][..4])
+      next += number(file[next + tag.size..][..4])
     }
 
     if widens_unasked(source, firsts, file, link.target, next) { return true }

@@ -1,8 +1,13 @@
 import random
 import server/scenarios { CommandResult, read_file, run_command }
+import ./groups { grouped_font }
 import ./main { with_input }
 import ./order
-import ./samples { describe, names, sample }
+import ./parse
+import ./report { checked_report }
+import ./samples { describe, names, random_font, sample }
+import ./search
+import ./sketches { description, random_sketches_with_lookups }
 
 // Packs with a search that only succeeds if the part's head has one of these sizes.
 fn packed_if(short_form: Str, head_sizes: [Int]) -> Text? {
@@ -72,4 +77,38 @@ test "it gives up if another part is hopeless" with scenarios {
     expect found.exit_code == 1 and found.stdout == "" and read_file("out") is none
     expect found.stderr.contains("bad+65534 -> leaf needs offset")
   })
+}
+
+// The description of a root that has a long offset to each of these fonts, whose tables are all
+// named t and a number. So are the result's.
+fn joined(parts: [Text]) -> Text {
+  var root = "table t0\n", rest = ""
+  for index, text in parts {
+    prefix = " t{index + 1}_"
+    root.add("offset32{prefix}0\n".repeat(1 + index % 2))
+    rest.add(text.replace(" t", prefix))
+  }
+
+  root + rest
+}
+
+fn packs(text: Str) -> Bool {
+  _ = search.find_layout(Shape.of(parse.parse(text))) catch _ { return false }
+  true
+}
+
+test "parts that each pack alone pack under one root, and so do such fonts in turn" (seed: u32) {
+  set_time_limit(120s)
+  drawn: List<Text> = [
+    describe(random_font(seed, max_tables: 8)),
+    describe("t0 4 t1 t2; t1 {9000 + seed % 2000} t3; t2 50002 t4; t3 60000; t4 20000"),
+    description(random_sketches_with_lookups(seed, max_tables: 8)),
+    description(random_sketches_with_lookups(seed, max_tables: 100)),
+    describe(grouped_font(seed).0),
+  ]
+
+  good = drawn.filter(text => packs(text))
+  for text in [joined(good), joined([joined(good)] + good)] {
+    expect not checked_report(parse.parse(text)).starts_with("gave up")
+  }
 }

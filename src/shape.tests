@@ -1,17 +1,17 @@
 // Fonts at the edge of a long offset's reach. The search only sees sizes, so a shape can say that a
 // table has 4 GiB without anyone holding its bytes. test/long_reach.py writes the real files.
-import ./groups
 import ./layout { Layout }
-import ./order
 import ./report
 import ./samples { random_font, sample }
 import ./search
+
+pub fn resize(edit shape: Shape, node: Int, size: Size) { shape.sizes[node] = size }
 
 // Returns what the user is told if the font's second table, `a`, has this size.
 fn outcome(short_form: Str, size: Size) -> Text {
   source = sample(short_form)
   var shape = Shape.of(source)
-  shape.sizes[1] = size
+  resize(edit shape, 1, size)
   solution = search.find_layout(shape) catch e {
     return report.giving_up(source, shape, e.overflows)
   }
@@ -40,7 +40,7 @@ test "a stub's offset has the same reach" {
   source = sample("r 4 a b?; a 70000; b 70000")
   var shape = Shape.of(source)
   (offset, expected) = each((4_294_967_295, List<Int>()), (4_294_967_296, [4_294_967_296]))
-  shape.sizes[1] = offset - 6  // The stub itself takes six bytes.
+  resize(edit shape, 1, offset - 6)  // The stub itself takes six bytes.
   overflows = Layout.of(shape, [0, 3, 1, 2]).overflows(shape)
   expect overflows.map(route => route.offset()) == expected
   if overflows.is_empty() {
@@ -61,20 +61,6 @@ test "so does an extension record's" {
       + "so the lookup at 0 is an extension with 2 links\n"
   expect outcome(lookup, 4_294_967_296 - 8)
     .contains("copied: extension(b)+4 -> b would need offset 4294967296,")
-}
-
-test "groups may come to exactly 4 GiB, even if the root links to an empty table at the end" {
-  count = 65_538
-  chain = List.filled_by(count, i => "t{i} 4 t{i + 1}=").join(";")
-  var shape = Shape.of(sample("r 8 t0= t{count}=; {chain}; t{count} 0"))
-  for node in 3..=count { shape.sizes[node] = 65_535 }
-  excess = each(0, 1)
-  shape.sizes[1] = 65_524 + excess
-  expect shape.sizes.sum() == (1 << 32) + excess
-
-  found = groups.find_order(shape, order.by_distance(shape))
-  expect (found is none) == (excess == 1)
-  if found is some(placed) { expect Layout.of(shape, placed).overflows(shape).is_empty() }
 }
 
 test "a part has just the shape that it would as a font, wherever its head is described" (

@@ -1,11 +1,11 @@
 import ./order
-import ./samples { sample }
+import ./samples { names, sample }
 
 fn found_order(short_form: Str, max_extras: Size) -> Text? {
   source = sample(short_form)
   shape = Shape.of(source)
   found = try find_order(shape, order.by_distance(shape), max_extras)
-  found.map(node => shape.contents(source, node).name).join(" ")
+  names(source, shape, found)
 }
 
 test "it uses no more copies and stubs than it has to, and no more than it may" {

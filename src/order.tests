@@ -2,7 +2,8 @@ import ./samples { names, sample }
 
 fn first_order(short_form: Str) -> Text {
   source = sample(short_form)
-  names(source, by_distance(Shape.of(source)))
+  shape = Shape.of(source)
+  names(source, shape, by_distance(shape))
 }
 
 test "shallow tables come first, then small ones, then those that are first in the input" {

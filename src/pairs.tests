@@ -1,5 +1,5 @@
 import random
-import ./samples { sample }
+import ./samples { random_links, sample }
 
 fn fits(shape: Shape, order: [NodeId]) -> Bool {
   shape.is_forward(order) and Layout.of(shape, order).overflows(shape).is_empty()
@@ -26,15 +26,12 @@ fn has_spare_pair(shape: Shape, layout: Layout) -> Bool {
 // Starts from a font that fits, and adds copies and stubs wherever there's room. Returns how many
 // rounds it then takes to drop the pairs.
 fn check_dropping(seed: Int) -> Int {
-  var rng = random.new(seed), links = List<Text>.filled(8, "")
-  for child in 1..links.size {
-    for _ in 0..rng.between(1, 3) {
-      links[rng.below(child)].add(" t{child}{["", "", "?", "="][rng.below(4)]}")
-    }
-  }
+  var rng = random.new(seed)
+  links = random_links(edit rng, 8, [1, 2, 3], ["", "", "?", "="])
 
   // Fifteen times 4,369 is a short offset's reach, so many links only just fit.
-  entries = List.filled_by(links.size, id => "t{id} {4369 * rng.between(1, 2)}{links[id]}")
+  entries =
+    List.filled_by(links.size, id => "t{id} {4369 * rng.between(1, 2)} {links[id].join(" ")}")
   shape = Shape.of(sample(entries.join(";")))
   var order = List.filled_by(links.size, id => NodeId(id)), rounds = 0
   for _ in 0..100 {

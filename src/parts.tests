@@ -5,7 +5,7 @@ import ./main { with_input }
 import ./order
 import ./parse
 import ./report { checked_report }
-import ./samples { describe, names, random_font, sample }
+import ./samples { describe, names, random_font, random_links, sample }
 import ./search
 import ./sketches { description, random_sketches_with_lookups }
 
@@ -17,7 +17,7 @@ fn packed_if(short_form: Str, head_sizes: [Int]) -> Text? {
     if head_sizes.has(each.sizes[0]) { order.by_distance(each) } else { none }
   })
 
-  names(source, found)
+  names(source, shape, found)
 }
 
 test "a part is packed whole, or else from within, or else from the nearest level that can be" {
@@ -29,17 +29,15 @@ test "a part is packed whole, or else from within, or else from the nearest leve
 }
 
 test "the root has parts just if its links are long, and their targets share no table" (seed: u32) {
-  var rng = random.new(seed), links = List<Text>.filled(7, "")
-  for child in 1..links.size {
-    for _ in 0..1 + Int(rng.chance(0.3)) {
-      links[rng.below(child)].add(if rng.chance(0.9) { " t{child}=" } else { " t{child}" })
-    }
-  }
-
+  // Three tables in ten have a second parent, and nine links in ten are long.
+  var rng = random.new(seed)
+  parent_counts = [1, 1, 1, 1, 1, 1, 1, 2, 2, 2]
+  marks = ["=", "=", "=", "=", "=", "=", "=", "=", "=", ""]
+  links = random_links(edit rng, 7, parent_counts, marks)
   is_reversed = rng.chance(0.5)
   entries = List.filled_by(links.size, id => {
-    words = links[id].words().list()
-    "t{id} 48 {(if is_reversed { words.reversed() } else { words }).join(" ")}"
+    words = if is_reversed { links[id].reversed() } else { links[id] }
+    "t{id} 48 {words.join(" ")}"
   })
 
   shape = Shape.of(sample(entries.join(";")))

@@ -1,5 +1,5 @@
 // Fonts for the tests of other modules.
-import random
+import random { Rng }
 import ./font { Font }
 import ./layout { Layout }
 import ./parse
@@ -37,8 +37,14 @@ pub fn describe(short_form: Str) -> Text {
 
 pub fn sample(short_form: Str) -> Font { parse.parse(describe(short_form)) }
 
-pub fn names(source: Font, order: [NodeId]) -> Text {
-  order.map(node => source.tables[node].name).join(" ")
+// Spells out an order's names, with `!` after those that are marked.
+pub fn names(source: Font, shape: Shape, order: [NodeId], marked: [Bool] = []) -> Text {
+  var words = order.map(node => shape.contents(source, node).name)
+  for index, is_marked in marked {
+    if is_marked { words[index].add("!") }
+  }
+
+  words.join(" ")
 }
 
 // The names of the pieces, with `!` after each one that's promoted. Writing checks that they read
@@ -46,12 +52,26 @@ pub fn names(source: Font, order: [NodeId]) -> Text {
 pub fn marked_names(source: Font, shape: Shape, layout: Layout) -> Text {
   if not layout.overflows(shape).is_empty() { return "overflows" }
   _ = write.packed_bytes(source, shape, layout)
-  List
-    .filled_by(layout.pieces.size, index => {
-      mark = if layout.promoted[index] { "!" } else { "" }
-      "{shape.contents(source, layout.pieces[index].node).name}{mark}"
-    })
-    .join(" ")
+  names(source, shape, layout.order(), marked: layout.promoted)
+}
+
+// Draws the links of the tables t0, t1 and so on, as a short form writes them. Each table but the
+// first gets one of `parent_counts` links from earlier ones, and each link gets one of `marks`.
+pub fn random_links(
+  edit rng: Rng,
+  count: Size,
+  parent_counts: [Int],
+  marks: [Str],
+) -> List<List<Text>> {
+  var links = List.filled(count, List<Text>())
+  for child in 1..count {
+    for _ in 0..parent_counts[rng.below(parent_counts.size)] {
+      mark = marks[rng.below(marks.size)]
+      links[rng.below(child)].push("t{child}{mark}")
+    }
+  }
+
+  links
 }
 
 // Returns the short form of a font with shared tables and all kinds of link. Its tables are large
@@ -59,14 +79,7 @@ pub fn marked_names(source: Font, shape: Shape, layout: Layout) -> Text {
 pub fn random_font(seed: Int, max_tables: Int) -> Text {
   var rng = random.new(seed)
   count = 3 + rng.below(max_tables - 2)
-  var links = List.filled_by(count, _ => List<Text>())
-  for child in 1..count {
-    for _ in 0..1 + rng.below(3) {
-      kind = ["", "", "", "", "?", "?", "="][rng.below(7)]
-      links[rng.below(child)].push("t{child}{kind}")
-    }
-  }
-
+  links = random_links(edit rng, count, [1, 2, 3], ["", "", "", "", "?", "?", "="])
   List
     .filled_by(count, i => {
       limit = [8, 20_000, 40_000, 66_000][rng.below(4)]

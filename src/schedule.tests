@@ -9,7 +9,7 @@ test "going depth first stops in time for the siblings" {
 
   shape = Shape.of(source)
   placed = depth_first(shape, shape.weights(order.by_distance(shape)), no_copies)
-  expect names(source, placed) == "r a a1 a2 b b1 c c1 c2 b2"
+  expect names(source, shape, placed) == "r a a1 a2 b b1 c c1 c2 b2"
 }
 
 test "copying stops at the allowance" {

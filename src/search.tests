@@ -1,5 +1,5 @@
 import random
-import ./samples { random_font, sample }
+import ./samples { names, random_font, sample }
 import ./write
 import ./font
 
@@ -9,7 +9,7 @@ fn packed_order(short_form: Str) -> Text {
   shape = Shape.of(source)
   found = find_layout(shape) catch _ { return "gave up" }
   _ = write.packed_bytes(source, shape, found.layout)
-  found.layout.pieces.map(piece => shape.contents(source, piece.node).name).join(" ")
+  names(source, shape, found.layout.order())
 }
 
 test "a child goes straight after its parent, ahead of a large sibling of the parent" {

@@ -1,7 +1,9 @@
 // Checks the file and the report of random fonts against reader.tests and report_model.tests.
 import ./parse
 import ./reader { Reading, Spot }
-import ./report_model { check_map, check_pairs, expected_giving_up, expected_repairs }
+import ./report_model {
+  check_map, check_pairs, check_records, expected_giving_up, expected_repairs,
+}
 import ./report_model { plain_first_order, plain_overflows }
 import ./samples { borderline_font, random_font, sample }
 import ./sketches { description, random_sketches, random_sketches_with_lookups }
@@ -27,6 +29,7 @@ pub fn checked_report(source: Font) -> Text {
   reading.visit(source, file, Spot { id: 0, start: 0 })
   check_map(reading, file, map(source, shape, solution.layout))
   check_pairs(source, reading)
+  check_records(reading)
 
   text = explanation(source, shape, solution)
   if overflows.is_empty() {

@@ -58,7 +58,7 @@ fn expected_promotion(reading: Reading, lookup: Spot) -> (Hop, Text) {
 }
 
 // Expects that each record has a link that no other record could serve if it were left out.
-fn check_records(reading: Reading) {
+pub fn check_records(reading: Reading) {
   hops = reading.hops.filter(hop => reading.promoted.has(hop.from))
   for record in reading.parts.keys().filter(part => part.2.starts_with("extension(")) {
     expect hops.any(

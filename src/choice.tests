@@ -115,7 +115,7 @@ test "merging is skipped if it loses a `wide` that the font needs" with scenario
   })
 }
 
-test "it isn't skipped if the kept link has that `wide`" with scenarios {
+test "merging isn't skipped if the kept link has the `wide` that's needed" with scenarios {
   with_input(around_big(wide_table + narrow_table), () => {
     expect run_command("in out --merge").stdout == """
       in the first order, 1 link overflows
@@ -155,7 +155,7 @@ test "merging is skipped if the search can't undo joining three empty tables" wi
   })
 }
 
-test "if neither font packs, the merged one's links are named" with scenarios {
+test "if it packs neither merged nor as described, the merged links are named" with scenarios {
   input = "table head\noffset32 a\noffset32 b\ntable a\noffset16 cover1\n"
     + "table b\noffset16 cover2\nfill 65534 41\ntable cover1\nbytes 0001\ntable cover2\nbytes 0001\n"
   with_input(input, () => {

@@ -11,7 +11,7 @@ fn are_found_equal(a: Str, b: Str, tags: Tags = :ignored) -> Bool {
   first_equals(parse.parse(text.replace(";", "\n")), tags)[2] == 1
 }
 
-test "names and spelling don't matter" {
+test "tables that differ only in names and spelling are equal" {
   (a, b) = each(
     ("", "fill 0 41"),
     ("bytes 414141", "bytes 41;fill 0 00;fill 2 41"),
@@ -22,7 +22,7 @@ test "names and spelling don't matter" {
   expect are_found_equal(a, b, each(Tags.all))
 }
 
-test "any other difference does" {
+test "tables that differ in a byte, an offset or a type field aren't equal" {
   (a, b) = each(
     ("", "bytes 00"),
     ("bytes 0000", "bytes 0001"),

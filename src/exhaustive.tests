@@ -8,7 +8,7 @@ fn found_order(short_form: Str, max_extras: Size) -> Text? {
   names(source, shape, found)
 }
 
-test "it uses no more copies and stubs than it has to, and no more than it may" {
+test "the exhaustive search uses no more copies and stubs than it has to, or than it may" {
   expect found_order("r 4 a? b?; a 70000; b 10", 2) == "r b a"
 
   needs_both = "r 6 a s w?; a 40000 b; b 40000 s; s 5; w 70000"
@@ -16,7 +16,7 @@ test "it uses no more copies and stubs than it has to, and no more than it may" 
   expect found_order(needs_both, 2) == "r a s stub(w) b s w"
 }
 
-test "it finds the one order of ten tables that fits" {
+test "the exhaustive search finds the one order of ten tables that fits" {
   // Only `z` can go straight after the root, and each of the others has to follow the one before.
   expect found_order(
     "r 65535 a= b= c= d= e= f= g= h= z; z 65535 h; h 65535 g; g 65535 f; f 65535 e; "

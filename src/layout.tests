@@ -166,7 +166,7 @@ test "one pass finds a whole chain of lookups that each free just enough for the
   expect Layout.of(shape, [0, 1, 2, 3, 6, 7, 8, 4, 5]).spare_promotions(shape).size == count
 }
 
-test "that includes one that's left as a record's only user" {
+test "a pass of spare promotions finds a lookup that's left as a record's only user" {
   (size, count) = each((8, 2), (9, 1))
   source = sample("r 6 k l a; k:2 {size} s; l:2 6 s t; a 65521; s 1; t 0")
   shape = Shape.of(source)

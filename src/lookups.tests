@@ -29,7 +29,8 @@ test "a lookup that only just reaches stays plain" with scenarios {
   })
 }
 
-test "one byte further, it's promoted, and even its near link has a record" with scenarios {
+test "a lookup that misses by a byte is promoted, and even its near link has a record"
+    with scenarios {
   with_input(kern_reaching(65536), () => {
     expect run_command("in out") == CommandResult {
       stdout: """

@@ -112,7 +112,7 @@ test "a lookup is only merged with one that has the same field" with scenarios {
   })
 }
 
-test "the first order is that of the merged font" with scenarios {
+test "with --merge, the first order is that of the merged font" with scenarios {
   input = "table head\noffset16 a\noffset16 b\ntable a\nfill 70000 41\ntable b\nfill 70000 41\n"
   with_input(input, () => {
     expect run_command("in out --merge --map") == CommandResult {
@@ -128,7 +128,7 @@ test "the first order is that of the merged font" with scenarios {
   })
 }
 
-test "a table that was kept may be copied" with scenarios {
+test "a table that merging kept may be copied" with scenarios {
   input = "table head\noffset16 a\noffset16 b\n"
     + "table a\noffset16 cover1\nfill 39998 41\ntable b\noffset16 cover2\nfill 40998 42\n"
     + "table cover1\nbytes 0001 0000\ntable cover2\nbytes 0001 0000\n"

@@ -82,7 +82,7 @@ test "a random font is packed, reported and mapped as if it were shared by hand"
   with_input("", () => { _ = check_merging(seed) })
 }
 
-test "those fonts come to every kind of end" with scenarios {
+test "merging random fonts with repeats comes to every kind of end" with scenarios {
   set_time_limit(120s)
   with_input("", () => {
     ends = List.filled_by(100, seed => check_merging(seed))

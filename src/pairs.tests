@@ -52,7 +52,7 @@ fn check_dropping(seed: Int) -> Int {
 
 test "pairs go just when some could, and what's left fits" (seed: u32) { _ = check_dropping(seed) }
 
-test "many of those layouts take several rounds" {
+test "many random layouts take several rounds to drop their pairs" {
   set_time_limit(120s)
   expect List.filled_by(300, seed => check_dropping(seed)).count(rounds => rounds > 1) >= 30
 }

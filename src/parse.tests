@@ -17,7 +17,7 @@ const every_field = """
     fill 0 00
   """
 
-test "each kind of field" {
+test "bytes, fills and offsets are each read into their place in a table" {
   tables = parse(every_field).tables
   expect tables.map(each => each.name) == ["head", "leaf", "empty"]
   expect tables.map(each => each.size) == [14, 2, 0]
@@ -145,7 +145,7 @@ test "a type field takes two bytes, anywhere in its table" {
 
 const type_line = "type16 0002 extension 0009\n"
 
-test "any other form of a type field is refused, and so is a second one" {
+test "a malformed type field is refused, and so is a second one" {
   rest = each("", "0002", "0002 extension", "0002 wide 0009", "0002 extension 0009 00")
   expect refusal("table a\ntype16 {rest}") == "2: expected `type16 TYPE extension EXT`"
 

@@ -69,7 +69,7 @@ test "a part that packs alone still does beside 30 unrelated tables" with scenar
   })
 }
 
-test "it gives up if another part is hopeless" with scenarios {
+test "the search gives up if one of a font's parts is hopeless" with scenarios {
   with_input(describe("root 8 a= bad=; {awkward}; bad 65536 leaf; leaf 1"), () => {
     found = run_command("in out")
     expect found.exit_code == 1 and found.stdout == "" and read_file("out") is none

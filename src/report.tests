@@ -52,7 +52,9 @@ test "the file reads back, and the report has exactly its repairs" (seed: u32) {
   _ = checked_report(sample(random_font(seed, max_tables: 14)))
 }
 
-test "so it does with several tags, empty tables, and links anywhere" (seed: u32) {
+test "the file and the report are right with several tags, empty tables, and links anywhere" (
+  seed: u32,
+) {
   set_time_limit(120s)
   _ = checked_report(varied_font(seed, max_tables: 14))
   _ = checked_report(varied_font(seed, max_tables: 200))
@@ -62,13 +64,15 @@ fn font_with_lookups(seed: Int, max_tables: Int) -> Font {
   parse.parse(description(random_sketches_with_lookups(seed, max_tables)))
 }
 
-test "so it does with lookups, and each promotion and record is needed" (seed: u32) {
+test "with lookups, the file and the report are right, and each promotion and record is needed" (
+  seed: u32,
+) {
   set_time_limit(120s)
   _ = checked_report(font_with_lookups(seed, max_tables: 14))
   _ = checked_report(font_with_lookups(seed, max_tables: 100))
 }
 
-test "so it does where a few bytes decide whether a lookup is promoted" (seed: u32) {
+test "the file and the report are right where a few bytes decide a promotion" (seed: u32) {
   set_time_limit(120s)
   _ = checked_report(sample(borderline_font(seed)))
 }
@@ -92,7 +96,7 @@ test "the varied fonts come to every kind of end, small or large" {
   expect_every_end(List.filled_by(200, seed => checked_report(varied_font(seed, max_tables))))
 }
 
-test "so do the fonts with lookups, and some are promoted beside copies and stubs" {
+test "fonts with lookups come to every kind of end, and some are promoted beside copies and stubs" {
   set_time_limit(120s)
   reports = List.filled_by(120, seed => checked_report(font_with_lookups(seed, max_tables: 60)))
   expect_every_end(reports)

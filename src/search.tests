@@ -54,7 +54,7 @@ test "a link is widened to make room for one that can't be" {
   expect packed_order("r 6 a? b c; a 40000; b 50000; c 50000") == "r stub(a) b c a"
 }
 
-test "it takes the smaller of a stub and a copy" {
+test "the search takes the smaller of a stub and a copy" {
   expect packed_order("r 4 a s?; a 40000 b; b 40000 s; s 100") == "r stub(s) a b s"
   expect packed_order("r 4 a s?; a 40000 b; b 40000 s; s 5") == "r a s b s"
 }
@@ -69,7 +69,7 @@ test "an empty table is placed and copied like any other" {
   expect packed_order("r 0") == "r"
 }
 
-test "it gives up when no order can fit" {
+test "the search gives up when no order can fit" {
   expect packed_order("r 4 a b; a 65532; b 65532") == "gave up"
 }
 
@@ -168,7 +168,7 @@ test "a lookup that has no room for its records stays plain, while a lighter one
 }
 
 // These were shrunk from random fonts that the rest of the search gave up on.
-test "it tries all the lookups promoted, and none, whichever links are widened" {
+test "the search tries all the lookups promoted, and none, whichever links are widened" {
   short_form = each(
     "r 11 a? b c d g; a 7 d= j?; b 15001; c:2 6 m i; d 26005 f e; e 18003 h; f 19005 g j; "
       + "g:2 4 k; h 3 l; i 18003 k; j 24001; k 24001; l 3 n; m 25001; n:1 2",

@@ -36,7 +36,7 @@ test "a table is copied for a long offset only when it's out of reach" {
     == "{one_overflow}copied: r+4 -> s would need offset 4294967296, so a copy at 8 serves 1 link\n"
 }
 
-test "a stub's offset has the same reach" {
+test "a stub's offset reaches 4,294,967,295 bytes, and no further" {
   source = sample("r 4 a b?; a 70000; b 70000")
   var shape = Shape.of(source)
   (offset, expected) = each((4_294_967_295, List<Int>()), (4_294_967_296, [4_294_967_296]))
@@ -52,7 +52,7 @@ test "a stub's offset has the same reach" {
   }
 }
 
-test "so does an extension record's" {
+test "an extension record's offset reaches 4,294,967,295 bytes, and no further" {
   lookup = "k:2 6 a b; a 4 b=; b 70000"
 
   // Only the record's own eight bytes and `a` lie between it and `b`.

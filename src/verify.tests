@@ -64,7 +64,7 @@ test "with no hint, the font is found, but not if a byte is changed or missing" 
   expect not finds(source, damaged) and not finds(source, packed[..index])
 }
 
-test "nor is it found behind a stub that wasn't permitted, or has another tag" {
+test "with no hint, a font isn't found behind a stub that wasn't permitted, or has another tag" {
   permission = each("", " wide ef", " wide ee00")
   expect not finds(parse.parse(description.replace(" wide ee", permission)), packed)
 }

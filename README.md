@@ -1,15 +1,30 @@
 # fit-offsets
 
-Packs a graph of binary tables into one file, so that all their 16-bit forward offsets reach. It
-tries a distance-guided order first. If links overflow, it reorders the tables, copies shared ones,
-sends the links that permit it through a long offset, or promotes OpenType lookups to extensions, and
-it explains each repair. With `--merge`, it first merges the tables that are equal.
+A font is made of binary tables that point to one another by offsets. Most of those offsets have 16 bits
+and can only point forward, so a table has to start within 65,535 bytes of each table that links to it. In
+a large font, the tables in between can push it further away than that, and then the link *overflows*.
+
+fit-offsets is a reference packer for people who design such formats. It reads a description of the tables
+and their links, lays them out so that every offset reaches, and writes the packed bytes to a file.
+
+It begins with the *first order*, which puts the tables that are nearest the root first. If that fits,
+that's the file. Otherwise it makes repairs of four kinds, and explains each one:
+- It **reorders** the tables.
+- It **copies** a shared table, so that parents that are far apart each have one in reach.
+- It **widens** a link, if you permitted that. The 16-bit offset then points to a nearby *stub*, which is
+  a few bytes that hold a 32-bit offset to the table.
+- It **promotes** an OpenType lookup, which sends all of that table's links through 32-bit offsets.
+
+## Packing a font
+examples/kerning.txt describes three large subtables that share one coverage table. These commands build
+the program and pack that font:
 
     stet build -o tmp/fit-offsets
     tmp/fit-offsets examples/kerning.txt tmp/kerning.bin --map
 
-That prints the repairs, and with `--map` the start and size of everything in the file.
-`lookup+2 -> latin` is the link whose field is 2 bytes into the table `lookup`.
+The program writes tmp/kerning.bin, and prints a report of its repairs. There, `lookup+2 -> latin` is the
+link whose field is 2 bytes into the table `lookup`. With `--map`, it also prints the start and the size of
+everything in the file.
 
     in the first order, 3 links overflow
     widened: lookup+2 -> latin would need offset 80028, so it goes through a stub at 18
@@ -29,17 +44,27 @@ That prints the repairs, and with `--map` the start and size of everything in th
         120054          4  names
     packed 7 tables into 120058 bytes
 
-An input of `-` is standard input. With no link permitted to widen, the same font can't be packed:
+If it finds no layout that fits, it gives up, names the links that overflow, and writes no file. That
+happens to the same font when no link is permitted to widen. An input of `-` is standard input.
 
     $ sed 's/ wide ffff//' examples/kerning.txt | tmp/fit-offsets - tmp/narrow.bin
     fit-offsets: gave up, and wrote no file. In the best layout found, 1 link overflows:
       lookup+6 -> cyrillic needs offset 70028, which is 4493 too far
 
 It exits with 0 if it wrote the file, 1 if it gave up, 2 for bad input or arguments, and 3 if it
-couldn't write its output. 102 means that it ran out of memory.
+couldn't write its output. It exits with 102 if it ran out of memory.
+
+With `--merge`, it merges the tables that are equal before it packs them. See [Merging](#merging).
 
 ## The input
-Each line starts a table or adds a field to the end of it, and `#` begins a comment.
+Each line starts a table or adds a field to the end of it, and `#` begins a comment. This describes a
+table of four bytes, whose last two are an offset to a table of three:
+
+    table header
+      bytes 0001
+      offset16 names
+    table names
+      fill 3 41
 
 | Line | Meaning |
 |-|-|
@@ -55,14 +80,17 @@ An offset is unsigned and big-endian, and counts from the start of the table tha
 aren't aligned or padded. The root has to lead to every table, there can be no cycle, and the tables may
 add up to 4 GiB.
 
-A widened link keeps its 16-bit field, which points to a *stub*: the tag, and then a 32-bit offset
+A widened link keeps its 16-bit field, which points to a stub: the tag, and then a 32-bit offset
 from the stub to the table. A reader knows a stub by its tag, so the table has to begin with fixed
 bytes that differ from the tag. Each link is widened by itself.
 
 ## Lookups
-A lookup has one `type16` line, and no `wide` or `offset32` link. If a `wide` link leads to it, it has
-to differ from the tag with either value in its field. In the file, each lookup, and each copy of one,
-is either of these:
+In OpenType, a lookup is a table that lists subtables of one type, and it can become an *extension* to
+reach those that are far away.
+
+Here, a lookup has one `type16` line, and no `wide` or `offset32` link. If a `wide` link leads to it, it
+has to differ from the tag with either value in its field. In the file, each lookup, and each copy of
+one, is either of these:
 - **Plain.** The field holds TYPE, and every link points straight to its target.
 - **Promoted.** The field holds EXT, and every link points to an eight-byte *extension record*:
   `0001`, TYPE, and a 32-bit offset from the record to the target.
@@ -97,15 +125,27 @@ the merged font's links.
 
     merging skipped: no packing was found for the merged font
 
+## What always packs
+Finding a layout is NP-hard, so the search can give up on a font that has one. But it always packs these:
+- **A font whose first order fits.**
+- **A font whose groups are small.** A *group* begins at the root, and at each target of an `offset32`, a
+  `wide` link or a lookup's link. It has that table, all that can be reached from it without such links,
+  and the stubs and records that those tables could use. If no group is over 65,535 bytes, the font packs,
+  unless the groups together exceed 4 GiB, or ten million tables and links.
+- **A font whose parts each pack alone.** If the root has only `offset32` links, and their targets lead to
+  no table in common, each target and all below it is a *part*. The root and the parts' files have to total
+  under 4 GiB. Step 5 below has a limit for parts that are nested.
+- **With `--merge`, any font that packs without it.**
+
 ## The search
-It stops at the first of these that fits. The same input always gives the same file.
+The search stops at the first of these steps that fits. The same input always gives the same file.
 
 1. **The first order.** Of the tables whose parents are all placed, the one nearest the root goes
    next, or in a tie the one that's first in the input. A link's length is the largest offset that
    its field holds, plus its target's size. Every lookup is plain.
-2. **Other orders.** It orders by deadline, and nudges the ends of each overflowing link together.
-   Then it goes depth first, as far as the deadlines allow. With up to 10 tables and 100 links, it
-   tries every order.
+2. **Other orders.** A table's *deadline* is the last position that its parents can reach. It orders by
+   deadline, and nudges the ends of each overflowing link together. Then it goes depth first, as far as
+   the deadlines allow. With up to 10 tables and 100 links, it tries every order.
 3. **Copies, wide links and promotions.** It goes depth first again, and copies a shared table just
    before a parent would lose reach of it. It tries widening all the permitted links and promoting
    all the lookups, then the heavier half, and so on, and keeps the smallest file. A copy, a stub, a
@@ -113,26 +153,20 @@ It stops at the first of these that fits. The same input always gives the same f
 4. **Last resorts.** It nudges a layout that has those repairs. It tries step 3 again with none of the
    lookups promoted, and with all. For a small font, it tries up to a million steps of an exhaustive
    search.
-5. **Parts.** If the root has only `offset32` links, to parts that share no table, it packs each as a
-   font of its own and puts them end to end, provided that they total under 4 GiB with the root. Parts
-   may be nested. If an inner one fails, it tries up to 32 of those around it whole, and the outermost.
+5. **Parts.** It packs each part as a font of its own, and puts them end to end. Parts may be nested. If
+   an inner one fails, it tries up to 32 of those around it whole, and the outermost.
 6. **Groups.** It gives each group its own copies, puts the groups end to end, and drops what's spare.
 
-A *group* begins at the root, and at each target of an `offset32`, a `wide` link or a lookup's link. It
-has that table, all that can be reached from it without such links, and the stubs and records that
-those tables could use. If no group is over 65,535 bytes, the font always packs, unless the groups
-together exceed 4 GiB, or ten million tables and links.
+It may make more repairs than the fewest. A copy, and a copy that it links straight to, both go if the same
+file would fit without the two, and whatever is then spare goes too. Other repairs are judged one at a
+time, so three copies, or a copy and a stub, can all stay though the file would fit with none of them.
 
-The problem is NP-hard, so it can give up on other fonts that have a packing, or make more repairs than
-the fewest. A copy, and a copy that it links straight to, both go if the same file would fit without
-the two, and whatever is then spare goes too. Other repairs are judged one at a time, so three copies, or
-a copy and a stub, can all stay though the file would fit with none of them.
-
-An attempt stops copying after 4 GiB, or ten million tables and links. Once the attempts have placed
-six million tables, stubs and records between them, one also stops copying if 100,000 in a row come too
-late for their links. After 80 million, each may only copy 200,000 tables and links. These limits count
-work and not seconds, so that the file doesn't depend on the machine. They assume that no layout fits
-after 100,000 late pieces in a row, which isn't proved.
+## Limits and times
+Each layout that the search builds is an *attempt*, and one stops copying after 4 GiB, or ten million
+tables and links. Once the attempts have placed six million tables, stubs and records between them, one
+also stops copying if 100,000 in a row come too late for their links. After 80 million, each may only
+copy 200,000 tables and links. These limits count work and not seconds, so that the file doesn't depend
+on the machine. They assume that no layout fits after 100,000 late pieces in a row, which isn't proved.
 
 A font of 28,000 tables (3 MB) takes about 0.2 s, and one of 790,000 (97 MB) about 4 s and 700 MB of
 memory. The tables and the file are both held in memory, so 4 GiB of `fill` needs 8 GiB. A list of
@@ -195,22 +229,25 @@ panic on an index or a sum. Nothing is proved about time or memory, or that the 
 repair.
 
 **Only tested.**
-- The parser, against random descriptions that use every kind of line, comment and line ending.
-- The report, the map and the message on giving up. On random fonts of up to 200 tables, with several
-  tags, lookups, empty tables and links anywhere in a table, a separate reader and a plain model work
-  out the lines that they should have. So that every copy, wide link and promotion is explained is
-  tested, and not proved.
-- The `merged:` lines, and that it doesn't matter how bytes were spelled. Random fonts with repeats have
-  to give the file, report and map that they do when a plain model shares their tables.
-- That a file wouldn't fit without any one of its copies, stubs or records, or without a copy and one that
-  it links straight to.
-- That a font whose groups fit always packs, on random ones and on 150 kerning fonts. The same for
-  parts that each pack alone, on random ones, 500 side by side and 50,000 nested.
-- The search's quality. Small fonts are compared with a search of every order, and there's a floor on
-  how often tight fonts are fitted.
-- The time that giving up takes, on two fonts of 30,000 tables, and on five more in slow/.
-- The exit codes, that a crash or a full disk leaves no partial file, and that an output is
+- The parser is tested on random descriptions that use every kind of line, comment and line ending.
+- The report, the map and the message on giving up are tested on random fonts of up to 200 tables, with
+  several tags, lookups, empty tables and links anywhere in a table. A separate reader and a plain model
+  work out the lines that they should have. So it's tested, and not proved, that every copy, wide link and
+  promotion is explained.
+- Random fonts with repeats have to give the file, report and map that they do when a plain model shares
+  their tables. That tests the `merged:` lines, and that it doesn't matter how bytes were spelled.
+- Random fonts test that a file wouldn't fit without any one of its copies, stubs or records, or without a
+  copy and one that it links straight to.
+- That a font whose groups are small always packs is tested on random ones and on 150 kerning fonts. The
+  same is tested for parts that each pack alone, on random ones, 500 side by side and 50,000 nested.
+- The search's quality is tested in two ways. Small fonts are compared with a search of every order, and
+  there's a floor on how often tight fonts are fitted.
+- Giving up is timed on two fonts of 30,000 tables, and on five more in slow/.
+- Tests check the exit codes, that a crash or a full disk leaves no partial file, and that an output is
   refused if it's the input's file or the report's.
-- The built program, on fonts of up to 200,000 tables, on 1,600 lookups, on merging 100,000 tables, and
-  on 4 GiB with offsets of 4,294,967,295 and one more. That last script is skipped unless there's
-  10 GiB of memory and 5 GiB of disk to spare.
+- The scripts in test/ run the built program on fonts of up to 200,000 tables, on 1,600 lookups, on merging
+  100,000 tables, and on 4 GiB with offsets of 4,294,967,295 and one more. That last script is skipped
+  unless there's 10 GiB of memory and 5 GiB of disk to spare.
+
+To check all of this, run `stet prove --thorough` and then `stet test --thorough --scripts`. The script in
+slow/ has to be run by hand, as its first lines say.

@@ -180,11 +180,7 @@ fn Layout.first_starts(self, shape: Shape) -> List<Size?> {
   claim result.size == shape.sizes.size and @has_next_starts(0, result)
 
   var starts = List<Size?>.filled(shape.node_count(), none)
-  for index, piece in reverse @pieces {
-    invariant @has_next_starts(index, starts)
-
-    starts[piece.node] = piece.start
-  }
+  for piece in reverse @pieces { starts[piece.node] = piece.start }
 
   starts
 }
